@@ -1,0 +1,107 @@
+// Works out which layer the player is following, from their latest taps.
+//
+// One tap can't tell: a beat of a slower layer is also a beat of every faster one. The spacing of
+// several taps can. So a tap that leaves the followed layer's spacing only begins an attempt, which
+// either becomes a shift or turns out to have been a slip.
+import ./layers { Ladder, Shift, beat }
+
+pub const taps_to_shift = 4
+
+pub type Reading = held | slipped | shifted(Shift)
+
+// An attempt at a shift, with the number of taps that it has so far.
+pub data Attempt { shift: Shift, taps: Int, last_tick: Int }
+
+// The ticks of the latest taps. It has one while the player is steady, more during an attempt, and
+// none after a stray tap or a silence.
+pub type Trail { pub readonly taps: List<Int> }
+  claim @taps.size < taps_to_shift
+  claim if @taps.size == 3 { @taps[2] - @taps[1] == @taps[1] - @taps[0] }
+
+pub fn Trail.new() -> Trail { Trail { taps: [] } }
+
+pub fn Trail.from(tick: Int) -> Trail { Trail { taps: [tick] } }
+
+// A beat that only the faster layer has is a step only if it comes straight after the last one.
+// Otherwise a badly timed tap would often pass for one.
+pub fn Trail.admits(self, tick: Int, ladder: Ladder) -> Bool {
+  tick.floor_mod(beat) == 0 or @taps.last() == tick - ladder.stride(:one_up)
+}
+
+pub fn Trail.attempt(self, ladder: Ladder) -> Attempt? {
+  shift = try shift_of(try @spacing(), ladder, Shift.all)
+  Attempt { shift, taps: @taps.size, last_tick: try @taps.last() }
+}
+
+// Takes in a tap on `tick`. `open` has the shifts that can be made just now.
+pub fn Trail.follow(edit self, tick: Int, ladder: Ladder, open: [Shift]) -> Reading {
+  // It's a shift just when this tap and the three before it are on an open layer's beats in a row.
+  claim every shift: Shift {
+    (result == :shifted(shift))
+      == (open.has(shift) and leads_up_to(old @taps, tick, ladder.stride(shift.layer)))
+  }
+
+  // The trail holds nothing but the latest taps, with none left out.
+  claim 1 <= @taps.size <= old @taps.size + 1 and @taps.last() == tick
+  claim every back in 1..@taps.size {
+    @taps[@taps.size - 1 - back] == (old @taps)[old @taps.size - back]
+  }
+
+  last = @taps.last() else {
+    @taps = [tick]
+    return :held
+  }
+
+  gap = tick - last
+  breaks_attempt = @spacing() is some(spacing) and spacing != gap
+  shift = shift_of(gap, ladder, open) else {
+    @taps = [tick]
+    return if breaks_attempt or gap != beat { :slipped } else { :held }
+  }
+
+  if breaks_attempt {
+    @taps = [last, tick]
+    :slipped
+  } else if @taps.size + 1 < taps_to_shift {
+    @taps.push(tick)
+    :held
+  } else {
+    @taps = [tick]
+    :shifted(shift)
+  }
+}
+
+fn Trail.spacing(self) -> Int? {
+  if @taps.size < 2 { none } else { @taps[1] - @taps[0] }
+}
+
+fn shift_of(gap: Int, ladder: Ladder, among: [Shift]) -> Shift? {
+  among.first_where(shift => ladder.stride(shift.layer) == gap)
+}
+
+pub spec fn leads_up_to(taps: [Int], tick: Int, stride: Int) -> Bool {
+  taps.size == 3
+    and taps[0] == tick - 3 * stride
+    and taps[1] == tick - 2 * stride
+    and taps[2] == tick - stride
+}
+
+// A player makes two steady taps, one stray one anywhere at all, and two more steady ones from
+// wherever they pick the beat up. Whatever came before, their layer stays as it is. The page
+// never calls this. It's here for its claim.
+pub fn shifts_around_a_stray(
+  take trail: Trail,
+  ladder: Ladder,
+  open: [Shift],
+  before: Int,
+  stray: Int,
+  after: Int,
+) -> Bool {
+  claim not result
+
+  _ = trail.follow(before, ladder, open)
+  trail.follow(before + beat, ladder, open) is :shifted(_)
+    or trail.follow(stray, ladder, open) is :shifted(_)
+    or trail.follow(after, ladder, open) is :shifted(_)
+    or trail.follow(after + beat, ladder, open) is :shifted(_)
+}
