@@ -1,0 +1,12 @@
+// The tests' own account of when the beats fall. It shares no code with the page's.
+
+// The time of a beat of the opening layer, which starts at 100 a minute and doubles in 15 seconds.
+pub fn time_of_beat(number: F64) -> Int {
+  beats_in_first_doubling = 25.0 / F64(2).ln()
+  (15_000.0 * (1.0 + number / beats_in_first_doubling).log2()).round().to_int_clamped()
+}
+
+// The beats from `first` to `last`, taking one in every `stride`.
+pub fn every_nth(stride: Int, first: Int, last: Int) -> List<F64> {
+  List.filled_by((last - first) / stride + 1, i => F64(first + i * stride))
+}

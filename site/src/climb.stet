@@ -1,0 +1,131 @@
+// One climb from its first beat to its end. This is where a tap is judged.
+import ./layers { Shift, beat }
+import ./rhythm { Beat, Rhythm, widest_window }
+import ./tally { Step, Stumble, Tally }
+import ./trail { Reading, Trail, leads_up_to }
+
+pub table Mode | title: Str | length: Int? {
+  sprint       | "Sprint"   | 90_000
+  endless      | "Endless"  | none
+}
+
+pub type Cause = summit | fell | faded | stopped
+pub data Ending { time: Int, cause: Cause }
+
+// `ignored` is for a tap outside the climb, or a second one on a beat that has been scored.
+pub type Outcome = stepped | shifted(Shift) | stumbled | ignored
+
+// The slowest layer skips two beats, so a silence is a wait that has gone past the third.
+const longest_stride = 3 * beat
+
+pub type Climb {
+  pub readonly mode: Mode,
+  pub readonly rhythm: Rhythm = Rhythm {},
+  pub readonly trail: Trail = Trail(),
+  pub readonly tally: Tally = Tally(),
+  pub readonly ending: Ending? = none,
+  // The tick of the latest step, or the end of the latest silence.
+  quiet_since: Int = -beat,
+}
+
+pub fn Climb.new(mode: Mode) -> Climb { Climb { mode } }
+
+// Lets time pass with no tap.
+pub fn Climb.advance(edit self, time: Int) {
+  claim @tally.steps == old @tally.steps and identical(@rhythm, old @rhythm)
+  claim @trail.taps.is_empty() or identical(@trail, old @trail) and identical(@tally, old @tally)
+  claim if old @ending is not none { identical(self, old self) }
+
+  while @ending is none {
+    invariant @tally.steps == old @tally.steps and identical(@rhythm, old @rhythm)
+    invariant @trail.taps.is_empty()
+      or identical(@trail, old @trail) and identical(@tally, old @tally)
+    invariant if old @ending is not none { identical(self, old self) }
+
+    limit = @limit()
+    silence = @rhythm.pulse.time_of(@quiet_since + longest_stride + beat)
+    if time < min(limit.time, silence) { return }
+    if limit.time <= silence {
+      @ending = limit
+    } else {
+      @quiet_since += longest_stride
+      @trail = Trail()
+      @stumble(Stumble { time: silence, fault: :silence })
+    }
+  }
+}
+
+pub fn Climb.stop(edit self, time: Int) {
+  @advance(time)
+  if @ending is none { @ending = Ending { time: max(time, 0), cause: :stopped } }
+}
+
+pub fn Climb.tap(edit self, time: Int) -> Outcome {
+  // A tap takes one step or none, and leaves the earlier steps as they were.
+  spec before = old @tally.steps
+  claim @tally.steps.size == before.size + (if result is :stepped | :shifted(_) { 1 } else { 0 })
+  claim every i in 0..before.size { @tally.steps[i] == before[i] }
+
+  // Only a shift changes the layer, and a shift takes four taps on that layer's beats in a row.
+  claim result is :shifted(_) or identical(@rhythm, old @rhythm)
+  claim if result is :shifted(shift) {
+    spec stride = old @rhythm.ladder.stride(shift.layer)
+    any last in old @trail.taps { leads_up_to(old @trail.taps, last + stride, stride) }
+  }
+
+  // A shift costs the player nothing.
+  claim if result is :shifted(_) {
+    @tally.combo == old @tally.combo + 1 and @tally.footing >= old @tally.footing
+  }
+
+  claim if old @ending is not none { identical(self, old self) }
+
+  @advance(time)
+  if @ending is not none or time < -widest_window { return :ignored }
+  landing = @rhythm.landing(time) else return @stray(time)
+  if not @tally.is_fresh(landing.time) { return :ignored }
+  if not @trail.admits(landing.tick, @rhythm.ladder) { return @stray(time) }
+  @step_on(landing, time)
+}
+
+fn Climb.step_on(edit self, landing: Beat, time: Int) -> Outcome {
+  proved require @tally.is_fresh(landing.time)
+
+  rhythm = @rhythm
+  open = Shift.all.filter(shift => rhythm.is_open(shift, time))
+  reading = @trail.follow(landing.tick, rhythm.ladder, open)
+  @quiet_since = landing.tick
+  shift = if reading is :shifted(made) { some(made) } else { none }
+  if shift is some(made) {
+    (@rhythm, @quiet_since) = rhythm.after(made, landing.tick)
+    @trail = Trail.from(@quiet_since)
+  }
+
+  if reading == :slipped { @stumble(Stumble { time, fault: :broken_stride }) }
+  if @ending is not none { return :stumbled }
+
+  pace = @rhythm.pace(:followed, landing.time).round().to_int_clamped(0, Size.largest())
+  @tally.add_step(Step { time: landing.time, late: time - landing.time, pace, shift })
+  if shift is some(made) { :shifted(made) } else { :stepped }
+}
+
+fn Climb.stray(edit self, time: Int) -> Outcome {
+  @trail = Trail()
+  @stumble(Stumble { time, fault: :off_beat })
+  :stumbled
+}
+
+fn Climb.stumble(edit self, stumble: Stumble) {
+  @tally.add_stumble(stumble)
+  if @tally.footing == 0 { @ending = Ending { time: stumble.time, cause: :fell } }
+}
+
+// How the climb will end if the player neither falls nor shifts.
+fn Climb.limit(self) -> Ending {
+  fade_time = @rhythm.fade_time()
+  if @mode.length is some(length) and length <= fade_time {
+    Ending { time: length, cause: :summit }
+  } else {
+    Ending { time: fade_time, cause: :faded }
+  }
+}

@@ -1,0 +1,116 @@
+import ./beats { every_nth, time_of_beat }
+
+fn climb_by(beats: [F64], mode: Mode = :endless) -> Climb {
+  var climb = Climb(mode)
+  for number in beats { _ = climb.tap(time_of_beat(number)) }
+  climb
+}
+
+fn Climb.shifts(self) -> List<Shift> { @tally.steps.filter_map(scored => scored.step.shift) }
+
+fn Climb.faults(self) -> List<tally.Fault> { @tally.stumbles.map(stumble => stumble.fault) }
+
+test "a tap where every layer strikes scores once, and a second one there scores nothing" {
+  var climb = climb_by(every_nth(1, 0, 5))
+  expect climb.tally.score == 10 + 10 + 10 + 10 + 11 + 11
+  expect climb.tap(time_of_beat(6.0) - 20) == :stepped
+  expect climb.tap(time_of_beat(6.0) + 20) == :ignored
+  expect climb.tally.score == 62 + 11 and climb.tally.combo == 7
+}
+
+test "a drop is recognized from any beat, and carries the combo" {
+  stride = each(2, 3)
+  from = each(60..66)
+  climb = climb_by(every_nth(1, 0, from) + every_nth(stride, from + stride, from + 10 * stride))
+  expect climb.shifts() == [if stride == 2 { Shift.half } else { Shift.third }]
+  expect climb.tally.steps[from + 3].step.shift is not none
+  expect climb.tally.combo == from + 11 and climb.faults().is_empty()
+  expect climb.rhythm.pace(:followed, 30_000).is_near(400.0 / F64(stride), 1e-6)
+}
+
+test "a player can go back up to the layer that they left" {
+  climb = climb_by(every_nth(1, 0, 30) + every_nth(3, 33, 45) + every_nth(1, 46, 60))
+  expect climb.shifts() == [:third, :up] and climb.faults().is_empty()
+  expect climb.rhythm.pace(:followed, 30_000).is_near(400.0, 1e-6)
+}
+
+test "one tap that's added, moved or left out never shifts, and costs one foothold at most" {
+  at = each(8, 41, 110)
+  stray = F64(at) + F64(each(0..40)) / 20.0 - 0.99
+  others = every_nth(1, 0, at + 8)
+  without = others.filter(number => number != F64(at))
+  for beats in [others + [stray], without + [stray], without] {
+    climb = climb_by(beats.sorted_by(number => time_of_beat(number)))
+    expect climb.shifts().is_empty() and climb.rhythm == Rhythm {}
+    expect climb.tally.footing >= 5 and climb.tally.combo >= 6
+  }
+}
+
+test "a missed beat ends the combo once the next taps show that it wasn't a drop" {
+  var climb = climb_by(every_nth(1, 0, 20) + [22.0])
+  expect climb.tally.combo == 22
+  _ = climb.tap(time_of_beat(23.0))
+  expect climb.tally.combo == 1 and climb.faults() == [:broken_stride]
+}
+
+test "a stray tap in the middle of a drop starts its count again" {
+  beats = every_nth(1, 0, 100) + [102.0, 104.0, 104.5, 106.0, 108.0, 110.0]
+  expect climb_by(beats).shifts().is_empty()
+  expect climb_by(beats + [112.0]).shifts() == [:half]
+}
+
+test "a layer that's still too slow can't be dropped to" {
+  climb = climb_by([0.0, 3.0, 6.0, 9.0])
+  expect climb.shifts().is_empty() and climb.tally.footing == 3
+}
+
+test "taps in the count-in cost nothing" {
+  climb = climb_by([-3.0, -2.3, -1.0, -0.5, 0.0])
+  expect climb.tally.steps.size == 1 and climb.faults().is_empty()
+}
+
+test "a player who never taps falls after six silences, however the time is cut up" {
+  var climb = Climb(:sprint)
+  for time in 0..=1_000_000 by each(16, 5000, 1_000_000) { climb.advance(time) }
+  expect climb.ending == Ending { time: time_of_beat(18.0), cause: :fell }
+  expect climb.tally.stumbles.size == 6
+}
+
+test "nobody can stay on one layer for ever" {
+  climb = climb_by(every_nth(1, 0, 400))
+  expect climb.ending == Ending { time: 42_720, cause: :faded }
+  expect climb.tally.steps.size == 224 and climb.faults().is_empty()
+}
+
+test "a sprint ends after ninety seconds" {
+  beats =
+    every_nth(1, 0, 90) + every_nth(3, 93, 300) + every_nth(9, 309, 900) + every_nth(27, 921, 2600)
+  climb = climb_by(beats, mode: :sprint)
+  expect climb.ending == Ending { time: 90_000, cause: :summit }
+  expect climb.shifts() == [:third, :third, :third] and climb.faults().is_empty()
+  expect climb_by(beats).ending is none
+}
+
+test "staying fast earns more than dropping early" {
+  stayed = climb_by(every_nth(1, 0, 108))
+  dropped = climb_by(every_nth(1, 0, 36) + every_nth(2, 38, 108))
+  expect stayed.tally.score > 2 * dropped.tally.score
+}
+
+test "hammering away at any steady rate soon ends in a fall" {
+  var climb = Climb(:sprint)
+  for time in 0..30_000 by each(50, 83, 110, 140, 200, 270) { _ = climb.tap(time) }
+  expect climb.ending?.cause == :fell
+}
+
+test "any taps at all, even out of order, leave a sound record" (gaps: List<u8>, from: u8) {
+  var climb = climb_by(every_nth(1, 0, Int(from) / 2)), time = time_of_beat(F64(from / 2))
+  for gap in gaps {
+    time += 4 * Int(gap) - 60
+    _ = climb.tap(time)
+  }
+
+  steps = climb.tally.steps.map(scored => scored.step)
+  expect steps.all(step => step.late.abs() <= 130 and 40 <= step.pace <= 725)
+  for i in 1..steps.size { expect steps[i].time - steps[i - 1].time >= 80 }
+}
