@@ -1,0 +1,68 @@
+// The canvas, and the order that things are painted on it.
+import browser
+import ./climb { Climb }
+import ./colors { white }
+import ./game
+import ./stair
+import ./tower { Camera }
+
+const star_count = 110
+
+pub view Scene() {
+  <canvas
+    role="img"
+    aria-label="A spiral stair, with a step for each beat"
+    on.mount={await animate(element)}
+  ></canvas>
+}
+
+fn animate(canvas: HTMLCanvasElement) {
+  pen = canvas.get_context("2d") else return
+  loop {
+    _ = await Window.next_frame()
+    (width, height) = (F64(canvas.client_width), F64(canvas.client_height))
+    fit(canvas, pen, width, height)
+    camera = Camera.fitting(width, height, 0.5, game.now)
+    paint_stars(pen, width, height, game.now)
+    paint_tower(pen, camera, height, game.current)
+  }
+}
+
+// Clears the canvas, and gives it the screen's own pixels, up to twice the page's.
+fn fit(canvas: HTMLCanvasElement, pen: CanvasRenderingContext2D, width: F64, height: F64) {
+  density = min(window.device_pixel_ratio, 2.0)
+  (across, down) = ((width * density).to_int_clamped(), (height * density).to_int_clamped())
+  if canvas.width != across or canvas.height != down {
+    canvas.width = across
+    canvas.height = down
+  }
+
+  pen.set_transform(density, 0, 0, density, 0, 0)
+  pen.clear_rect(0, 0, width, height)
+  pen.line_cap = :round
+  pen.line_join = :round
+}
+
+// The stars sink as the stair rises. Irrational steps scatter them with no need for a table.
+fn paint_stars(pen: CanvasRenderingContext2D, width: F64, height: F64, now: Int) {
+  for star in 0..star_count {
+    n = F64(star)
+    nearness = (n * 0.381966).floor_mod(1.0)
+    x = (n * n * 0.754878).floor_mod(1.0)
+    y = (n * 0.569840 + F64(now) * (1.0 + 2.0 * nearness) / 300_000.0).floor_mod(1.0)
+    pen.fill_style = white.css(0.12 + 0.45 * nearness)
+    pen.fill_rect(x * width, y * height, 1.0 + nearness, 1.0 + nearness)
+  }
+}
+
+fn paint_tower(pen: CanvasRenderingContext2D, camera: Camera, height: F64, climb: Climb) {
+  slabs = tower.slabs(climb, camera.now)
+  for is_front in [false, true] {
+    if is_front { stair.paint_column(pen, camera, height) }
+    for slab in slabs {
+      if camera.is_in_front((slab.from + slab.until) / 2) == is_front {
+        stair.paint_slab(pen, camera, slab)
+      }
+    }
+  }
+}
