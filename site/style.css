@@ -34,3 +34,11 @@ canvas {
   width: 100%;
   height: 100%;
 }
+
+/* Quick taps mustn't zoom the page or select its words. */
+main.climbing {
+  touch-action: none;
+  -webkit-user-select: none;
+  user-select: none;
+  -webkit-tap-highlight-color: transparent;
+}

@@ -1,10 +1,88 @@
-import test_tabs { css, open_tab, wait }
+import test_tabs { BrowserTab, css, open_tab, role, wait }
+import ./beats { every_nth, time_of_beat }
+import ./player { Player }
 
 with test_tabs
 
 test "the page opens on a stair that has been climbed" {
   tab = open_tab("/")
   wait(100ms)
-  tread = tab.color_at(css("canvas"), 560.0, 432.0)
+  tread = tab.color_at(css("canvas"), 854.0, 432.0)
   expect tread.a == 255 and tread.r > 200
+}
+
+// Whether the lamps for every second beat and every third are on the line, in that order.
+fn lamps(tab: BrowserTab) -> List<Bool> {
+  // One of these places may be on the lamp's digit, which is dark.
+  [519.0, 574.0].map(
+    y => [930.0, 937.0, 944.0].any(x => tab.color_at(css("canvas"), x, y).b >= 240)
+  )
+}
+
+test "a slower layer's lamp crosses the line on each of its beats" {
+  var player = Player { tab: open_tab("/"), now: 24_000 }
+  for (number, lit) in [
+    (78.0, [true, true]),
+    (80.0, [true, false]),
+    (81.0, [false, true]),
+    (83.0, [false, false]),
+  ] {
+    player.wait_until(time_of_beat(number))
+    expect lamps(player.tab) == lit
+  }
+}
+
+test "taps on the beat add to the score and the combo" {
+  var player = Player.starting()
+  expect player.read(".advice") == "Tap on the beat in 5…"
+  expect player.read("[role=timer]") == "1:30"
+  player.tap_on(every_nth(1, 0, 6))
+  expect player.read(".score") == "73" and player.read(".combo") == "×1 combo 7"
+  expect player.read("[role=timer]") == "1:27" and player.footing() == 6
+}
+
+test "a drop to every second or third beat carries the combo across" {
+  (stride, words) = each((2, "2nd"), (3, "3rd"))
+  var player = Player.starting("Climb endlessly")
+  player.tap_on(every_nth(1, 0, 20) + every_nth(stride, 20 + stride, 20 + 2 * stride))
+  expect player.read(".advice") == "Hold every {words} beat for 1 more…"
+  player.tap_on([F64(20 + 3 * stride)])
+  expect player.read(".advice") == "Now on every {words} beat. Your combo carries over."
+  expect player.read(".combo") == "×2 combo 24" and player.footing() == 6
+}
+
+test "a stray tap costs the combo and a foothold" {
+  var player = Player.starting()
+  player.tap_on([0.0, 1.0, 1.27])
+  expect player.read(".advice") == "Off the beat." and player.footing() == 5
+  expect player.tab.name_of(css(".footing")) == "5 of 6 footholds"
+  player.tap_on([2.0])
+  expect player.read(".score") == "30" and player.read(".combo") == "×1 combo 1"
+}
+
+test "letters, arrows, the mouse and a finger all tap, and two at once score once" {
+  var player = Player.starting()
+  tab = player.tab
+  player.wait_until(0)
+  tab.press("j")
+  tab.press("f")
+  player.wait_until(time_of_beat(1.0))
+  tab.press("up")
+  player.wait_until(time_of_beat(2.0))
+  tab.click(css(".hud"))
+  player.wait_until(time_of_beat(3.0))
+  tab.tap(css(".hud"))
+  expect player.read(".score") == "40" and player.read(".combo") == "×1 combo 4"
+}
+
+test "a held key, a shortcut and a right click don't tap" {
+  var player = Player.starting()
+  player.wait_until(0)
+  player.tab.key_down("j")
+  player.wait_until(time_of_beat(1.0))
+  player.tab.key_repeat("j")
+  player.tab.press("ctrl+c")
+  player.tab.press("enter")
+  player.tab.right_click(css(".hud"))
+  expect player.read(".combo") == "×1 combo 1"
 }

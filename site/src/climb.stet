@@ -88,6 +88,16 @@ pub fn Climb.tap(edit self, time: Int) -> Outcome {
   @step_on(landing, time)
 }
 
+// The latest shift and its time, if that's after `since`.
+pub fn Climb.recent_shift(self, since: Int) -> (Shift, Int)? {
+  for scored in reverse @tally.steps {
+    if scored.step.time <= since { break }
+    if scored.step.shift is some(shift) { return (shift, scored.step.time) }
+  }
+
+  none
+}
+
 fn Climb.step_on(edit self, landing: Beat, time: Int) -> Outcome {
   proved require @tally.is_fresh(landing.time)
 

@@ -1,11 +1,13 @@
 // The colors of the stair and the spiral. A step's color tells its pace, from cool to hot.
+import ./layers { Shift }
 
 pub data Color { r: F64, g: F64, b: F64 }
 
 pub const night = Color { r: 13.0, g: 12.0, b: 36.0 }
 pub const white = Color { r: 255.0, g: 250.0, b: 240.0 }
 
-// These two match --half and --third in style.css.
+// These three match the colors of the same names in style.css.
+pub const hot = Color { r: 255.0, g: 109.0, b: 140.0 }
 pub const half = Color { r: 120.0, g: 200.0, b: 255.0 }
 pub const third = Color { r: 206.0, g: 156.0, b: 255.0 }
 
@@ -36,4 +38,12 @@ pub fn Color.toward(self, other: Color, share: F64) -> Color {
 
 pub fn Color.css(self, opacity: F64 = 1.0) -> Text {
   "rgb({@r.round()} {@g.round()} {@b.round()} / {opacity.to_fixed(2)})"
+}
+
+pub fn of_shift(shift: Shift) -> Color {
+  match shift {
+    :up => white
+    :half => half
+    :third => third
+  }
 }

@@ -1,12 +1,15 @@
 // The canvas, and the order that things are painted on it.
 import browser
+import ./arcades
 import ./climb { Climb }
+import ./climber
 import ./colors { white }
 import ./game
 import ./stair
 import ./tower { Camera }
 
 const star_count = 110
+const glide_time = 160.0
 
 pub view Scene() {
   <canvas
@@ -18,11 +21,17 @@ pub view Scene() {
 
 fn animate(canvas: HTMLCanvasElement) {
   pen = canvas.get_context("2d") else return
+  var aside = 1.0
+  var last_frame = await Window.next_frame()
   loop {
-    _ = await Window.next_frame()
+    frame = await Window.next_frame()
+    wanted = if game.phase == :title { 1.0 } else { 0.0 }
+    aside = wanted + (aside - wanted) * ((last_frame - frame) / glide_time).exp()
+    last_frame = frame
+
     (width, height) = (F64(canvas.client_width), F64(canvas.client_height))
     fit(canvas, pen, width, height)
-    camera = Camera.fitting(width, height, 0.5, game.now)
+    camera = Camera.fitting(width, height, aside, game.now)
     paint_stars(pen, width, height, game.now)
     paint_tower(pen, camera, height, game.current)
   }
@@ -58,11 +67,19 @@ fn paint_stars(pen: CanvasRenderingContext2D, width: F64, height: F64, now: Int)
 fn paint_tower(pen: CanvasRenderingContext2D, camera: Camera, height: F64, climb: Climb) {
   slabs = tower.slabs(climb, camera.now)
   for is_front in [false, true] {
-    if is_front { stair.paint_column(pen, camera, height) }
+    if is_front {
+      stair.paint_column(pen, camera, height)
+      arcades.paint_posts(pen, camera, climb.rhythm)
+    }
+
     for slab in slabs {
       if camera.is_in_front((slab.from + slab.until) / 2) == is_front {
         stair.paint_slab(pen, camera, slab)
       }
     }
   }
+
+  arcades.paint_arcades(pen, camera, climb.rhythm)
+  arcades.paint_targets(pen, camera, climb)
+  climber.paint(pen, camera, climb)
 }

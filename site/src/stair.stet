@@ -8,6 +8,7 @@ pub const inner_reach = 0.56
 const column_reach = 0.34
 const thickness = 0.055
 const flutes = 14
+const porch_color = Color { r: 112.0, g: 106.0, b: 176.0 }
 
 pub fn paint_column(pen: CanvasRenderingContext2D, camera: Camera, height: F64) {
   half_width = camera.radius * column_reach
@@ -34,7 +35,7 @@ pub fn paint_slab(pen: CanvasRenderingContext2D, camera: Camera, slab: Slab) {
   outer = times.map(time => camera.project(time, slab.from, 1.0))
   inner = times.map(time => camera.project(time, slab.from, inner_reach))
   color = heat(slab.pace)
-  if slab.is_taken {
+  if slab.kind != :untaken {
     paint_solid(pen, camera, slab, outer, inner)
   } else {
     outline(pen, outer + inner.reversed())
@@ -60,8 +61,8 @@ fn paint_solid(
   inner: [Point],
 ) {
   clarity = camera.clarity(slab.from)
-  flash = (1.0 - F64(camera.now - slab.from) / 320.0).clamp(0.0, 1.0)
-  color = heat(slab.pace).toward(white, 0.75 * flash).toward(night, 1.0 - clarity)
+  stone = if slab.kind == :porch { porch_color } else { heat(slab.pace) }
+  color = stone.toward(white, 0.75 * camera.flash(slab.from)).toward(night, 1.0 - clarity)
   pen.global_alpha = min(3.0 * clarity, 1.0)
 
   // The walls that face away are painted too, and the tread then covers them.

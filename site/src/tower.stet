@@ -4,7 +4,7 @@
 import math { tau }
 import ./climb { Climb }
 import ./pulse { minute }
-import ./rhythm { loudness_at }
+import ./rhythm { Rhythm, loudness_at }
 
 const turn_time = 7500.0
 pub const sight_ahead = 9500
@@ -12,6 +12,7 @@ pub const sight_behind = 11_000
 
 // A beat that went by untaken stays in sight for this long.
 const linger_time = 1500
+const porch_time = 8000
 
 // These are in units of the stair's radius.
 const rise_per_turn = 1.12
@@ -23,12 +24,20 @@ pub data Camera { x: F64, y: F64, radius: F64, now: Int }
 
 pub data Point { x: F64, y: F64, scale: F64 }
 
-// A step that hasn't been taken is only an outline.
-pub data Slab { from: Int, until: Int, pace: F64, is_taken: Bool, opacity: F64 }
+pub type Kind = porch | taken | untaken
+pub data Slab { from: Int, until: Int, pace: F64, kind: Kind, opacity: F64 = 1.0 }
 
-// `across` places the tower, from 0 at the window's left to 1 at its right.
-pub fn Camera.fitting(width: F64, height: F64, across: F64, now: Int) -> Camera {
-  Camera { x: width * across, y: height * 0.55, radius: min(width * 0.6, height * 0.43), now }
+// As `aside` goes from 0 to 1, the tower makes room for the title: to its left in a wide window,
+// and below in a tall one.
+pub fn Camera.fitting(width: F64, height: F64, aside: F64, now: Int) -> Camera {
+  (across, down) = if width > height {
+    (0.5 + 0.23 * aside, 0.55)
+  } else {
+    (0.5, 0.55 - 0.3 * aside)
+  }
+
+  radius = min(width * (0.6 - (if width > height { 0.33 } else { 0.1 }) * aside), height * 0.43)
+  Camera { x: width * across, y: height * down, radius, now }
 }
 
 pub fn Camera.angle(self, time: Int) -> F64 { tau * F64(time - @now) / turn_time }
@@ -47,25 +56,25 @@ pub fn Camera.project(self, time: Int, level: Int, reach: F64, lift: F64 = 0.0) 
 
 // Things dim as they go round the back, and vanish at the limits of sight.
 pub fn Camera.clarity(self, time: Int) -> F64 {
-  left = min(@now + sight_ahead - time, time - (@now - sight_behind))
-  (F64(left) / 3500.0).clamp(0.0, 1.0) * (0.72 + 0.28 * @angle(time).cos())
+  ahead = F64(@now + sight_ahead - time) / 3500.0
+  behind = F64(time - (@now - sight_behind)) / 9000.0
+  min(ahead, behind).clamp(0.0, 1.0) * (0.72 + 0.28 * @angle(time).cos())
+}
+
+// A beat lights up as it strikes, and this falls from 1 to 0 just afterward.
+pub fn Camera.flash(self, time: Int) -> F64 {
+  if time <= @now { max(1.0 - F64(@now - time) / 300.0, 0.0) } else { 0.0 }
 }
 
 // The steps in sight, from the lowest up.
 pub fn slabs(climb: Climb, now: Int) -> List<Slab> {
   steps = climb.tally.steps
   first = steps.partition_point(scored => scored.step.time < now - sight_behind)
-  var found = List<Slab>()
+  var found = porch(now)
   for scored in steps[first..] {
     (time, pace) = (scored.step.time, F64(scored.step.pace))
     if edit found.last() is some(previous) { previous.until = min(previous.until, time) }
-    found.push(Slab {
-      from: time,
-      until: time + beat_length(pace),
-      pace,
-      is_taken: true,
-      opacity: 1.0,
-    })
+    found.push(Slab { from: time, until: time + beat_length(pace), pace, kind: :taken })
   }
 
   untaken_from = max(steps.last().map(last => last.step.time + 1) else 0, now - linger_time)
@@ -77,9 +86,22 @@ pub fn slabs(climb: Climb, now: Int) -> List<Slab> {
       from: next.time,
       until: next.time + beat_length(pace),
       pace,
-      is_taken: false,
+      kind: :untaken,
       opacity,
     })
+  }
+
+  found
+}
+
+// The count-in's beats are already solid, so that the climber has something to walk up.
+fn porch(now: Int) -> List<Slab> {
+  opening = Rhythm {}
+  beats = opening.beats(:followed, -porch_time, 1)
+  var found = List<Slab>()
+  for i in 1..beats.size {
+    (from, until) = (beats[i - 1].time, beats[i].time)
+    if from >= now - sight_behind { found.push(Slab { from, until, pace: 0.0, kind: :porch }) }
   }
 
   found

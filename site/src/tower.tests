@@ -13,9 +13,9 @@ test "the present is at the front, and the future rises to the right" {
 test "the stair has a solid step for each tap, and an outline for each beat that's left" {
   var climb = Climb(:sprint)
   for number in [0.0, 1.0] { _ = climb.tap(time_of_beat(number) + 40) }
-  shown = slabs(climb, 700)
-  expect shown[..4].map(slab => (slab.from, slab.is_taken))
-    == [(0, true), (592, true), (1168, false), (1729, false)]
+  shown = slabs(climb, 700).filter(slab => slab.from >= 0)
+  expect shown[..4].map(slab => (slab.from, slab.kind))
+    == [(0, :taken), (592, :taken), (1168, :untaken), (1729, :untaken)]
   expect shown[0].until == 592
   expect shown.last()?.from == time_of_beat(21.0)
 }

@@ -1,0 +1,69 @@
+// The line of advice under the stair. It teaches the game as it's played.
+import ./climb { Climb }
+import ./layers { Shift }
+import ./tally { Fault }
+import ./trail { taps_to_shift }
+
+pub type Tone = plain | up | half | third | warning
+pub data Advice { text: Text, tone: Tone = :plain }
+
+const shift_shown_for = 2200
+const stumble_shown_for = 1200
+
+table tone_of(shift: Shift) -> Tone {
+  :up    => :up
+  :half  => :half
+  :third => :third
+}
+
+pub table spacing(shift: Shift) -> Str {
+  :up    => "the faster layer"
+  :half  => "every 2nd beat"
+  :third => "every 3rd beat"
+}
+
+table complaint(fault: Fault) -> Str {
+  :off_beat      => "Off the beat."
+  :broken_stride => "You broke your stride."
+  :silence       => "Keep tapping!"
+}
+
+table by_pace(pace: Int) -> Advice {
+  0..=149   => Advice { text: "Tap as each step reaches the line." }
+  150..=259 => Advice { text: "Faster steps earn more. Stay as long as you dare." }
+  260..=519 => Advice { text: "Tiring? Tap every 2nd or 3rd beat to drop." }
+  else      => Advice { text: "This layer is fading away. Drop now!", tone: :warning }
+}
+
+pub fn advice(climb: Climb, now: Int) -> Advice {
+  if now < 0 {
+    return Advice { text: "Tap on the beat in {beats_to_go(climb, now)}…" }
+  }
+
+  if climb.trail.attempt(climb.rhythm.ladder) is some(attempt) {
+    text = "Hold {spacing(attempt.shift)} for {taps_to_shift - attempt.taps} more…"
+    return Advice { text, tone: tone_of(attempt.shift) }
+  }
+
+  if climb.tally.stumbles.last() is some(stumble) and now - stumble.time < stumble_shown_for {
+    return Advice { text: complaint(stumble.fault), tone: :warning }
+  }
+
+  if climb.recent_shift(now - shift_shown_for) is some((shift, _)) {
+    return Advice {
+      text: "Now on {spacing(shift)}. Your combo carries over.",
+      tone: tone_of(shift),
+    }
+  }
+
+  by_pace(climb.rhythm.pace(:followed, now).round().to_int_clamped())
+}
+
+// The count-in's last beat is 1, and the first step comes on the beat after it.
+fn beats_to_go(climb: Climb, now: Int) -> Int { climb.rhythm.beats(:followed, now + 1, 1).size }
+
+// A time as minutes and seconds.
+pub fn clock_text(time: Int) -> Text {
+  seconds = max(time, 0) / 1000
+  "{seconds / 60}:{(seconds % 60).zero_pad(2)}"
+}

@@ -1,0 +1,52 @@
+// The figures and the advice that show over the stair during a climb.
+import ./coach
+import ./game
+import ./tally { full_footing, multiplier }
+
+pub view Hud() {
+  <div class="hud">
+    <Score/>
+    <div class="corner"><Timer/></div>
+    <Advice/>
+  </div>
+}
+
+view Score() {
+  live score = game.current.tally.score
+  live combo = game.current.tally.combo
+  live footing = game.current.tally.footing
+
+  <div class="tally">
+    <p class="score" aria-label="Score">{@score.with_commas()}</p>
+    <p class="combo"><b key={multiplier(@combo)}>"×{multiplier(@combo)}"</b> " combo {@combo}"</p>
+    <div class="footing" role="img" aria-label="{@footing} of {full_footing} footholds">
+      for foothold in 0..full_footing {
+        <i class.lost={foothold >= @footing} style.height="{8 + 3 * foothold}px"></i>
+      }
+      <span>"footing"</span>
+    </div>
+  </div>
+}
+
+view Timer() {
+  live elapsed = max(game.current.ending?.time else game.now, 0)
+
+  // A countdown rounds up, so that it reaches 0:00 only at the end.
+  live shown = if game.current.mode.length is some(length) {
+    length - @elapsed + 999
+  } else {
+    @elapsed
+  }
+
+  <p role="timer">{coach.clock_text(@shown)}</p>
+}
+
+view Advice() {
+  live advice = coach.advice(game.current, game.now)
+  live stumbles = game.current.tally.stumbles.size
+
+  if @stumbles > 0 { <div class="jolt" key={@stumbles}></div> }
+  if game.current.ending is none {
+    <p class="advice tone-{@advice.tone.name}">{@advice.text}</p>
+  }
+}

@@ -1,0 +1,31 @@
+// Helps a page test to play in time.
+import test_tabs { BrowserTab, css, open_tab, wait }
+import ./beats { time_of_beat }
+
+// `now` is the climb's time, as the test reckons it.
+pub data Player { tab: BrowserTab, now: Int = -2700 }
+
+// Opens the page and presses one of the title's buttons. Taps don't depend on frames, so a few will
+// do.
+pub fn Player.starting(button: Str = "Sprint for 90 seconds") -> Player {
+  tab = open_tab("/")
+  tab.set_frame_rate(4)
+  tab.click(button)
+  Player { tab }
+}
+
+pub fn Player.wait_until(edit self, time: Int) {
+  wait(Duration.from_ms(time - @now))
+  @now = time
+}
+
+pub fn Player.tap_on(edit self, beats: [F64], late: Int = 0) {
+  for number in beats {
+    @wait_until(time_of_beat(number) + late)
+    @tab.press("space")
+  }
+}
+
+pub fn Player.read(self, selector: Str) -> Text { @tab.texts(css(selector)).join(" | ") }
+
+pub fn Player.footing(self) -> Int { @tab.count(css(".footing i:not(.lost)")) }

@@ -1,0 +1,27 @@
+// The first screen.
+import ./game
+
+pub view Title() {
+  <section class="title">
+    <h1>"The Endless " <em>"Accelerating"</em> " Stair"</h1>
+    <p class="lead">"The beat never stops speeding up. Your finger will."</p>
+    <ol>
+      <li><b>"Tap on the beat"</b> " to climb. Use Space, any letter, or the screen."</li>
+      <li><b>"Stay fast"</b> " while you can, since faster steps earn more."</li>
+      <li>
+        <b>"Drop"</b>
+        " by tapping every "
+        <b class="half">"2nd"</b>
+        " or "
+        <b class="third">"3rd"</b>
+        " beat, four taps running. Your combo comes too."
+      </li>
+    </ol>
+    <div class="modes">
+      <button class="primary" autofocus on.click={game.start(:sprint)}>
+        "Sprint for 90 seconds"
+      </button>
+      <button on.click={game.start(:endless)}>"Climb endlessly"</button>
+    </div>
+  </section>
+}
