@@ -1,6 +1,6 @@
 @import "stet/look";
 
-@palette { color: #f5b85a; gray: cool }
+@palette { color: #f5b85a }
 
 :root {
   --night: #0d0c24;
@@ -17,6 +17,14 @@
 }
 
 main {
+  --background: var(--night);
+  --card: #17143c;
+  --popover: #1b1846;
+  --muted: #211d52;
+  --secondary: #2a2563;
+  --accent: #363080;
+  --border: var(--line);
+  --muted-foreground: var(--dim);
   position: fixed;
   inset: 0;
   overflow: hidden;
@@ -27,6 +35,8 @@ main {
     radial-gradient(90% 55% at 50% 112%, #4a2358, transparent),
     linear-gradient(#08071a, #15123a);
 }
+
+h1, h2, p { margin: 0; }
 
 canvas {
   position: absolute;

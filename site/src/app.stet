@@ -1,8 +1,12 @@
 // The page's screens, and the keys and touches that count as taps.
+import ./band
 import ./game
 import ./hud { Hud }
 import ./scene { Scene }
+import ./speaker { Speaker, WebSpeaker }
 import ./title { Title }
+
+with Speaker = WebSpeaker {}
 
 // Enter and Tab are left for the buttons, and keys with a modifier for the browser.
 fn press(event: KeyEvent) {

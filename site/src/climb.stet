@@ -131,7 +131,7 @@ fn Climb.stumble(edit self, stumble: Stumble) {
 }
 
 // How the climb will end if the player neither falls nor shifts.
-fn Climb.limit(self) -> Ending {
+pub fn Climb.limit(self) -> Ending {
   fade_time = @rhythm.fade_time()
   if @mode.length is some(length) and length <= fade_time {
     Ending { time: length, cause: :summit }

@@ -2,6 +2,7 @@
 import browser
 import ./climb { Climb, Mode }
 import ./ghost
+import ./speaker { Speaker }
 
 pub type Phase = title | climbing | results
 
@@ -19,14 +20,14 @@ pub var current = Climb(:endless)
 
 // The climb's time at the latest frame, and the browser's time when that was 0.
 pub var now = title_head_start
-var origin = window.performance.now() - F64(title_head_start)
+pub var origin = window.performance.now() - F64(title_head_start)
 
 fn set_clock(time: Int) {
   @now = time
   @origin = window.performance.now() - F64(time)
 }
 
-fn time_at(time_stamp: F64) -> Int { (time_stamp - @origin).round().to_int_clamped() }
+pub fn time_at(time_stamp: F64) -> Int { (time_stamp - @origin).round().to_int_clamped() }
 
 pub fn show_title() {
   @phase = :title
@@ -35,6 +36,7 @@ pub fn show_title() {
 }
 
 pub fn start(mode: Mode) {
+  Speaker.wake()
   @phase = :climbing
   @current = Climb(mode)
   set_clock(-count_in)

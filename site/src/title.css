@@ -19,8 +19,8 @@ h1 {
 h1 em {
   display: block;
   width: fit-content;
-  padding: 0 0.1em 0.14em 0;
-  margin-bottom: -0.12em;
+  padding: 0 0.1em 0.14em;
+  margin: 0 0 -0.12em -0.1em;
   color: transparent;
   background: linear-gradient(90deg, #3acdb4, var(--gold) 40%, #ff8c46 70%, #ff426c) text;
 }

@@ -4,7 +4,7 @@ import ./game
 pub view Title() {
   <section class="title">
     <h1>"The Endless " <em>"Accelerating"</em> " Stair"</h1>
-    <p class="lead">"The beat never stops speeding up. Your finger will."</p>
+    <p class="lead">"The beat never gives out. Your finger will."</p>
     <ol>
       <li><b>"Tap on the beat"</b> " to climb. Use Space, any letter, or the screen."</li>
       <li><b>"Stay fast"</b> " while you can, since faster steps earn more."</li>

@@ -1,0 +1,48 @@
+import test_tabs
+import ./beats { every_nth, time_of_beat }
+import ./player { Player }
+
+type Listener { latency: F64 = 0.0 }
+
+Listener is Speaker {
+  fn wake(edit self) {}
+  fn latency(edit self) -> F64 { @latency }
+  fn play(edit self, _note: Note, _origin: F64) {}
+}
+
+fn heard() -> List<Note> { Speaker.play.calls.map(call => call.args.note) }
+
+// The times of the drum that's `slower` times as slow as the opening layer.
+fn strikes(slower: F64) -> List<Int> {
+  heard()
+    .filter(note => note.pitch.is_near(140.0 * (F64(note.time) / 15_000.0).exp2() / slower, 0.01))
+    .map(note => note.time)
+}
+
+test "each layer's drum strikes once on each of its beats, right through a drop"
+    with test_tabs, Speaker = Listener {} {
+  var player = Player.starting()
+  player.tap_on(every_nth(1, 0, 10) + every_nth(2, 12, 20))
+  expect player.read(".combo") == "×1 combo 16"
+  expect strikes(1.0) == every_nth(1, -4, 20).map(time_of_beat)
+  expect strikes(2.0) == every_nth(2, -4, 20).map(time_of_beat)
+  expect heard().count(note => note.seconds == 1.3) == 3
+}
+
+test "the title is silent, and so is a climb that has ended" with test_tabs, Speaker = Listener {} {
+  tab = test_tabs.open_tab("/")
+  tab.set_frame_rate(2)
+  test_tabs.wait(2s)
+  expect heard().is_empty() and Speaker.wake.calls.is_empty()
+  tab.click("Climb endlessly")
+  test_tabs.wait(20s)
+  expect Speaker.wake.calls.size == 1
+  expect 8500 < (heard().map(note => note.time).max() else 0) < 10_500
+}
+
+test "slow headphones are given the drums that much sooner"
+    with test_tabs, Speaker = Listener { latency: 300.0 } {
+  var player = Player.starting()
+  player.wait_until(time_of_beat(2.0) - 350)
+  expect strikes(1.0).last() == time_of_beat(2.0)
+}
