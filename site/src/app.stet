@@ -2,6 +2,7 @@
 import ./band
 import ./game
 import ./hud { Hud }
+import ./pause { Pause }
 import ./scene { Scene }
 import ./speaker { Speaker, WebSpeaker }
 import ./title { Title }
@@ -10,6 +11,12 @@ with Speaker = WebSpeaker {}
 
 // Enter and Tab are left for the buttons, and keys with a modifier for the browser.
 fn press(event: KeyEvent) {
+  if event.key == "Escape" and game.phase == :climbing {
+    // Otherwise the same press would close the dialog that it opens.
+    event.prevent_default()
+    if not event.repeat { game.pause() }
+  }
+
   is_drum = event.key.char_count() == 1 or event.key.starts_with("Arrow")
   if game.phase != :climbing or not is_drum or event.ctrl or event.meta or event.alt { return }
   event.prevent_default()
@@ -26,8 +33,9 @@ view Page() {
     <Scene/>
     match game.phase {
       :title => <Title/>
-      :climbing => <Hud/>
+      :climbing | :paused => <Hud/>
       :results => <button on.click={game.show_title()}>"Back to the title"</button>
     }
+    if game.phase == :paused { <Pause/> }
   </main>
 }

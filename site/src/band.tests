@@ -40,6 +40,19 @@ test "the title is silent, and so is a climb that has ended" with test_tabs, Spe
   expect 8500 < (heard().map(note => note.time).max() else 0) < 10_500
 }
 
+test "a pause stops the drums, and the run-up plays them again"
+    with test_tabs, Speaker = Listener {} {
+  var player = Player.starting()
+  player.tap_on(every_nth(1, 0, 4))
+  player.tab.press("escape")
+  before = heard().size
+  test_tabs.wait(3s)
+  expect heard().size == before
+  player.tab.click("Resume")
+  test_tabs.wait(1500ms)
+  expect strikes(1.0) == (every_nth(1, -4, 4) + every_nth(1, 1, 3)).map(time_of_beat)
+}
+
 test "slow headphones are given the drums that much sooner"
     with test_tabs, Speaker = Listener { latency: 300.0 } {
   var player = Player.starting()

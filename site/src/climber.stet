@@ -4,6 +4,7 @@ import math { pi, tau }
 import ./arcades { paint_disk }
 import ./climb { Climb }
 import ./colors { Color, white }
+import ./rhythm { widest_window }
 import ./tower { Camera, Point, beat_length }
 
 const reach = 0.8
@@ -32,7 +33,9 @@ pub fn paint(pen: CanvasRenderingContext2D, camera: Camera, climb: Climb) {
 
 // The level that the feet are at, and how far through its latest stride the figure is, from 0 to 1.
 fn footwork(climb: Climb, now: Int) -> (Int, F64) {
-  last = climb.tally.steps.last()?.step else return (now, 0.3)
+  // In the run-up after a pause, the figure goes over steps that it has already taken.
+  last = climb.tally.steps.last_where(scored => scored.step.time <= now + widest_window)?.step
+    else return (now, 0.3)
   length = beat_length(F64(last.pace))
   stride = 1.0 - fresh(now - last.time - last.late, min(0.8 * F64(length), 260.0))
   level = last.time - (F64(length) * (1.0 - stride).powi(3)).to_int_clamped()
@@ -92,5 +95,7 @@ fn paint_ripple(pen: CanvasRenderingContext2D, camera: Camera, climb: Climb) {
   pen.stroke()
 }
 
-// Falls from 1 to 0 as something ages.
-fn fresh(age: Int, life: F64) -> F64 { (1.0 - F64(age) / life).clamp(0.0, 1.0) }
+// Falls from 1 to 0 as something ages. It may be a little early, since a tap may be.
+fn fresh(age: Int, life: F64) -> F64 {
+  if age < -widest_window { 0.0 } else { (1.0 - F64(age) / life).clamp(0.0, 1.0) }
+}

@@ -35,11 +35,13 @@ table by_pace(pace: Int) -> Advice {
   else      => Advice { text: "This layer is fading away. Drop now!", tone: :warning }
 }
 
-pub fn advice(climb: Climb, now: Int) -> Advice {
+// `now` is behind `reached` in the run-up after a pause.
+pub fn advice(climb: Climb, now: Int, reached: Int = Int.min_value()) -> Advice {
   if now < 0 {
     return Advice { text: "Tap on the beat in {beats_to_go(climb, now)}…" }
   }
 
+  if now < reached { return Advice { text: "Find the beat, and tap along…" } }
   if climb.trail.attempt(climb.rhythm.ladder) is some(attempt) {
     text = "Hold {spacing(attempt.shift)} for {taps_to_shift - attempt.taps} more…"
     return Advice { text, tone: tone_of(attempt.shift) }

@@ -2,15 +2,17 @@
 import browser
 import ./climb { Climb, Mode }
 import ./ghost
+import ./rhythm { widest_window }
 import ./speaker { Speaker }
 
-pub type Phase = title | climbing | results
+pub type Phase = title | climbing | paused | results
 
 // The title opens on a climb that's well under way, and starts another before that one grows large.
 const title_head_start = 24_000
 const title_length = 600_000
 
 const count_in = 2700
+const run_up = 2000
 
 // The pause between a climb's end and its results, which also soaks up the last few taps.
 const curtain_time = 1500
@@ -21,6 +23,9 @@ pub var current = Climb(:endless)
 // The climb's time at the latest frame, and the browser's time when that was 0.
 pub var now = title_head_start
 pub var origin = window.performance.now() - F64(title_head_start)
+
+// The furthest that the climb has got. After a pause the clock is wound back, and runs up to this.
+pub var reached = 0
 
 fn set_clock(time: Int) {
   @now = time
@@ -39,12 +44,43 @@ pub fn start(mode: Mode) {
   Speaker.wake()
   @phase = :climbing
   @current = Climb(mode)
+  @reached = -count_in
   set_clock(-count_in)
+}
+
+pub fn pause() {
+  if @phase != :climbing or @current.ending is not none { return }
+
+  // The latest frame may be well behind the clock.
+  climb_on(time_at(window.performance.now()))
+  if @current.ending is none { @phase = :paused }
+}
+
+pub fn resume() {
+  if @phase != :paused { return }
+  Speaker.wake()
+  @phase = :climbing
+  set_clock(max(@reached - run_up, -count_in))
+}
+
+pub fn stop() {
+  @current.stop(@reached)
+  @phase = :results
 }
 
 // A tap is timed by when it happened, since its handler may run a frame later.
 pub fn tap(time_stamp: F64) {
-  if @phase == :climbing { _ = @current.tap(time_at(time_stamp)) }
+  time = time_at(time_stamp)
+  is_running_up = time < @reached - widest_window and @now < @reached
+  if @phase == :climbing and not is_running_up { _ = @current.tap(time) }
+}
+
+// Keys can't reach a page that's hidden or has lost the focus, so the climb waits.
+task pause_when_away {
+  loop {
+    await Window.wait_for(["blur", "visibilitychange"])
+    pause()
+  }
 }
 
 task keep_time {
@@ -53,7 +89,7 @@ task keep_time {
     match @phase {
       :title => haunt(time)
       :climbing => climb_on(time)
-      :results => {}
+      :paused | :results => {}
     }
   }
 }
@@ -66,6 +102,7 @@ fn haunt(time: Int) {
 
 fn climb_on(time: Int) {
   @now = time
+  @reached = max(@reached, time)
   @current.advance(time)
   if @current.ending is some(ending) and time > ending.time + curtain_time { @phase = :results }
 }

@@ -1,4 +1,5 @@
 // The figures and the advice that show over the stair during a climb.
+import icons { Icon }
 import ./coach
 import ./game
 import ./tally { full_footing, multiplier }
@@ -6,7 +7,13 @@ import ./tally { full_footing, multiplier }
 pub view Hud() {
   <div class="hud">
     <Score/>
-    <div class="corner"><Timer/></div>
+    // A press on a button isn't also a step.
+    <div class="corner" on.pointerdown={event.stop_propagation()}>
+      <Timer/>
+      <button class="icon ghost" aria-label="Pause" title="Pause (Esc)" on.click={game.pause()}>
+        <Icon name={icons.pause}/>
+      </button>
+    </div>
     <Advice/>
   </div>
 }
@@ -29,7 +36,7 @@ view Score() {
 }
 
 view Timer() {
-  live elapsed = max(game.current.ending?.time else game.now, 0)
+  live elapsed = max(game.current.ending?.time else game.reached, 0)
 
   // A countdown rounds up, so that it reaches 0:00 only at the end.
   live shown = if game.current.mode.length is some(length) {
@@ -42,11 +49,11 @@ view Timer() {
 }
 
 view Advice() {
-  live advice = coach.advice(game.current, game.now)
+  live advice = coach.advice(game.current, game.now, game.reached)
   live stumbles = game.current.tally.stumbles.size
 
   if @stumbles > 0 { <div class="jolt" key={@stumbles}></div> }
-  if game.current.ending is none {
+  if game.phase == :climbing and game.current.ending is none {
     <p class="advice tone-{@advice.tone.name}">{@advice.text}</p>
   }
 }
