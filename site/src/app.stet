@@ -3,6 +3,7 @@ import ./band
 import ./game
 import ./hud { Hud }
 import ./pause { Pause }
+import ./results { Results }
 import ./scene { Scene }
 import ./speaker { Speaker, WebSpeaker }
 import ./title { Title }
@@ -30,11 +31,13 @@ view Page() {
     on.keydown={press(event)}
     on.pointerdown={if event.button == 0 { game.tap(event.time_stamp) }}
   >
-    <Scene/>
+    if game.phase != :results { <Scene/> }
     match game.phase {
       :title => <Title/>
       :climbing | :paused => <Hud/>
-      :results => <button on.click={game.show_title()}>"Back to the title"</button>
+      :results => if game.current.ending is some(ending) {
+        <Results climb={game.current} ending={ending}/>
+      }
     }
     if game.phase == :paused { <Pause/> }
   </main>

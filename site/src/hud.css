@@ -22,6 +22,12 @@
 .corner { position: absolute; top: var(--edge); right: var(--edge); display: flex; align-items: center; gap: 0.4rem; }
 .corner p { margin-right: 0.4rem; font-size: 1.6rem; line-height: 1; }
 
+.progress { position: absolute; right: var(--edge); bottom: var(--edge); width: min(20vw, 36vh); }
+
+@media (max-aspect-ratio: 1) {
+  .progress { top: 4rem; bottom: auto; width: 24vw; }
+}
+
 .advice {
   position: absolute;
   bottom: max(var(--edge), 5vh);

@@ -2,6 +2,8 @@
 import icons { Icon }
 import ./coach
 import ./game
+import ./pulse { doubling_time }
+import ./spiral { Spiral }
 import ./tally { full_footing, multiplier }
 
 pub view Hud() {
@@ -14,6 +16,7 @@ pub view Hud() {
         <Icon name={icons.pause}/>
       </button>
     </div>
+    <Progress/>
     <Advice/>
   </div>
 }
@@ -46,6 +49,17 @@ view Timer() {
   }
 
   <p role="timer">{coach.clock_text(@shown)}</p>
+}
+
+// The spiral so far. A sprint's has room up to the summit, and an endless one grows a turn at a
+// time.
+view Progress() {
+  live steps = game.current.tally.steps
+  live stumbles = game.current.tally.stumbles
+  live until =
+    game.current.mode.length else (max(game.reached, 0) / doubling_time + 2) * doubling_time
+
+  <div class="progress"><Spiral steps={@steps} stumbles={@stumbles} until={@until}/></div>
 }
 
 view Advice() {

@@ -21,7 +21,7 @@ pub view Scene() {
 
 fn animate(canvas: HTMLCanvasElement) {
   pen = canvas.get_context("2d") else return
-  var aside = 1.0
+  var aside = if game.phase == :title { 1.0 } else { 0.0 }
   var last_frame = await Window.next_frame()
   loop {
     frame = await Window.next_frame()

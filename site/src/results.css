@@ -1,0 +1,43 @@
+.results {
+  position: absolute;
+  inset: 0;
+  display: grid;
+  grid-template-columns: minmax(0, min(100vh - 8rem, 52rem)) minmax(20rem, 27rem);
+  place-content: safe center;
+  align-items: center;
+  gap: 1rem clamp(1.5rem, 4vw, 4rem);
+  padding: 1.5rem;
+  overflow-y: auto;
+  animation: appear 0.5s ease-out;
+}
+
+figure { margin: 0; }
+figcaption { max-width: 30rem; margin: 0.5rem auto 0; color: var(--dim); font-size: 0.85rem; text-align: center; }
+figure :global(.zoomable-frame) { background: none; }
+
+.report { display: grid; grid-template-columns: minmax(0, 1fr); gap: 1.1rem; }
+.kicker { margin-bottom: 0.3rem; color: var(--dim); font-size: 0.8rem; letter-spacing: 0.12em; text-transform: uppercase; }
+h1 { font-size: 2.1rem; font-weight: 400; line-height: 1.1; outline: none; }
+
+.total { color: var(--dim); font-size: 1.1rem; }
+.total b { color: var(--gold); font: 4rem/1 var(--font-heading); font-variant-numeric: lining-nums; }
+
+dl { display: flex; justify-content: space-between; gap: 0.75rem; margin: 0; }
+dt { color: var(--dim); font-size: 0.8rem; font-weight: 400; }
+dd { margin: 0; font-size: 1.5rem; }
+
+.row button { flex: 1; min-height: 2.8rem; font-size: 1rem; }
+.aside { color: var(--dim); }
+.flights { max-height: 15.5rem; }
+
+@keyframes appear { from { opacity: 0; } }
+
+@media (max-aspect-ratio: 1), (max-width: 600px) {
+  .results { grid-template-columns: minmax(0, 30rem); padding: 1rem 1.25rem 2rem; }
+  h1 { font-size: 1.7rem; }
+  .total b { font-size: 3rem; }
+}
+
+@media (max-height: 480px) {
+  .results { align-items: start; }
+}

@@ -1,0 +1,97 @@
+// The screen at the end of a climb.
+import fields
+import extra/data_table
+import extra/zoomable { Zoomable }
+import ./climb { Cause, Climb, Ending }
+import ./coach
+import ./game
+import ./layers { Shift }
+import ./spiral { Spiral }
+import ./summary
+
+table headline(cause: Cause) -> Str {
+  :summit  => "You reached the summit"
+  :fell    => "You lost your footing"
+  :faded   => "Your layer faded away"
+  :stopped => "You stepped off"
+}
+
+table flight_name(began: Shift?) -> Str {
+  none         => "The opening beat"
+  some(:up)    => "Up a layer"
+  some(:half)  => "Every 2nd beat"
+  some(:third) => "Every 3rd beat"
+}
+
+data FlightRow { number: Int, flight: Text, pace: Text, steps: Int, points: Text }
+FlightRow is fields.Fields
+
+const flight_columns = [
+  data_table.column("flight", "Flight", sortable: false),
+  data_table.column("pace", "Beats a minute", sortable: false, numeric: true),
+  data_table.column("steps", "Steps", sortable: false, numeric: true),
+  data_table.column("points", "Points", sortable: false, numeric: true),
+]
+
+pub view Results(climb: Climb, ending: Ending) {
+  tally = climb.tally
+
+  <section class="results">
+    <figure>
+      <Zoomable label="Your climb">
+        <Spiral steps={tally.steps} stumbles={tally.stumbles} until={ending.time}/>
+      </Zoomable>
+      <figcaption>
+        "A tile for each step, and a turn for each doubling of the beat. "
+        "Hotter is faster. Discs are shifts, and crosses are stumbles."
+      </figcaption>
+    </figure>
+    <div class="report">
+      <div>
+        <p class="kicker">"{climb.mode.title} · {coach.clock_text(ending.time)}"</p>
+
+        // The focus goes here and not to a button, which a last tap on Space would press.
+        <h1 tabindex="-1" autofocus>{headline(ending.cause)}</h1>
+      </div>
+      <p class="total"><b>{tally.score.with_commas()}</b> " points"</p>
+      <dl>
+        <div><dt>"Steps"</dt><dd>{tally.steps.size.with_commas()}</dd></div>
+        <div><dt>"Best combo"</dt><dd>{tally.best_combo.with_commas()}</dd></div>
+        <div><dt>"Drops"</dt><dd>{summary.drops(tally.steps)}</dd></div>
+        <div><dt>"Top pace"</dt><dd>{summary.top_pace(tally.steps)}</dd></div>
+      </dl>
+      <div class="row">
+        <button class="primary" on.click={game.start(climb.mode)}>"Climb again"</button>
+        <button on.click={game.show_title()}>"Back to the title"</button>
+      </div>
+      if tally.steps.is_empty() {
+        <p class="aside">
+          "You took no steps. Press Space, or tap the screen, as each step reaches the line."
+        </p>
+      } else {
+        <p class="aside">{summary.marvel(ending.time)}</p>
+        <Flights climb={climb}/>
+      }
+    </div>
+  </section>
+}
+
+view Flights(climb: Climb) {
+  live rows = rows_of(summary.flights(climb.tally.steps))
+  live table = data_table.table(@rows, row => "{row.number}", flight_columns, is_paged: false)
+
+  <data_table.Table table={@table} label="Flights" cards={false} class="flights"/>
+}
+
+fn rows_of(flights: [summary.Flight]) -> List<FlightRow> {
+  List.filled_by(flights.size, number => {
+    flight = flights[number]
+    FlightRow {
+      number,
+      flight: flight_name(flight.began),
+      pace: "{flight.first_pace} → {flight.last_pace}",
+      steps: flight.steps,
+      points: flight.points.with_commas(),
+    }
+  })
+}

@@ -1,0 +1,53 @@
+import test_tabs { css, role, wait }
+import ./beats { every_nth }
+import ./player { Player }
+
+with test_tabs
+
+test "the results add up the climb, and the spiral has every step, shift and stumble" {
+  var player = Player.starting("Climb endlessly")
+  tab = player.tab
+
+  // Each beat adds 2.77 to the opening layer's pace, so beat 12 is at 133, and beat 21 at 158.
+  player.tap_on([0.0, 1.0, 1.27] + every_nth(1, 2, 12) + every_nth(3, 15, 27))
+  expect tab.count(css(".progress .tile")) == 18
+  tab.press("escape")
+  tab.click("End the climb")
+  expect player.read("h1") == "You stepped off" and player.read(".kicker") == "Endless · 0:12"
+  expect player.read(".total") == "190 points"
+  expect player.read("dd") == "18 | 16 | 1 | 150"
+  expect tab.texts(css("tbody tr:has(td + td)"))
+    == ["The opening beat 100 → 150 15 175", "Every 3rd beat 53 → 58 3 15"]
+  expect player.read(".aside") == "The drum that you set out on had reached 175 beats a minute."
+
+  expect tab.count(css(".tile")) == 18 and tab.count(css(".stumble")) == 1
+  expect player.read(".landing") == "3"
+
+  // Beat 21 is 9,930 ms in, which is 238.32° round at a radius of 39.24.
+  expect tab.attribute(css(".landing"), "transform") == "translate(-33.39 20.61)"
+}
+
+test "a player who falls while still tapping sees the results, and can climb again" {
+  var player = Player.starting()
+  player.wait_until(11_000)
+  player.tab.press("space")
+  player.tab.press("space")
+  expect player.read("h1") == "You lost your footing" and player.read(".total") == "0 points"
+  expect player.tab.has_text(css(".aside"), "You took no steps.")
+  expect player.tab.count(css(".stumble")) == 6
+
+  player.tab.click("Climb again")
+  player.now = -2700
+  player.tap_on([0.0])
+  expect player.read(".score") == "10" and player.read("[role=timer]") == "1:30"
+}
+
+test "ending a climb in its count-in leads back to the title" {
+  player = Player.starting()
+  player.tab.click("Pause")
+  player.tab.click("End the climb")
+  expect player.read(".kicker") == "Sprint · 0:00"
+  player.tab.click("Back to the title")
+  wait(1s)
+  expect player.tab.is_visible(role(:button, "Climb endlessly"))
+}
