@@ -2,6 +2,7 @@
 import icons { Icon }
 import ./coach
 import ./game
+import ./mixer { Mixer }
 import ./pulse { doubling_time }
 import ./spiral { Spiral }
 import ./tally { full_footing, multiplier }
@@ -16,6 +17,7 @@ pub view Hud() {
         <Icon name={icons.pause}/>
       </button>
     </div>
+    <Mixer/>
     <Progress/>
     <Advice/>
   </div>
