@@ -86,3 +86,21 @@ test "a held key, a shortcut and a right click don't tap" {
   player.tab.right_click(css(".hud"))
   expect player.read(".combo") == "×1 combo 1"
 }
+
+test "the ghost climbs to the summit whatever the watcher taps, and then hands over" {
+  set_time_limit(120s)
+  var player = Player.starting("Watch and listen")
+  player.tap_on([0.0, 0.3, 1.27])
+  player.wait_until(time_of_beat(3.0) - 20)
+  expect player.read(".combo") == "×1 combo 3" and player.footing() == 6
+
+  player.tab.set_frame_rate(1)
+  player.wait_until(93_000)
+  expect player.read("h1") == "The ghost's climb" and player.read(".kicker") == "Sprint · 1:30"
+  expect player.read(".landing") == "3 | 2 | 2 | 3" and player.tab.count(css(".stumble")) == 0
+
+  player.tab.click("Your turn")
+  player.now = -2700
+  player.tap_on([1.0])
+  expect player.read(".combo") == "×1 combo 1"
+}

@@ -19,6 +19,7 @@ const curtain_time = 1500
 
 pub var phase = Phase.title
 pub var current = Climb(:endless)
+pub var is_watching = false
 
 // The climb's time at the latest frame, and the browser's time when that was 0.
 pub var now = title_head_start
@@ -40,10 +41,12 @@ pub fn show_title() {
   set_clock(title_head_start)
 }
 
-pub fn start(mode: Mode) {
+// While the player is watching, the ghost makes the taps.
+pub fn start(mode: Mode, is_watching: Bool = false) {
   Speaker.wake()
   @phase = :climbing
   @current = Climb(mode)
+  @is_watching = is_watching
   @reached = -count_in
   set_clock(-count_in)
 }
@@ -72,7 +75,7 @@ pub fn stop() {
 pub fn tap(time_stamp: F64) {
   time = time_at(time_stamp)
   is_running_up = time < @reached - widest_window and @now < @reached
-  if @phase == :climbing and not is_running_up { _ = @current.tap(time) }
+  if @phase == :climbing and not @is_watching and not is_running_up { _ = @current.tap(time) }
 }
 
 // Keys can't reach a page that's hidden or has lost the focus, so the climb waits.
@@ -103,6 +106,6 @@ fn haunt(time: Int) {
 fn climb_on(time: Int) {
   @now = time
   @reached = max(@reached, time)
-  @current.advance(time)
+  if @is_watching { ghost.play(edit @current, time) } else { @current.advance(time) }
   if @current.ending is some(ending) and time > ending.time + curtain_time { @phase = :results }
 }

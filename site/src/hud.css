@@ -22,10 +22,26 @@
 .corner { position: absolute; top: var(--edge); right: var(--edge); display: flex; align-items: center; gap: 0.4rem; }
 .corner p { margin-right: 0.4rem; font-size: 1.6rem; line-height: 1; }
 
+.watching {
+  position: absolute;
+  top: var(--edge);
+  left: 50%;
+  display: flex;
+  align-items: center;
+  gap: 0.8rem;
+  width: max-content;
+  padding: 0.4rem 0.4rem 0.4rem 1rem;
+  border: 1px solid var(--line);
+  border-radius: 0.7rem;
+  background: rgb(13 12 36 / 0.9);
+  translate: -50%;
+}
+
 .progress { position: absolute; right: var(--edge); bottom: var(--edge); width: min(20vw, 36vh); }
 
 @media (max-aspect-ratio: 1) {
   .progress { top: 4rem; bottom: auto; width: 24vw; }
+  .watching { top: max(10rem, 24vw + 4.5rem); }
 }
 
 .advice {

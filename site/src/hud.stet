@@ -17,6 +17,12 @@ pub view Hud() {
         <Icon name={icons.pause}/>
       </button>
     </div>
+    if game.is_watching {
+      <p class="watching">
+        "A ghost is climbing. "
+        <button class="primary" on.click={game.start(:sprint)}>"Your turn"</button>
+      </p>
+    }
     <Mixer/>
     <Progress/>
     <Advice/>

@@ -51,7 +51,9 @@ pub view Results(climb: Climb, ending: Ending) {
         <p class="kicker">"{climb.mode.title} · {coach.clock_text(ending.time)}"</p>
 
         // The focus goes here and not to a button, which a last tap on Space would press.
-        <h1 tabindex="-1" autofocus>{headline(ending.cause)}</h1>
+        <h1 tabindex="-1" autofocus>
+          if game.is_watching { "The ghost's climb" } else { {headline(ending.cause)} }
+        </h1>
       </div>
       <p class="total"><b>{tally.score.with_commas()}</b> " points"</p>
       <dl>
@@ -61,7 +63,9 @@ pub view Results(climb: Climb, ending: Ending) {
         <div><dt>"Top pace"</dt><dd>{summary.top_pace(tally.steps)}</dd></div>
       </dl>
       <div class="row">
-        <button class="primary" on.click={game.start(climb.mode)}>"Climb again"</button>
+        <button class="primary" on.click={game.start(climb.mode)}>
+          if game.is_watching { "Your turn" } else { "Climb again" }
+        </button>
         <button on.click={game.show_title()}>"Back to the title"</button>
       </div>
       if tally.steps.is_empty() {

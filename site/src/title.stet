@@ -1,4 +1,5 @@
 // The first screen.
+import icons { Icon }
 import ./game
 
 pub view Title() {
@@ -22,6 +23,11 @@ pub view Title() {
         "Sprint for 90 seconds"
       </button>
       <button on.click={game.start(:endless)}>"Climb endlessly"</button>
+    </div>
+    <div class="row extras">
+      <button class="ghost" on.click={game.start(:sprint, is_watching: true)}>
+        <Icon name={icons.ear}/>"Watch and listen"
+      </button>
     </div>
   </section>
 }
