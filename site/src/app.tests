@@ -99,8 +99,9 @@ test "the ghost climbs to the summit whatever the watcher taps, and then hands o
   expect player.read("h1") == "The ghost's climb" and player.read(".kicker") == "Sprint · 1:30"
   expect player.read(".landing") == "3 | 2 | 2 | 3" and player.tab.count(css(".stumble")) == 0
 
-  player.tab.click("Your turn")
-  player.now = -2700
+  expect player.tab.stored(:local, "stair.bests") is none
+
+  player.start_again("Your turn")
   player.tap_on([1.0])
   expect player.read(".combo") == "×1 combo 1"
 }

@@ -3,6 +3,7 @@
 import browser
 import ./game
 import ./notes { Note }
+import ./saved
 import ./speaker { Speaker }
 
 // The drums are handed over this far ahead, so that a busy page doesn't make them stumble.
@@ -14,6 +15,7 @@ live cause = game.current.ending?.cause
 live is_heard = game.phase == :climbing
 
 fn play(notes: [Note]) {
+  if saved.is_muted { return }
   for note in notes { Speaker.play(note, game.origin) }
 }
 

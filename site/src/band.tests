@@ -53,6 +53,20 @@ test "a pause stops the drums, and the run-up plays them again"
   expect strikes(1.0) == (every_nth(1, -4, 4) + every_nth(1, 1, 3)).map(time_of_beat)
 }
 
+test "the sound can be turned off in mid-climb, and stays off after a reload"
+    with test_tabs, Speaker = Listener {} {
+  var player = Player.starting()
+  player.tap_on([0.0])
+  player.wait_until(time_of_beat(0.5))
+  player.tab.click("Turn the sound off")
+  before = heard().size
+  player.tap_on([1.0, 2.0])
+  expect before > 0 and heard().size == before
+  expect player.read(".combo") == "×1 combo 3"
+  player.tab.reload()
+  expect player.tab.is_visible("Turn the sound on")
+}
+
 test "slow headphones are given the drums that much sooner"
     with test_tabs, Speaker = Listener { latency: 300.0 } {
   var player = Player.starting()

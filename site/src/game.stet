@@ -3,6 +3,7 @@ import browser
 import ./climb { Climb, Mode }
 import ./ghost
 import ./rhythm { widest_window }
+import ./saved
 import ./speaker { Speaker }
 
 pub type Phase = title | climbing | paused | results
@@ -19,7 +20,13 @@ const curtain_time = 1500
 
 pub var phase = Phase.title
 pub var current = Climb(:endless)
-pub var is_watching = false
+
+// While the player is watching, the ghost makes the taps.
+pub var is_watching = true
+
+// These are as they were when the climb began. Taps are judged by a clock that's `delay` behind.
+pub var delay = 0
+pub var score_to_beat = 0
 
 // The climb's time at the latest frame, and the browser's time when that was 0.
 pub var now = title_head_start
@@ -36,17 +43,19 @@ fn set_clock(time: Int) {
 pub fn time_at(time_stamp: F64) -> Int { (time_stamp - @origin).round().to_int_clamped() }
 
 pub fn show_title() {
+  @is_watching = true
   @phase = :title
   @current = Climb(:endless)
   set_clock(title_head_start)
 }
 
-// While the player is watching, the ghost makes the taps.
 pub fn start(mode: Mode, is_watching: Bool = false) {
   Speaker.wake()
   @phase = :climbing
   @current = Climb(mode)
   @is_watching = is_watching
+  @delay = if is_watching { 0 } else { saved.delay }
+  @score_to_beat = saved.best(mode)
   @reached = -count_in
   set_clock(-count_in)
 }
@@ -57,6 +66,9 @@ pub fn pause() {
   // The latest frame may be well behind the clock.
   climb_on(time_at(window.performance.now()))
   if @current.ending is none { @phase = :paused }
+
+  // The player may never come back to this climb.
+  keep_score()
 }
 
 pub fn resume() {
@@ -67,15 +79,27 @@ pub fn resume() {
 }
 
 pub fn stop() {
-  @current.stop(@reached)
+  @current.stop(@reached - @delay)
   @phase = :results
+}
+
+fn keep_score() {
+  if not @is_watching { saved.offer_score(@current.mode, @current.tally.score) }
+}
+
+task keep_final_score {
+  run while @current.ending is not none
+
+  keep_score()
 }
 
 // A tap is timed by when it happened, since its handler may run a frame later.
 pub fn tap(time_stamp: F64) {
   time = time_at(time_stamp)
   is_running_up = time < @reached - widest_window and @now < @reached
-  if @phase == :climbing and not @is_watching and not is_running_up { _ = @current.tap(time) }
+  if @phase == :climbing and not @is_watching and not is_running_up {
+    _ = @current.tap(time - @delay)
+  }
 }
 
 // Keys can't reach a page that's hidden or has lost the focus, so the climb waits.
@@ -106,6 +130,6 @@ fn haunt(time: Int) {
 fn climb_on(time: Int) {
   @now = time
   @reached = max(@reached, time)
-  if @is_watching { ghost.play(edit @current, time) } else { @current.advance(time) }
+  if @is_watching { ghost.play(edit @current, time) } else { @current.advance(time - @delay) }
   if @current.ending is some(ending) and time > ending.time + curtain_time { @phase = :results }
 }

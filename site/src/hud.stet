@@ -4,6 +4,7 @@ import ./coach
 import ./game
 import ./mixer { Mixer }
 import ./pulse { doubling_time }
+import ./settings { SoundButton }
 import ./spiral { Spiral }
 import ./tally { full_footing, multiplier }
 
@@ -13,6 +14,7 @@ pub view Hud() {
     // A press on a button isn't also a step.
     <div class="corner" on.pointerdown={event.stop_propagation()}>
       <Timer/>
+      <SoundButton/>
       <button class="icon ghost" aria-label="Pause" title="Pause (Esc)" on.click={game.pause()}>
         <Icon name={icons.pause}/>
       </button>

@@ -11,7 +11,9 @@ pub view Pause() {
       }
       <div class="row">
         <button class="primary" autofocus on.click={game.resume()}>"Resume"</button>
-        <button on.click={game.start(game.current.mode, is_watching: game.is_watching)}>"Start over"</button>
+        <button on.click={game.start(game.current.mode, is_watching: game.is_watching)}>
+          "Start over"
+        </button>
         <button on.click={game.stop()}>"End the climb"</button>
       </div>
     </div>

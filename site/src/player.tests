@@ -26,6 +26,16 @@ pub fn Player.tap_on(edit self, beats: [F64], late: Int = 0) {
   }
 }
 
+pub fn Player.step_off(self) {
+  @tab.press("escape")
+  @tab.click("End the climb")
+}
+
+pub fn Player.start_again(edit self, button: Str = "Climb again") {
+  @tab.click(button)
+  @now = -2700
+}
+
 pub fn Player.read(self, selector: Str) -> Text { @tab.texts(css(selector)).join(" | ") }
 
 pub fn Player.footing(self) -> Int { @tab.count(css(".footing i:not(.lost)")) }

@@ -6,6 +6,7 @@ import ./climb { Cause, Climb, Ending }
 import ./coach
 import ./game
 import ./layers { Shift }
+import ./settings { TimingOffer }
 import ./spiral { Spiral }
 import ./summary
 
@@ -55,7 +56,12 @@ pub view Results(climb: Climb, ending: Ending) {
           if game.is_watching { "The ghost's climb" } else { {headline(ending.cause)} }
         </h1>
       </div>
-      <p class="total"><b>{tally.score.with_commas()}</b> " points"</p>
+      <div class="scores">
+        <p class="total"><b>{tally.score.with_commas()}</b> " points"</p>
+        if not game.is_watching {
+          <Record score={tally.score} to_beat={game.score_to_beat}/>
+        }
+      </div>
       <dl>
         <div><dt>"Steps"</dt><dd>{tally.steps.size.with_commas()}</dd></div>
         <div><dt>"Best combo"</dt><dd>{tally.best_combo.with_commas()}</dd></div>
@@ -74,10 +80,19 @@ pub view Results(climb: Climb, ending: Ending) {
         </p>
       } else {
         <p class="aside">{summary.marvel(ending.time)}</p>
+        <TimingOffer steps={tally.steps.size} lateness={tally.lateness()} delay={game.delay}/>
         <Flights climb={climb}/>
       }
     </div>
   </section>
+}
+
+view Record(score: Int, to_beat: Int) {
+  if score > to_beat {
+    <p class="record new">"A new best"</p>
+  } else if to_beat > 0 {
+    <p class="record">"Best: {to_beat.with_commas()}"</p>
+  }
 }
 
 view Flights(climb: Climb) {

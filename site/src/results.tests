@@ -11,8 +11,7 @@ test "the results add up the climb, and the spiral has every step, shift and stu
   // Each beat adds 2.77 to the opening layer's pace, so beat 12 is at 133, and beat 21 at 158.
   player.tap_on([0.0, 1.0, 1.27] + every_nth(1, 2, 12) + every_nth(3, 15, 27))
   expect tab.count(css(".progress .tile")) == 18
-  tab.press("escape")
-  tab.click("End the climb")
+  player.step_off()
   expect player.read("h1") == "You stepped off" and player.read(".kicker") == "Endless · 0:12"
   expect player.read(".total") == "190 points"
   expect player.read("dd") == "18 | 16 | 1 | 150"
@@ -36,8 +35,7 @@ test "a player who falls while still tapping sees the results, and can climb aga
   expect player.tab.has_text(css(".aside"), "You took no steps.")
   expect player.tab.count(css(".stumble")) == 6
 
-  player.tab.click("Climb again")
-  player.now = -2700
+  player.start_again("Climb again")
   player.tap_on([0.0])
   expect player.read(".score") == "10" and player.read("[role=timer]") == "1:30"
 }

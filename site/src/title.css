@@ -36,6 +36,8 @@ b.third { color: var(--third); }
 .modes { display: grid; grid-template-columns: 1fr 1fr; gap: 0.4rem 0.75rem; }
 .modes button { min-height: 3rem; font-size: 1rem; white-space: normal; }
 
+.best { color: var(--dim); text-align: center; }
+
 .extras { gap: 0.25rem; margin-left: -0.75rem; }
 
 @media (max-aspect-ratio: 1) {

@@ -1,6 +1,9 @@
 // The first screen.
 import icons { Icon }
+import ./climb { Mode }
 import ./game
+import ./saved
+import ./settings { SoundButton, TimingButton }
 
 pub view Title() {
   <section class="title">
@@ -23,11 +26,18 @@ pub view Title() {
         "Sprint for 90 seconds"
       </button>
       <button on.click={game.start(:endless)}>"Climb endlessly"</button>
+      for mode in Mode.all {
+        <p class="best">
+          if saved.best(mode) > 0 { "Best: {saved.best(mode).with_commas()}" }
+        </p>
+      }
     </div>
     <div class="row extras">
       <button class="ghost" on.click={game.start(:sprint, is_watching: true)}>
         <Icon name={icons.ear}/>"Watch and listen"
       </button>
+      <TimingButton/>
+      <SoundButton/>
     </div>
   </section>
 }

@@ -1,0 +1,55 @@
+import test_tabs { open_blank_tab }
+import ./beats { every_nth }
+import ./player { Player }
+
+with test_tabs
+
+test "each kind of climb keeps its own best, which a worse climb doesn't replace" {
+  var player = Player.starting("Climb endlessly")
+  player.tap_on([0.0, 1.0, 2.0])
+  player.wait_until(15_000)
+  expect player.read("h1") == "You lost your footing" and player.read(".record") == "A new best"
+
+  player.start_again()
+  player.tap_on([0.0])
+  player.step_off()
+  expect player.read(".record") == "Best: 30"
+
+  player.tab.reload()
+  expect player.read(".best:nth-of-type(2)") == "Best: 30"
+  player.start_again("Sprint for 90 seconds")
+  player.tap_on([0.0, 1.0])
+
+  // A climb that's abandoned while it's paused still counts.
+  player.tab.press("escape")
+  player.tab.reload()
+  expect player.read(".best") == "Best: 20 | Best: 30"
+}
+
+test "taps that run late can be allowed for, once" {
+  var player = Player.starting()
+  player.tap_on(every_nth(1, 0, 11), late: 80)
+  player.step_off()
+  expect player.read(".offer") == "Your taps ran 80 ms late. Allow for that"
+  player.tab.click("Allow for that")
+  expect player.read(".offer") == "Your taps ran 80 ms late. That's allowed for now."
+
+  // These would all miss without the allowance.
+  player.start_again()
+  player.tap_on([0.0, 1.0, 2.0], late: 160)
+  expect player.read(".combo") == "×1 combo 3"
+}
+
+test "the delay can be set by hand, and reset" {
+  tab = open_blank_tab()
+  tab.store(:local, "stair.settings", `{"delay": 9999}`)
+  tab.visit("/")
+  tab.click("Timing")
+  expect tab.value("Delay") == "0"
+  tab.type("Delay", "150")
+  tab.reload()
+  tab.click("Timing")
+  expect tab.value("Delay") == "150"
+  tab.click("Reset")
+  expect tab.value("Delay") == "0" and tab.is_disabled("Reset")
+}

@@ -1,0 +1,66 @@
+// The controls for sound and timing.
+import icons { Icon }
+import widgets/dialog
+import ./saved { least_delay, most_delay }
+
+// With fewer steps, or a smaller error, the average says little.
+const steps_to_judge = 12
+const noticeable = 20
+
+pub view SoundButton() {
+  <button
+    class="icon ghost"
+    aria-label={if saved.is_muted { "Turn the sound on" } else { "Turn the sound off" }}
+    on.click={saved.toggle_sound()}
+  >
+    <Icon name={if saved.is_muted { icons.volume_x } else { icons.volume_2 }}/>
+  </button>
+}
+
+pub view TimingButton() {
+  var is_open = false
+
+  <button class="ghost" on.click={@is_open = true}><Icon name={icons.timer}/>"Timing"</button>
+  if @is_open {
+    <dialog.Dialog aria-label="Timing" on.close={@is_open = false}>
+      <div class="stack">
+        <h2>"Timing"</h2>
+        <p class="muted">
+          "If taps that feel right keep missing, raise this. "
+          "Wireless headphones can need 100 to 200 ms."
+        </p>
+        <label>
+          "Allow for a delay of {saved.delay} ms"
+          <input
+            type="range"
+            aria-label="Delay"
+            min={least_delay}
+            max={most_delay}
+            value={Int(saved.delay)}
+            on.input={saved.set_delay(value)}
+          />
+        </label>
+        <div class="row">
+          <button class="primary" on.click={@is_open = false}>"Done"</button>
+          <button disabled={saved.delay == 0} on.click={saved.set_delay(0)}>"Reset"</button>
+        </div>
+      </div>
+    </dialog.Dialog>
+  }
+}
+
+// Offers to correct a habit of tapping late or early. `delay` is what that climb already allowed.
+pub view TimingOffer(steps: Int, lateness: Int, delay: Int) {
+  wanted = (delay + lateness).clamp(least_delay, most_delay)
+
+  if steps >= steps_to_judge and lateness.abs() >= noticeable and wanted != delay {
+    <p class="offer muted">
+      "Your taps ran {lateness.abs()} ms {if lateness > 0 { "late" } else { "early" }}. "
+      if saved.delay == wanted {
+        "That's allowed for now."
+      } else {
+        <button class="link" on.click={saved.set_delay(wanted)}>"Allow for that"</button>
+      }
+    </p>
+  }
+}
