@@ -10,13 +10,13 @@
   --hot: #ff6d8c;
   --half: #78c8ff;
   --third: #ce9cff;
-  --panel: rgb(17 15 46 / 0.78);
   --line: rgb(179 175 214 / 0.24);
   --font-heading: "Iowan Old Style", "Palatino Linotype", Palatino, Georgia, "Liberation Serif", serif;
   background: var(--night);
 }
 
-main {
+/* The page is always at night, so the look's surfaces are tinted to match. */
+:root:has(.dark), .dark {
   --background: var(--night);
   --card: #17143c;
   --popover: #1b1846;
@@ -25,6 +25,9 @@ main {
   --accent: #363080;
   --border: var(--line);
   --muted-foreground: var(--dim);
+}
+
+main {
   position: fixed;
   inset: 0;
   overflow: hidden;

@@ -40,8 +40,8 @@ fn footwork(climb: Climb, now: Int) -> (Int, F64) {
   stride = 1.0 - fresh(now - last.time - last.late, min(0.8 * F64(length), 260.0))
   level = last.time - (F64(length) * (1.0 - stride).powi(3)).to_int_clamped()
 
-  // With no step to stand on, the figure drifts on up.
-  (max(level, now - length), stride)
+  // With no step to stand on, the figure drifts on up, as far as the summit.
+  (min(max(level, now - length), climb.mode.length else now + widest_window), stride)
 }
 
 // How far the figure has dropped, in units of the stair's radius.

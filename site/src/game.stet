@@ -123,8 +123,13 @@ task keep_time {
 
 fn haunt(time: Int) {
   if time > title_length { return show_title() }
-  @now = time
-  ghost.play(edit @current, time)
+  @now = if Window.matches_media("(prefers-reduced-motion: reduce)") {
+    title_head_start
+  } else {
+    time
+  }
+
+  ghost.play(edit @current, @now)
 }
 
 fn climb_on(time: Int) {

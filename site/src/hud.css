@@ -20,6 +20,7 @@
 .footing span { margin-left: 0.4rem; }
 
 .corner { position: absolute; top: var(--edge); right: var(--edge); display: flex; align-items: center; gap: 0.4rem; }
+.corner :global(button) { width: 2.6rem; height: 2.6rem; font-size: 1.15rem; }
 .corner p { margin-right: 0.4rem; font-size: 1.6rem; line-height: 1; }
 
 .watching {

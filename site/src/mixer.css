@@ -22,7 +22,14 @@ li { display: grid; grid-template-columns: 2.1rem 1fr 2.4rem; align-items: cente
 .pace { text-align: right; }
 
 @media (max-aspect-ratio: 1) {
-  .mixer { bottom: calc(max(var(--edge), 5vh) + 3.6rem); width: 11rem; }
+  .mixer {
+    bottom: calc(max(var(--edge), 5vh) + 3.4rem);
+    width: 12rem;
+    padding: 0.4rem 0.7rem;
+    border-radius: 0.6rem;
+    background: rgb(13 12 36 / 0.85);
+  }
+
   li { font-size: 0.8rem; }
   ul { gap: 0; margin-bottom: 0.2rem; }
   li:not(.layer-followed, .layer-half, .layer-third) { display: none; }

@@ -6,9 +6,13 @@ import ./climb { Cause, Climb, Ending }
 import ./coach
 import ./game
 import ./layers { Shift }
+import ./pulse { doubling_time }
 import ./settings { TimingOffer }
 import ./spiral { Spiral }
 import ./summary
+
+// A short climb is drawn on two turns of track, so that it still reads as a spiral.
+const least_shown = 2 * doubling_time
 
 table headline(cause: Cause) -> Str {
   :summit  => "You reached the summit"
@@ -18,7 +22,7 @@ table headline(cause: Cause) -> Str {
 }
 
 table flight_name(began: Shift?) -> Str {
-  none         => "The opening beat"
+  none         => "Opening beat"
   some(:up)    => "Up a layer"
   some(:half)  => "Every 2nd beat"
   some(:third) => "Every 3rd beat"
@@ -28,10 +32,10 @@ data FlightRow { number: Int, flight: Text, pace: Text, steps: Int, points: Text
 FlightRow is fields.Fields
 
 const flight_columns = [
-  data_table.column("flight", "Flight", sortable: false),
-  data_table.column("pace", "Beats a minute", sortable: false, numeric: true),
-  data_table.column("steps", "Steps", sortable: false, numeric: true),
-  data_table.column("points", "Points", sortable: false, numeric: true),
+  data_table.column("flight", "Flight", sortable: false, width: 112),
+  data_table.column("pace", "Pace", sortable: false, width: 88, numeric: true),
+  data_table.column("steps", "Steps", sortable: false, width: 52, numeric: true),
+  data_table.column("points", "Points", sortable: false, width: 64, numeric: true),
 ]
 
 pub view Results(climb: Climb, ending: Ending) {
@@ -40,11 +44,15 @@ pub view Results(climb: Climb, ending: Ending) {
   <section class="results">
     <figure>
       <Zoomable label="Your climb">
-        <Spiral steps={tally.steps} stumbles={tally.stumbles} until={ending.time}/>
+        <Spiral
+          steps={tally.steps}
+          stumbles={tally.stumbles}
+          until={max(ending.time, least_shown)}
+        />
       </Zoomable>
       <figcaption>
         "A tile for each step, and a turn for each doubling of the beat. "
-        "Hotter is faster. Discs are shifts, and crosses are stumbles."
+        "Hotter is faster, and pace is in beats a minute. Discs are shifts, and crosses are stumbles."
       </figcaption>
     </figure>
     <div class="report">

@@ -79,7 +79,10 @@ fn paint_tower(pen: CanvasRenderingContext2D, camera: Camera, height: F64, climb
     }
   }
 
-  arcades.paint_arcades(pen, camera, climb.rhythm)
-  arcades.paint_targets(pen, camera, climb)
+  if climb.ending is none {
+    arcades.paint_arcades(pen, camera, climb.rhythm)
+    arcades.paint_targets(pen, camera, climb)
+  }
+
   climber.paint(pen, camera, climb)
 }

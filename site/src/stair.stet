@@ -8,6 +8,7 @@ pub const inner_reach = 0.56
 const column_reach = 0.34
 const thickness = 0.055
 const flutes = 14
+const summit_color = Color { r: 245.0, g: 184.0, b: 90.0 }
 const porch_color = Color { r: 112.0, g: 106.0, b: 176.0 }
 
 pub fn paint_column(pen: CanvasRenderingContext2D, camera: Camera, height: F64) {
@@ -61,7 +62,12 @@ fn paint_solid(
   inner: [Point],
 ) {
   clarity = camera.clarity(slab.from)
-  stone = if slab.kind == :porch { porch_color } else { heat(slab.pace) }
+  stone = match slab.kind {
+    :porch => porch_color
+    :summit => summit_color
+    :taken | :untaken => heat(slab.pace)
+  }
+
   color = stone.toward(white, 0.75 * camera.flash(slab.from)).toward(night, 1.0 - clarity)
   pen.global_alpha = min(3.0 * clarity, 1.0)
 

@@ -55,8 +55,8 @@ b.third { color: var(--third); }
   ol, .modes button { font-size: 0.92rem; }
 }
 
-@media (max-height: 480px) {
-  .title { gap: 0.6rem; width: 58vw; padding: 0.75rem 1.25rem; }
+@media (max-height: 480px) and (min-aspect-ratio: 1) {
+  .title { gap: 0.6rem; width: 53vw; padding: 0.75rem 1.25rem; }
   .lead { display: none; }
   ol { gap: 0.1rem; font-size: 0.85rem; }
   .modes button { min-height: 2.5rem; font-size: 0.9rem; }

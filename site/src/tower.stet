@@ -13,6 +13,7 @@ pub const sight_behind = 11_000
 // A beat that went by untaken stays in sight for this long.
 const linger_time = 1500
 const porch_time = 8000
+const summit_time = 2000
 
 // These are in units of the stair's radius.
 const rise_per_turn = 1.12
@@ -24,7 +25,7 @@ pub data Camera { x: F64, y: F64, radius: F64, now: Int }
 
 pub data Point { x: F64, y: F64, scale: F64 }
 
-pub type Kind = porch | taken | untaken
+pub type Kind = porch | taken | untaken | summit
 pub data Slab { from: Int, until: Int, pace: F64, kind: Kind, opacity: F64 = 1.0 }
 
 // As `aside` goes from 0 to 1, the tower makes room for the title: to its left in a wide window,
@@ -78,7 +79,8 @@ pub fn slabs(climb: Climb, now: Int) -> List<Slab> {
   }
 
   untaken_from = max(steps.last().map(last => last.step.time + 1) else 0, now - linger_time)
-  for next in climb.rhythm.beats(:followed, untaken_from, now + sight_ahead) {
+  top = min(climb.mode.length else Int.max_value(), now + sight_ahead)
+  for next in climb.rhythm.beats(:followed, untaken_from, top) {
     pace = climb.rhythm.pace(:followed, next.time)
     opacity =
       min(2.0 * loudness_at(pace), 1.0) * min(1.0 + F64(next.time - now) / F64(linger_time), 1.0)
@@ -89,6 +91,10 @@ pub fn slabs(climb: Climb, now: Int) -> List<Slab> {
       kind: :untaken,
       opacity,
     })
+  }
+
+  if climb.mode.length == top {
+    found.push(Slab { from: top, until: top + summit_time, pace: 0.0, kind: :summit })
   }
 
   found

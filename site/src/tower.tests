@@ -1,4 +1,5 @@
 import ./beats { time_of_beat }
+import ./ghost
 
 const camera = Camera { x: 500.0, y: 400.0, radius: 300.0, now: 20_000 }
 
@@ -24,4 +25,13 @@ test "the stair dissolves where its layer fades away" {
   shown = slabs(Climb(:endless), 36_000)
   expect shown.filter(slab => slab.from >= 42_720).all(slab => slab.opacity == 0.0)
   expect shown.filter(slab => 36_000 <= slab.from < 37_000).all(slab => slab.opacity > 0.4)
+}
+
+test "a sprint's stair stops at its summit" {
+  var climb = Climb(:sprint)
+  ghost.play(edit climb, 88_000)
+  shown = slabs(climb, 88_000)
+  expect shown.filter(slab => slab.from >= 90_000).map(slab => (slab.from, slab.kind))
+    == [(90_000, :summit)]
+  expect slabs(Climb(:sprint), 0).all(slab => slab.kind != :summit)
 }
