@@ -1,3 +1,4 @@
+import random
 import ./beats { every_nth, time_of_beat }
 
 fn climb_by(beats: [F64], mode: Mode = :endless) -> Climb {
@@ -113,4 +114,11 @@ test "any taps at all, even out of order, leave a sound record" (gaps: List<u8>,
   steps = climb.tally.steps.map(scored => scored.step)
   expect steps.all(step => step.late.abs() <= 130 and 40 <= step.pace <= 725)
   for i in 1..steps.size { expect steps[i].time - steps[i - 1].time >= 80 }
+}
+
+test "an unsteady hand's drops are all recognized, and nothing else is" (seed: u64) {
+  var dice = random.new(seed), climb = Climb(:endless)
+  beats = every_nth(1, 0, 71) + every_nth(2, 73, 181) + every_nth(6, 187, 601)
+  for number in beats { _ = climb.tap(time_of_beat(number) + dice.below(121) - 60) }
+  expect climb.shifts() == [:half, :third] and climb.tally.combo == beats.size
 }
