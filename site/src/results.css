@@ -32,6 +32,7 @@ dd { margin: 0; font-size: 1.5rem; }
 .row button { flex: 1; min-height: 2.8rem; font-size: 1rem; }
 .aside { color: var(--dim); }
 .flights { max-height: 15.5rem; margin: 0; padding: 0; border-radius: 0.5rem; }
+.flights :global(:is(col, th)) { width: 25% !important; }
 .flights :global(:is(th, td)) { padding-inline: 0 0.6rem; }
 .flights :global(:is(th, td):first-child) { padding-left: 0.6rem; }
 

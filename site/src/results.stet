@@ -22,19 +22,19 @@ table headline(cause: Cause) -> Str {
 }
 
 table flight_name(began: Shift?) -> Str {
-  none         => "Opening beat"
+  none         => "Opening"
   some(:up)    => "Up a layer"
-  some(:half)  => "Every 2nd beat"
-  some(:third) => "Every 3rd beat"
+  some(:half)  => "Every 2nd"
+  some(:third) => "Every 3rd"
 }
 
 data FlightRow { number: Int, flight: Text, pace: Text, steps: Int, points: Text }
 FlightRow is fields.Fields
 
 const flight_columns = [
-  data_table.column("flight", "Flight", sortable: false, width: 112),
-  data_table.column("pace", "Pace", sortable: false, width: 88, numeric: true),
-  data_table.column("steps", "Steps", sortable: false, width: 52, numeric: true),
+  data_table.column("flight", "Flight", sortable: false, width: 96),
+  data_table.column("pace", "Pace", sortable: false, width: 92, numeric: true),
+  data_table.column("steps", "Steps", sortable: false, width: 60, numeric: true),
   data_table.column("points", "Points", sortable: false, width: 64, numeric: true),
 ]
 

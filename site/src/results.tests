@@ -16,7 +16,7 @@ test "the results add up the climb, and the spiral has every step, shift and stu
   expect player.read(".total") == "190 points"
   expect player.read("dd") == "18 | 16 | 1 | 150"
   expect tab.texts(css("tbody tr:has(td + td)"))
-    == ["Opening beat 100 → 150 15 175", "Every 3rd beat 53 → 58 3 15"]
+    == ["Opening 100 → 150 15 175", "Every 3rd 53 → 58 3 15"]
   expect player.read(".aside") == "The drum that you set out on had reached 175 beats a minute."
 
   expect tab.count(css(".tile")) == 18 and tab.count(css(".stumble")) == 1
