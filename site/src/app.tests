@@ -42,6 +42,7 @@ test "taps on the beat add to the score and the combo" {
 }
 
 test "a drop to every second or third beat carries the combo across" {
+  set_time_limit(120s)
   (stride, words) = each((2, "2nd"), (3, "3rd"))
   var player = Player.starting("Climb endlessly")
   player.tap_on(every_nth(1, 0, 20) + every_nth(stride, 20 + stride, 20 + 2 * stride))

@@ -69,8 +69,19 @@ pub fn Climb.tap(edit self, time: Int) -> Outcome {
   // Only a shift changes the layer, and a shift takes four taps on that layer's beats in a row.
   claim result is :shifted(_) or identical(@rhythm, old @rhythm)
   claim if result is :shifted(shift) {
-    spec stride = old @rhythm.ladder.stride(shift.layer)
-    any last in old @trail.taps { leads_up_to(old @trail.taps, last + stride, stride) }
+    old @rhythm.landing(time) is some(landed)
+      and leads_up_to(old @trail.taps, landed.tick, old @rhythm.ladder.stride(shift.layer))
+  }
+
+  // A stray tap wipes the trail, so no shift is made of taps from both sides of it.
+  claim if result == :stumbled { @trail.taps.is_empty() or @ending is not none }
+
+  // While the climb goes on, a tap on a beat of the player's layer that's still to be scored is a
+  // step.
+  claim if @ending is none and time >= 0 and old @rhythm.landing(time) is some(landed) {
+    if landed.tick % beat == 0 and old @tally.is_fresh(landed.time) {
+      result is :stepped | :shifted(_)
+    }
   }
 
   // A shift costs the player nothing.

@@ -22,6 +22,11 @@ test "the results add up the climb, and the spiral has every step, shift and stu
   expect tab.count(css(".tile")) == 18 and tab.count(css(".stumble")) == 1
   expect player.read(".landing") == "3"
 
+  // The first step is cool and lasts three quarters of 600 ms, which is 10.8° at a radius of 26.6.
+  first = css(".track + .tile")
+  expect tab.attribute(first, "d") == "M0 -26A26.6 26.6 0 0 1 4.98 -26.13"
+  expect tab.attribute(first, "stroke") == "rgb(58 205 180)"
+
   // Beat 21 is 9,930 ms in, which is 238.32° round at a radius of 39.24.
   expect tab.attribute(css(".landing"), "transform") == "translate(-33.39 20.61)"
 }
