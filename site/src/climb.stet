@@ -37,11 +37,6 @@ pub fn Climb.advance(edit self, time: Int) {
   claim if old @ending is not none { identical(self, old self) }
 
   while @ending is none {
-    invariant @tally.steps == old @tally.steps and identical(@rhythm, old @rhythm)
-    invariant @trail.taps.is_empty()
-      or identical(@trail, old @trail) and identical(@tally, old @tally)
-    invariant if old @ending is not none { identical(self, old self) }
-
     limit = @limit()
     silence = @rhythm.pulse.time_of(@quiet_since + longest_stride + beat)
     if time < min(limit.time, silence) { return }

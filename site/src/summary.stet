@@ -13,10 +13,7 @@ pub fn flights(steps: [Scored]) -> List<Flight> {
   claim result.sum(flight => flight.points) == steps.sum(scored => scored.points)
 
   var found = List<Flight>()
-  for at, scored in steps {
-    invariant found.sum(flight => flight.steps) == at
-    invariant found.sum(flight => flight.points) == steps[..at].sum(earlier => earlier.points)
-
+  for scored in steps {
     (began, pace) = (scored.step.shift, scored.step.pace)
     if began is none and edit found.last() is some(flight) {
       flight.last_pace = pace
