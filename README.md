@@ -46,9 +46,9 @@ climb goes on, a tap that lands on an unscored beat of the player's layer is alw
 more if it's 10 beats a minute faster. The flights that the results list are proved to add up to all
 the steps and all the points. (tally.stet, summary.stet)
 
-**The rest is only tested.** That includes turning ticks into times, finding the beat that a tap
-lands on, which layers are open, the fades, how a climb ends, pausing, saving, and what's drawn and
-played. The tests keep their own account of when beats fall (beats.tests), and page tests read back
+**The rest is only tested.** That includes turning ticks into times and paces, finding the beat that
+a tap lands on, which layers are open, the fades, how a climb ends, pausing, saving, and what's drawn
+and played. The tests keep their own account of when beats fall (beats.tests), and page tests read back
 the figures, the spiral, a few pixels of the stair, and the notes that are sent to the speaker. No
 test checks the sound that comes out of it.
 

@@ -1,5 +1,4 @@
-// Decides when each note is played: the drums a little ahead of time, and the rest as things
-// happen.
+// Plays the drums a little ahead of time, and the other notes as things happen.
 import browser
 import ./game
 import ./notes { Note }

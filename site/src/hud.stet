@@ -61,8 +61,7 @@ view Timer() {
   <p role="timer">{coach.clock_text(@shown)}</p>
 }
 
-// The spiral so far. A sprint's has room up to the summit, and an endless one grows a turn at a
-// time.
+// The spiral so far. A sprint's has room up to the summit, and an endless one's grows by turns.
 view Progress() {
   live steps = game.current.tally.steps
   live stumbles = game.current.tally.stumbles

@@ -1,5 +1,4 @@
-// The record of a climb: its steps and stumbles, and the score, combo and footing that they add up
-// to.
+// The record of a climb: its steps and stumbles, and the resulting score, combo and footing.
 import ./layers { Shift }
 
 pub const full_footing = 6

@@ -1,6 +1,5 @@
 // The shape of the stair. Time winds round a tower, with the present at the front, the future
-// rising away to the right, and the past falling away to the left. Each step is as long as its
-// beat.
+// rising away to the right, and the past falling away to the left. A step is one beat long.
 import math { tau }
 import ./climb { Climb }
 import ./pulse { minute }
