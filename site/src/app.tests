@@ -61,6 +61,22 @@ test "a stray tap costs the combo and a foothold" {
   expect player.read(".score") == "30" and player.read(".combo") == "×1 combo 1"
 }
 
+test "a tap near the edge of the window keeps the combo, and draws no remark" {
+  set_time_limit(120s)
+  usual_advice = "Faster steps earn more. Stay as long as you dare."
+  var player = Player.starting("Climb endlessly")
+  player.tap_on(every_nth(1, 0, 35))
+  player.tap_on([36.0], late: each(110, -110))
+  expect player.read(".advice") == usual_advice
+  for number in every_nth(1, 37, 40) {
+    player.tap_on([number])
+    expect player.read(".advice") == usual_advice
+  }
+
+  expect player.read(".score") == "1,015" and player.read(".combo") == "×3 combo 41"
+  expect player.footing() == 6
+}
+
 test "letters, arrows, the mouse and a finger all tap, and two at once score once" {
   var player = Player.starting()
   tab = player.tab

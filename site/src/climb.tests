@@ -3,9 +3,16 @@ import ./beats { every_nth, time_of_beat }
 
 fn climb_by(beats: [F64], mode: Mode = :endless) -> Climb {
   var climb = Climb(mode)
-  for number in beats { _ = climb.tap(time_of_beat(number)) }
+  climb.tap_on(beats)
   climb
 }
+
+fn Climb.tap_on(edit self, beats: [F64]) {
+  for number in beats { _ = @tap(time_of_beat(number)) }
+}
+
+// The score, the combo and the footing.
+fn Climb.figures(self) -> (Int, Int, Int) { (@tally.score, @tally.combo, @tally.footing) }
 
 fn Climb.shifts(self) -> List<Shift> { @tally.steps.filter_map(scored => scored.step.shift) }
 
@@ -121,4 +128,60 @@ test "an unsteady hand's drops are all recognized, and nothing else is" (seed: u
   beats = every_nth(1, 0, 71) + every_nth(2, 73, 181) + every_nth(6, 187, 601)
   for number in beats { _ = climb.tap(time_of_beat(number) + dice.below(121) - 60) }
   expect climb.shifts() == [:half, :third] and climb.tally.combo == beats.size
+}
+
+// Beat 36 falls at 14,980, and its window of 120 ms overlaps the faster layer's on both sides.
+test "a tap that's 110 ms late or early is a step like any other" {
+  time = each(15_090, 14_870)
+  var climb = climb_by(every_nth(1, 0, 35))
+  expect climb.tap(time) == :stepped
+  climb.tap_on(every_nth(1, 37, 40))
+  expect climb.figures() == (1015, 41, 6) and climb.faults().is_empty()
+  expect climb.tally.steps[36].step == Step { time: 14_980, late: time - 14_980, pace: 200 }
+  expect climb.tally.lateness() == if time == 15_090 { 2 } else { -2 }
+}
+
+test "a beat that was scored early isn't scored again on time" {
+  var climb = climb_by(every_nth(1, 0, 35))
+  expect climb.tap(14_870) == :stepped and climb.tap(14_980) == :ignored
+  climb.tap_on(every_nth(1, 37, 40))
+  expect climb.tally.steps.size == 41 and climb.tally.score == 1015
+}
+
+test "a tap just outside the window is off the beat" {
+  var climb = climb_by(every_nth(1, 0, 35))
+  expect climb.tap(15_105) == :stumbled
+  climb.tap_on(every_nth(1, 37, 40))
+  expect climb.figures() == (873, 4, 5) and climb.faults() == [:off_beat]
+}
+
+// Beat 126 falls at 32,517.
+test "the whole window counts after a drop to every third beat" {
+  var climb = climb_by(every_nth(1, 0, 60) + every_nth(3, 63, 123))
+  expect climb.tap(each(32_407, 32_627)) == :stepped
+  climb.tap_on([129.0, 132.0])
+  expect climb.figures() == (3819, 85, 6) and climb.faults().is_empty()
+  expect climb.shifts() == [:third]
+}
+
+test "a late tap counts toward a drop" {
+  var climb = climb_by(every_nth(1, 0, 34))
+  _ = climb.tap(15_090)
+  climb.tap_on([38.0])
+  expect climb.tap(time_of_beat(40.0)) == :shifted(:half)
+  expect climb.figures() == (854, 38, 6) and climb.faults().is_empty()
+}
+
+test "a tap inside the next beat's window can finish a move up" {
+  var climb = climb_by(every_nth(1, 0, 36))
+  for time in [15_129, 15_278] { _ = climb.tap(time) }
+  expect climb.tap(15_466) == :shifted(:up)
+  expect climb.figures() == (992, 40, 6) and climb.faults().is_empty()
+}
+
+test "a tap inside the next beat's window can carry on a move back up from every third beat" {
+  var climb = climb_by(every_nth(1, 0, 60) + every_nth(3, 63, 123))
+  for time in [32_249, 32_403] { _ = climb.tap(time) }
+  expect climb.tap(32_517) == :shifted(:up)
+  expect climb.figures() == (3954, 85, 6) and climb.faults().is_empty()
 }
