@@ -71,8 +71,17 @@ pub fn Climb.tap(edit self, time: Int) -> Outcome {
   // A stray tap wipes the trail, so no shift is made of taps from both sides of it.
   claim if result == :stumbled { @trail.taps.is_empty() or @ending is not none }
 
-  // While the climb goes on, a tap on a beat of the player's layer that's still to be scored is a
-  // step.
+  // While the climb goes on, a tap inside the window of an unscored beat of the player's layer is a
+  // step on that beat, whatever other beat is near, unless a move up is under way.
+  claim if @ending is none and time >= -widest_window and old @rhythm.own_beat(time) is some(own) {
+    if old @tally.is_fresh(own.time) and not old @trail.is_moving_up(old @rhythm.ladder) {
+      result is :stepped | :shifted(_)
+        and @tally.steps[before.size].step.time == own.time
+        and @tally.steps[before.size].step.late == time - own.time
+    }
+  }
+
+  // Even during a move up, a tap that lands on such a beat is a step.
   claim if @ending is none and time >= 0 and old @rhythm.landing(time) is some(landed) {
     if landed.tick % beat == 0 and old @tally.is_fresh(landed.time) {
       result is :stepped | :shifted(_)

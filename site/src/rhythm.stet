@@ -70,6 +70,12 @@ pub fn Rhythm.beats(self, layer: Layer, from: Int, until: Int) -> List<Beat> {
   found
 }
 
+// The beat of the followed layer whose window `time` is inside, if any.
+pub fn Rhythm.own_beat(self, time: Int) -> Beat? {
+  (own, error) = @nearest(:followed, time)
+  if error <= 1.0 { own } else { none }
+}
+
 // The one beat that a tap at `time` lands on, if any. The slower layers need no search, since each
 // of their beats is also one of the followed layer's.
 pub fn Rhythm.landing(self, time: Int) -> Beat? {

@@ -33,6 +33,10 @@ pub fn Trail.attempt(self, ladder: Ladder) -> Attempt? {
   Attempt { shift, taps: @taps.size, last_tick: try @taps.last() }
 }
 
+// This holds from a step on a beat that only the faster layer has, until the move is made, broken
+// off or ended by a stumble.
+pub fn Trail.is_moving_up(self, ladder: Ladder) -> Bool { @attempt(ladder)?.shift == :up }
+
 // Takes in a tap on `tick`. `open` has the shifts that can be made just now.
 pub fn Trail.follow(edit self, tick: Int, ladder: Ladder, open: [Shift]) -> Reading {
   // It's a shift just when this tap and the three before it are on an open layer's beats in a row.

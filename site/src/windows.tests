@@ -1,0 +1,104 @@
+// Plays climbs at random, with taps all over their windows, at every pace and after all sorts of
+// shifts. The player here keeps their own account of their layer and its windows, from the README.
+import random
+import ./beats { time_of_beat }
+import ./climb { Climb, Outcome }
+
+// `at` is the player's latest beat, and `stride` the distance to their next, both in the opening
+// layer's beats. `splits` has a 2 or a 3 for each drop that they haven't gone back up from.
+data Walker {
+  dice: random.Rng,
+  climb: Climb = Climb(:endless),
+  at: F64 = -1.0,
+  stride: F64 = 1.0,
+  splits: List<Int> = [],
+}
+
+fn Walker.time_of(self, beats_ahead: F64) -> Int { time_of_beat(@at + beats_ahead * @stride) }
+
+fn Walker.pace_at(self, time: Int) -> F64 { 100.0 * (F64(time) / 15_000.0).exp2() / @stride }
+
+fn Walker.split(self) -> F64 { F64(@splits.last() else 2) }
+
+// How far the window of the beat at `due` reaches, before it if `side` is -1 and after it if
+// it's 1.
+fn Walker.reach(self, due: Int, side: Int) -> Int {
+  var miss = 130
+  while F64(miss) > 0.4 * 60_000.0 / @pace_at(due + side * miss) { miss -= 1 }
+  miss
+}
+
+// Taps a beat of the player's layer, at an edge of its window half the time.
+fn Walker.step(edit self, beats_ahead: Int, outcome: Outcome = :stepped) {
+  due = @time_of(F64(beats_ahead))
+  side = 2 * @dice.below(2) - 1
+  reach = @reach(due, side)
+  late = side * (if @dice.below(2) == 0 { reach } else { @dice.below(reach) })
+
+  var just_outside = copy @climb
+  _ = just_outside.tap(due + side * (reach + 1))
+  expect just_outside.tally.steps.last()?.step.time != due
+
+  expect @climb.tap(due + late) == outcome
+  expect @climb.tally.steps.last().map(last => (last.step.time, last.step.late)) == (due, late)
+  @at += F64(beats_ahead) * @stride
+}
+
+fn Walker.drop(edit self, split: Int) {
+  for _ in 0..2 { @step(split) }
+  @step(split, outcome: :shifted(if split == 2 { :half } else { :third }))
+  @stride *= F64(split)
+  @splits.push(split)
+}
+
+// Once the move is under way, the hand is allowed to shake.
+fn Walker.go_up(edit self) {
+  expect @climb.tap(@time_of(1.0 / @split())) == :stepped
+  expect @climb.tap(@time_of(2.0 / @split()) + @dice.below(61) - 30) == :stepped
+  expect @climb.tap(@time_of(3.0 / @split()) + @dice.below(61) - 30) == :shifted(:up)
+  @stride /= @split()
+  @at += 3.0 * @stride
+  _ = @splits.pop()
+}
+
+type Lapse = broken_off | stray | silence
+
+// Begins a move up and lets it lapse, after which the whole window counts again.
+fn Walker.give_up(edit self, lapse: Lapse) {
+  expect @climb.tap(@time_of(1.0 / @split())) == :stepped
+  match lapse {
+    :broken_off => {
+      expect @climb.tap(@time_of(2.0)) == :stepped
+      @step(3)
+    }
+    :stray => {
+      expect @climb.tap(@time_of(1.0 + 1.0 / @split())) == :stumbled
+      @step(2)
+    }
+    :silence => @step(5)
+  }
+}
+
+test "any tap in the window is a step on its beat, and every shift can still be made" (seed: u64) {
+  var walker = Walker { dice: random.new(seed) }
+  while walker.time_of(0.0) < 120_000 {
+    stumbles = walker.climb.tally.stumbles.size
+    for _ in 0..=walker.dice.below(12) { walker.step(1) }
+
+    split = 2 + walker.dice.below(2)
+    pace = walker.pace_at(walker.time_of(0.0))
+    can_go_up = walker.split() * walker.pace_at(walker.time_of(2.0)) <= 480.0
+    var lapses = 0
+    match walker.dice.below(6) {
+      0 if can_go_up => walker.go_up()
+      1 if can_go_up and walker.climb.tally.footing > 1 => {
+        walker.give_up(Lapse.all[walker.dice.below(3)])
+        lapses = 1
+      }
+      2 if pace >= 45.0 * F64(split) => walker.drop(split)
+      else => if pace > 600.0 { walker.drop(split) }
+    }
+
+    expect walker.climb.tally.stumbles.size == stumbles + lapses
+  }
+}
