@@ -38,9 +38,16 @@ that the slower two are exactly a half and a third of the player's, and that a s
 between the layer that's left and the one that's joined. (layers.stet)
 
 **A tap scores once, even where beats coincide.** It's proved that a tap adds one step at most, that
-no two steps are for the same moment, and that the score is the sum of the steps' points. While the
-climb goes on, a tap that lands on an unscored beat of the player's layer is always a step.
+no two steps are for the same moment, and that the score is the sum of the steps' points.
 (tally.stet, climb.stet)
+
+**A tap inside the window of an unscored beat of your layer is a step on that beat,** early or late.
+It scores, counts toward a drop and goes into your average lateness like any other. The one exception
+is while a move up is under way: from a step on a beat that only the faster layer has, until that
+move is made, broken off or ended by a stumble. Then a tap that's inside both layers' windows goes to
+the beat that it misses by the smaller share of the window. It's proved that, with no move up under
+way, such a tap is a step on that beat with its own lateness, so long as the climb goes on. Where the
+windows lie, and when a move up begins and ends, are only tested. (climb.stet, windows.tests)
 
 **Faster earns more.** It's proved that, at the same combo, a faster step never earns less, and earns
 more if it's 10 beats a minute faster. The flights that the results list are proved to add up to all
@@ -58,7 +65,8 @@ test checks the sound that comes out of it.
 - A skipped beat might be the start of a drop, so it's a stumble only once the next tap shows that
   it wasn't. A wait of four beats is a silence.
 - A tap may miss by 40% of the time between beats, and by 130 ms at most. A second tap on a beat
-  that has been scored is ignored.
+  that has been scored is ignored, unless it's near enough to the faster layer's next beat to be
+  taken for that.
 - A layer is open to a shift from 45 to 480 beats a minute. It has faded away at 720, which ends the
   climb of anyone who's still on it.
 - Stumbles within 700 ms of one that cost a foothold don't cost another.

@@ -64,7 +64,7 @@ pub fn Climb.tap(edit self, time: Int) -> Outcome {
   // Only a shift changes the layer, and a shift takes four taps on that layer's beats in a row.
   claim result is :shifted(_) or identical(@rhythm, old @rhythm)
   claim if result is :shifted(shift) {
-    old @rhythm.landing(time) is some(landed)
+    old @beat_meant(time) is some(landed)
       and leads_up_to(old @trail.taps, landed.tick, old @rhythm.ladder.stride(shift.layer))
   }
 
@@ -97,7 +97,7 @@ pub fn Climb.tap(edit self, time: Int) -> Outcome {
 
   @advance(time)
   if @ending is not none or time < -widest_window { return :ignored }
-  landing = @rhythm.landing(time) else return @stray(time)
+  landing = @beat_meant(time) else return @stray(time)
   if not @tally.is_fresh(landing.time) { return :ignored }
   if not @trail.admits(landing.tick, @rhythm.ladder) { return @stray(time) }
   @step_on(landing, time)
@@ -111,6 +111,16 @@ pub fn Climb.recent_shift(self, since: Int) -> (Shift, Int)? {
   }
 
   none
+}
+
+// The beat that a tap is judged against. Where two layers' windows overlap, a tap can't show which
+// it was meant for, so the player's own unscored beat comes first unless a move up is under way.
+fn Climb.beat_meant(self, time: Int) -> Beat? {
+  if not @trail.is_moving_up(@rhythm.ladder) and @rhythm.own_beat(time) is some(own) {
+    if @tally.is_fresh(own.time) { return own }
+  }
+
+  @rhythm.landing(time)
 }
 
 fn Climb.step_on(edit self, landing: Beat, time: Int) -> Outcome {

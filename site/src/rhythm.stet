@@ -76,8 +76,8 @@ pub fn Rhythm.own_beat(self, time: Int) -> Beat? {
   if error <= 1.0 { own } else { none }
 }
 
-// The one beat that a tap at `time` lands on, if any. The slower layers need no search, since each
-// of their beats is also one of the followed layer's.
+// The one beat that a tap lands on, if any, going by its time alone. The slower layers need no
+// search, since each of their beats is also one of the followed layer's.
 pub fn Rhythm.landing(self, time: Int) -> Beat? {
   (own, own_error) = @nearest(:followed, time)
   (faster, faster_error) = @nearest(:one_up, time)
