@@ -185,3 +185,14 @@ test "a tap inside the next beat's window can carry on a move back up from every
   expect climb.tap(32_517) == :shifted(:up)
   expect climb.figures() == (3954, 85, 6) and climb.faults().is_empty()
 }
+
+// At 90,000 this layer's beats are 112.5 ms apart, so its window is exactly 45 ms. These shifts
+// leave the pace rounded up by a hair.
+test "a tap that misses by exactly 40% is inside the window" {
+  var on_edge = climb_by(every_nth(1, 0, 42) + every_nth(3, 45, 387) + every_nth(6, 393, 465))
+  on_edge.tap_on(every_nth(12, 477, 729) + every_nth(36, 765, 1017) + every_nth(12, 1029, 2265))
+  var outside = copy on_edge
+  expect on_edge.shifts() == [:third, :half, :half, :third, :up] and time_of_beat(2277.0) == 90_045
+  expect on_edge.tap(90_000) == :stepped
+  expect outside.tap(89_999) == :stumbled
+}
