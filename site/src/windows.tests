@@ -16,7 +16,9 @@ data Walker {
 
 fn Walker.time_of(self, beats_ahead: F64) -> Int { time_of_beat(@at + beats_ahead * @stride) }
 
-fn Walker.pace_at(self, time: Int) -> F64 { 100.0 * (F64(time) / 15_000.0).exp2() / @stride }
+fn opening_pace_at(time: Int) -> F64 { 100.0 * (F64(time) / 15_000.0).exp2() }
+
+fn Walker.pace_at(self, time: Int) -> F64 { opening_pace_at(time) / @stride }
 
 fn Walker.split(self) -> F64 { F64(@splits.last() else 2) }
 
@@ -24,7 +26,9 @@ fn Walker.split(self) -> F64 { F64(@splits.last() else 2) }
 // it's 1.
 fn Walker.reach(self, due: Int, side: Int) -> Int {
   var miss = 130
-  while F64(miss) > 0.4 * 60_000.0 / @pace_at(due + side * miss) { miss -= 1 }
+
+  // Nothing is divided here, so that a miss of exactly 40% isn't rounded to one side or the other.
+  while F64(miss) * opening_pace_at(due + side * miss) > 24_000.0 * @stride { miss -= 1 }
   miss
 }
 
