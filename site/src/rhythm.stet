@@ -21,6 +21,9 @@ const entrance_time = 3000.0
 const window_share = 0.4
 pub const widest_window = 130
 
+// A miss of one whole window is still inside it, even if rounding has made it a hair more.
+const window_edge = 1.0 + 1e-9
+
 // `left` is the layer that the player was on before the last shift.
 pub data Rhythm {
   pulse: Pulse = Pulse { pace: opening_pace },
@@ -73,7 +76,7 @@ pub fn Rhythm.beats(self, layer: Layer, from: Int, until: Int) -> List<Beat> {
 // The beat of the followed layer whose window `time` is inside, if any.
 pub fn Rhythm.own_beat(self, time: Int) -> Beat? {
   (own, error) = @nearest(:followed, time)
-  if error <= 1.0 { own } else { none }
+  if error <= window_edge { own } else { none }
 }
 
 // The one beat that a tap lands on, if any, going by its time alone. The slower layers need no
@@ -81,8 +84,11 @@ pub fn Rhythm.own_beat(self, time: Int) -> Beat? {
 pub fn Rhythm.landing(self, time: Int) -> Beat? {
   (own, own_error) = @nearest(:followed, time)
   (faster, faster_error) = @nearest(:one_up, time)
-  if @is_open(:up, time) and faster_error <= 1.0 and faster_error < own_error { return faster }
-  if own_error <= 1.0 { own } else { none }
+  if @is_open(:up, time) and faster_error <= window_edge and faster_error < own_error {
+    return faster
+  }
+
+  if own_error <= window_edge { own } else { none }
 }
 
 // The rhythm once the player has made `shift` with a tap on `tick`, and what that tick is now
