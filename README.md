@@ -42,12 +42,14 @@ no two steps are for the same moment, and that the score is the sum of the steps
 (tally.stet, climb.stet)
 
 **A tap inside the window of an unscored beat of your layer is a step on that beat,** early or late.
-It scores, counts toward a drop and goes into your average lateness like any other. The one exception
-is while a move up is under way: from a step on a beat that only the faster layer has, until that
-move is made, broken off or ended by a stumble. Then a tap that's inside both layers' windows goes to
-the beat that it misses by the smaller share of the window. It's proved that, with no move up under
-way, such a tap is a step on that beat with its own lateness, so long as the climb goes on. Where the
-windows lie, and when a move up begins and ends, are only tested. (climb.stet, windows.tests)
+It scores, counts toward a drop and goes into your average lateness like any other. The one
+exception is while a move up is under way: from a step on a beat that only the faster layer has,
+until that move is made, broken off or ended by a stumble. Then a tap that's inside both layers'
+windows goes to the beat that it misses by the smaller share of the window.
+
+It's proved that, with no move up under way, a tap in that window is a step on that beat, with its
+own lateness, so long as the climb goes on. Where the windows lie, when a move up begins and ends,
+and that such a step counts toward a drop are only tested. (climb.stet, windows.tests)
 
 **Faster earns more.** It's proved that, at the same combo, a faster step never earns less, and earns
 more if it's 10 beats a minute faster. The flights that the results list are proved to add up to all
