@@ -69,7 +69,7 @@ pub fn Climb.tap(edit self, time: Int) -> Outcome {
   }
 
   // A stray tap wipes the trail, so no shift is made of taps from both sides of it.
-  claim if result == :stumbled { @trail.taps.is_empty() or @ending is not none }
+  claim if result == :stumbled { @trail.taps.is_empty() }
 
   // While the climb goes on, a tap inside the window of an unscored beat of the player's layer is a
   // step on that beat, whatever other beat is near, unless a move up is under way.
@@ -136,8 +136,8 @@ fn Climb.step_on(edit self, landing: Beat, time: Int) -> Outcome {
     @trail = Trail.from(@quiet_since)
   }
 
+  // The fault was in the taps before this one, so it's still a step, even if the player falls.
   if reading == :slipped { @stumble(Stumble { time, fault: :broken_stride }) }
-  if @ending is not none { return :stumbled }
 
   pace = @rhythm.pace(:followed, landing.time).round().to_int_clamped(0, Size.largest())
   @tally.add_step(Step { time: landing.time, late: time - landing.time, pace, shift })

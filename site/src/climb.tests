@@ -196,3 +196,14 @@ test "a tap that misses by exactly 40% is inside the window" {
   expect on_edge.tap(90_000) == :stepped
   expect outside.tap(89_999) == :stumbled
 }
+
+// Five stray taps leave one foothold. Beat 13 is at 136 beats a minute, and shows that 11 was
+// missed.
+test "a tap in the window is a step even if the stride that it breaks ends the climb" {
+  var climb = climb_by([0.0, 0.27, 2.0, 2.27, 4.0, 4.27, 6.0, 6.27, 8.0, 8.27, 10.0, 12.0])
+  expect climb.figures() == (10 + 10 + 11 + 11 + 12 + 12 + 13, 2, 1)
+  time = time_of_beat(13.0) + 40
+  expect climb.tap(time) == :stepped
+  expect climb.figures() == (79 + 13, 1, 0) and climb.ending == Ending { time, cause: :fell }
+  expect climb.tap(time_of_beat(14.0)) == :ignored
+}
