@@ -27,6 +27,18 @@ pub type Climb {
   // The tick of the latest step, or the end of the latest silence.
   quiet_since: Int = -beat,
 }
+  // The player has fallen just when no foothold is left.
+  claim (@tally.footing == 0) == (@ending?.cause == :fell)
+  claim if @ending is some(ending) {
+    match ending.cause {
+      :summit => @mode == :sprint and ending.time == 90_000
+      :fell => @tally.stumbles.last()?.time == ending.time
+      :faded => ending.time == @rhythm.pulse.time_of_pace(720.0)
+      :stopped => true
+    }
+  }
+  // A silence is counted from the trail's latest beat.
+  claim if @trail.taps.last() is some(tick) { @quiet_since == tick }
 
 pub fn Climb.new(mode: Mode) -> Climb { Climb { mode } }
 
@@ -35,6 +47,32 @@ pub fn Climb.advance(edit self, time: Int) {
   claim @tally.steps == old @tally.steps and identical(@rhythm, old @rhythm)
   claim @trail.taps.is_empty() or identical(@trail, old @trail) and identical(@tally, old @tally)
   claim if old @ending is not none { identical(self, old self) }
+
+  // Waiting costs nothing until four beats have gone by.
+  claim if old @ending is none and time < old @silence_time() {
+    identical(@tally, old @tally) and @trail == old @trail
+  }
+
+  // Then it's a silence, and another for each three beats more. Each costs one foothold at most.
+  spec earlier = old @tally.stumbles
+  claim earlier.is_prefix_of(@tally.stumbles)
+  claim every i in earlier.size..@tally.stumbles.size {
+    @tally.stumbles[i].fault == :silence and @tally.stumbles[i].time <= time
+  }
+
+  claim @quiet_since - old @quiet_since == 3 * beat * (@tally.stumbles.size - earlier.size)
+  claim 0 <= old @tally.footing - @tally.footing <= @tally.stumbles.size - earlier.size
+
+  // The climb never ends ahead of time, and never goes on past its limit or an unpunished silence.
+  claim if old @ending is none and @ending is some(ending) {
+    ending.time <= time and ending.cause != :stopped
+  }
+
+  claim if @ending is none {
+    time < @silence_time()
+      and time < @rhythm.pulse.time_of_pace(720.0)
+      and (@mode == :endless or time < 90_000)
+  }
 
   while @ending is none {
     limit = @limit()
@@ -50,7 +88,22 @@ pub fn Climb.advance(edit self, time: Int) {
   }
 }
 
+// The climb as a tap at `time` finds it. Only claims use this.
+fn Climb.advanced(self, time: Int) -> Climb {
+  var climb = copy self
+  climb.advance(time)
+  climb
+}
+
+// When the wait becomes a silence. Only claims use this.
+fn Climb.silence_time(self) -> Int { @rhythm.pulse.time_of(@quiet_since + 4 * beat) }
+
 pub fn Climb.stop(edit self, time: Int) {
+  // Stepping off ends the climb, costs no more than waiting does, and replaces no other ending.
+  spec found = (old self).advanced(time)
+  claim identical(@tally, found.tally)
+  claim @ending == some(found.ending else Ending { time: max(time, 0), cause: :stopped })
+
   @advance(time)
   if @ending is none { @ending = Ending { time: max(time, 0), cause: :stopped } }
 }
@@ -71,10 +124,12 @@ pub fn Climb.tap(edit self, time: Int) -> Outcome {
   // A stray tap wipes the trail, so no shift is made of taps from both sides of it.
   claim if result == :stumbled { @trail.taps.is_empty() }
 
-  // While the climb goes on, a tap inside the window of an unscored beat of the player's layer is a
-  // step on that beat, whatever other beat is near, unless a move up is under way.
-  claim if @ending is none and time >= -widest_window and old @rhythm.own_beat(time) is some(own) {
-    if old @tally.is_fresh(own.time) and not old @trail.is_moving_up(old @rhythm.ladder) {
+  // A tap during the climb, inside the window of an unscored beat of the player's layer, is a step
+  // on that beat, whatever other beat is near, unless a move up is under way.
+  spec found = (old self).advanced(time)
+  spec is_in_climb = found.ending is none and time >= -widest_window
+  claim if is_in_climb and found.rhythm.own_beat(time) is some(own) {
+    if found.tally.is_fresh(own.time) and not found.trail.is_moving_up(found.rhythm.ladder) {
       result is :stepped | :shifted(_)
         and @tally.steps[before.size].step.time == own.time
         and @tally.steps[before.size].step.late == time - own.time
@@ -82,9 +137,30 @@ pub fn Climb.tap(edit self, time: Int) -> Outcome {
   }
 
   // Even during a move up, a tap that lands on such a beat is a step.
-  claim if @ending is none and time >= 0 and old @rhythm.landing(time) is some(landed) {
-    if landed.tick % beat == 0 and old @tally.is_fresh(landed.time) {
+  claim if is_in_climb and found.rhythm.landing(time) is some(landed) {
+    if landed.tick % beat == 0 and found.tally.is_fresh(landed.time) {
       result is :stepped | :shifted(_)
+    }
+  }
+
+  // A tap ends the climb only by a stumble of its own, on the last foothold.
+  claim if found.ending is none and @ending is some(ending) {
+    ending == Ending { time, cause: :fell }
+      and found.tally.footing == 1
+      and @tally.stumbles.size == found.tally.stumbles.size + 1
+  }
+
+  // A tap is ignored just when it's outside the climb or on a scored beat, and then changes
+  // nothing.
+  spec meant = found.beat_meant(time)
+  claim (result == :ignored)
+    == (not is_in_climb or meant is some(landed) and not found.tally.is_fresh(landed.time))
+  claim if result == :ignored { identical(self, found) }
+
+  // A player who keeps to their layer's beats in a row loses nothing.
+  claim if is_in_climb and found.rhythm.own_beat(time) is some(own) {
+    if found.tally.is_fresh(own.time) and found.trail.taps == [own.tick - beat] {
+      result == :stepped and @tally.stumbles == found.tally.stumbles and @ending is none
     }
   }
 
@@ -124,7 +200,7 @@ fn Climb.beat_meant(self, time: Int) -> Beat? {
 }
 
 fn Climb.step_on(edit self, landing: Beat, time: Int) -> Outcome {
-  proved require @tally.is_fresh(landing.time)
+  proved require @ending is none and @tally.is_fresh(landing.time)
 
   rhythm = @rhythm
   open = Shift.all.filter(shift => rhythm.is_open(shift, time))
@@ -145,12 +221,16 @@ fn Climb.step_on(edit self, landing: Beat, time: Int) -> Outcome {
 }
 
 fn Climb.stray(edit self, time: Int) -> Outcome {
+  proved require @ending is none
+
   @trail = Trail()
   @stumble(Stumble { time, fault: :off_beat })
   :stumbled
 }
 
 fn Climb.stumble(edit self, stumble: Stumble) {
+  proved require @ending is none
+
   @tally.add_stumble(stumble)
   if @tally.footing == 0 { @ending = Ending { time: stumble.time, cause: :fell } }
 }

@@ -207,3 +207,19 @@ test "a tap in the window is a step even if the stride that it breaks ends the c
   expect climb.figures() == (79 + 13, 1, 0) and climb.ending == Ending { time, cause: :fell }
   expect climb.tap(time_of_beat(14.0)) == :ignored
 }
+
+test "a wait is a silence from its fourth beat on, and a stray tap doesn't put that off" {
+  var climb = climb_by(every_nth(1, 0, 10) + each([], [11.5]))
+  climb.advance(time_of_beat(14.0) - 1)
+  expect not climb.faults().has(:silence)
+  climb.advance(time_of_beat(14.0))
+  expect climb.tally.stumbles.last() == Stumble { time: time_of_beat(14.0), fault: :silence }
+}
+
+test "a tap on the last foothold is judged as usual, unless a silence has already taken it" {
+  var climb = climb_by([0.0, 0.27, 2.0, 2.27, 4.0, 4.27, 6.0, 6.27, 8.0, 8.27, 10.0])
+  var waited = copy climb
+  expect climb.tap(time_of_beat(11.0) + 130) == :stepped and climb.ending is none
+  expect waited.tap(time_of_beat(14.0) + 1) == :ignored
+  expect waited.ending == Ending { time: time_of_beat(14.0), cause: :fell }
+}
