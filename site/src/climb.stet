@@ -60,6 +60,7 @@ pub fn Climb.advance(edit self, time: Int) {
     @tally.stumbles[i].fault == :silence and @tally.stumbles[i].time <= time
   }
 
+  claim @tally.combo == if @tally.stumbles.size > earlier.size { 0 } else { old @tally.combo }
   claim @quiet_since - old @quiet_since == 3 * beat * (@tally.stumbles.size - earlier.size)
   claim 0 <= old @tally.footing - @tally.footing <= @tally.stumbles.size - earlier.size
 
@@ -97,6 +98,11 @@ fn Climb.advanced(self, time: Int) -> Climb {
 
 // When the wait becomes a silence. Only claims use this.
 fn Climb.silence_time(self) -> Int { @rhythm.pulse.time_of(@quiet_since + 4 * beat) }
+
+// The pace of the player's layer, to the nearest whole number. Only claims use this.
+fn Climb.pace_shown(self, time: Int) -> Size {
+  @rhythm.pace(:followed, time).round().to_int_clamped(0, Size.largest())
+}
 
 pub fn Climb.stop(edit self, time: Int) {
   // Stepping off ends the climb, costs no more than waiting does, and replaces no other ending.
@@ -162,6 +168,32 @@ pub fn Climb.tap(edit self, time: Int) -> Outcome {
     if found.tally.is_fresh(own.time) and found.trail.taps == [own.tick - beat] {
       result == :stepped and @tally.stumbles == found.tally.stumbles and @ending is none
     }
+  }
+
+  // A step earns a point for each 10 beats a minute of the layer that it leaves the player on.
+  // That's multiplied by one more for each 20 steps in a row before it, and by five at most.
+  claim if result is :stepped | :shifted(_) {
+    scored = @tally.steps[before.size]
+    scored.step.pace == @pace_shown(scored.step.time)
+      and scored.points == scored.step.pace / 10 * min(1 + (@tally.combo - 1) / 20, 5)
+      and @tally.score == old @tally.score + scored.points
+  } else {
+    @tally.score == old @tally.score
+  }
+
+  // A stumble of any kind ends the combo, and nothing else does.
+  claim @tally.combo
+    == (if @tally.stumbles == old @tally.stumbles { old @tally.combo } else { 0 })
+      + (@tally.steps.size - before.size)
+
+  // A tap on no beat is a stumble, and so is one on the faster layer's that follows no step.
+  claim (result == :stumbled)
+    == (result != :ignored
+      and not (meant is some(landed)
+        and (landed.tick % beat == 0
+          or found.trail.taps.last() == landed.tick - found.rhythm.ladder.stride(:one_up))))
+  claim if result == :stumbled {
+    @tally.stumbles == found.tally.stumbles + [Stumble { time, fault: :off_beat }]
   }
 
   // A shift costs the player nothing.

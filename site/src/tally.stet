@@ -35,6 +35,8 @@ pub type Tally {
   claim @score == @steps.sum(scored => scored.points)
   claim @combo <= @best_combo <= @steps.size
   claim 0 <= @footing <= full_footing
+  // No foothold is lost without a stumble.
+  claim full_footing - @footing <= @stumbles.size
 
 pub fn Tally.new() -> Tally { Tally {} }
 
@@ -58,6 +60,10 @@ pub fn Tally.add_step(edit self, step: Step) {
   proved require @is_fresh(step.time)
   claim @steps == old @steps + [Scored { step, points: points_for(step.pace, old @combo) }]
   claim @combo == old @combo + 1 and @footing >= old @footing and @stumbles == old @stumbles
+  claim @best_combo == max(old @best_combo, @combo) and @grace_until == old @grace_until
+
+  // Every twentieth step in a row wins a foothold back, up to six.
+  claim @footing == old @footing + (if @combo % 20 == 0 and old @footing < 6 { 1 } else { 0 })
 
   points = points_for(step.pace, @combo)
   @steps.push(Scored { step, points })
@@ -70,6 +76,14 @@ pub fn Tally.add_step(edit self, step: Step) {
 pub fn Tally.add_stumble(edit self, stumble: Stumble) {
   claim @steps == old @steps and @score == old @score and @combo == 0
   claim old @footing - 1 <= @footing <= old @footing
+  claim @stumbles == old @stumbles + [stumble] and @best_combo == old @best_combo
+
+  // It costs a foothold, unless it's within 700 ms of the latest one that did.
+  claim if old @grace_until is some(until) and stumble.time < until {
+    @footing == old @footing and @grace_until == until
+  } else {
+    @footing == max(old @footing - 1, 0) and @grace_until == stumble.time + 700
+  }
 
   @stumbles.push(stumble)
   @combo = 0
