@@ -2,7 +2,7 @@
 import ./layers { Shift, beat }
 import ./rhythm { Beat, Rhythm, widest_window }
 import ./tally { Step, Stumble, Tally }
-import ./trail { Reading, Trail, leads_up_to }
+import ./trail { Reading, Trail, breaks_stride, leads_up_to }
 
 pub table Mode | title: Str | length: Int? {
   sprint       | "Sprint"   | 90_000
@@ -36,6 +36,13 @@ pub type Climb {
       :faded => ending.time == @rhythm.pulse.time_of_pace(720.0)
       :stopped => true
     }
+  }
+  // The trail holds the beats of the latest steps, with none left out. If it begins with the step
+  // that made a shift, that one was timed before the pulse was recounted.
+  claim @trail.taps.size <= @tally.steps.size
+  claim every i, tick in @trail.taps {
+    step = @tally.steps[@tally.steps.size - @trail.taps.size + i].step
+    if step.shift is none { step.time == @rhythm.pulse.time_of(tick) } else { i == 0 }
   }
   // A silence is counted from the trail's latest beat.
   claim if @trail.taps.last() is some(tick) { @quiet_since == tick }
@@ -133,6 +140,8 @@ pub fn Climb.tap(edit self, time: Int) -> Outcome {
   // A tap during the climb, inside the window of an unscored beat of the player's layer, is a step
   // on that beat, whatever other beat is near, unless a move up is under way.
   spec found = (old self).advanced(time)
+  spec meant = found.beat_meant(time)
+  spec open = Shift.all.filter(shift => found.rhythm.is_open(shift, time))
   spec is_in_climb = found.ending is none and time >= -widest_window
   claim if is_in_climb and found.rhythm.own_beat(time) is some(own) {
     if found.tally.is_fresh(own.time) and not found.trail.is_moving_up(found.rhythm.ladder) {
@@ -149,6 +158,27 @@ pub fn Climb.tap(edit self, time: Int) -> Outcome {
     }
   }
 
+  // A step is on the beat that the tap was taken for, and that beat goes on the trail.
+  claim if result is :stepped | :shifted(_) {
+    step = @tally.steps[before.size].step
+    meant is some(landed)
+      and found.rhythm.is_beat_of(:one_up, landed)
+      and step.time == landed.time
+      and step.late == time - landed.time
+      and if result is :shifted(shift) {
+        step.shift == shift
+      } else {
+        step.shift is none and @trail.taps.last() == landed.tick
+      }
+  }
+
+  // A step is a stumble too just when it breaks the stride.
+  claim if result is :stepped | :shifted(_) and meant is some(landed) {
+    is_slip = breaks_stride(found.trail.taps, landed.tick, found.rhythm.ladder, open)
+    @tally.stumbles
+      == found.tally.stumbles + if is_slip { [Stumble { time, fault: :broken_stride }] } else { [] }
+  }
+
   // A tap ends the climb only by a stumble of its own, on the last foothold.
   claim if found.ending is none and @ending is some(ending) {
     ending == Ending { time, cause: :fell }
@@ -158,7 +188,6 @@ pub fn Climb.tap(edit self, time: Int) -> Outcome {
 
   // A tap is ignored just when it's outside the climb or on a scored beat, and then changes
   // nothing.
-  spec meant = found.beat_meant(time)
   claim (result == :ignored)
     == (not is_in_climb or meant is some(landed) and not found.tally.is_fresh(landed.time))
   claim if result == :ignored { identical(self, found) }
@@ -233,19 +262,22 @@ fn Climb.beat_meant(self, time: Int) -> Beat? {
 
 fn Climb.step_on(edit self, landing: Beat, time: Int) -> Outcome {
   proved require @ending is none and @tally.is_fresh(landing.time)
+  proved require landing.time == @rhythm.pulse.time_of(landing.tick)
 
   rhythm = @rhythm
   open = Shift.all.filter(shift => rhythm.is_open(shift, time))
-  reading = @trail.follow(landing.tick, rhythm.ladder, open)
-  @quiet_since = landing.tick
+  var trail = @trail
+  reading = trail.follow(landing.tick, rhythm.ladder, open)
+
+  // The fault was in the taps before this one, so it's still a step, even if the player falls.
+  if reading == :slipped { @stumble(Stumble { time, fault: :broken_stride }) }
+
+  (@trail, @quiet_since) = (trail, landing.tick)
   shift = if reading is :shifted(made) { some(made) } else { none }
   if shift is some(made) {
     (@rhythm, @quiet_since) = rhythm.after(made, landing.tick)
     @trail = Trail.from(@quiet_since)
   }
-
-  // The fault was in the taps before this one, so it's still a step, even if the player falls.
-  if reading == :slipped { @stumble(Stumble { time, fault: :broken_stride }) }
 
   pace = @rhythm.pace(:followed, landing.time).round().to_int_clamped(0, Size.largest())
   @tally.add_step(Step { time: landing.time, late: time - landing.time, pace, shift })

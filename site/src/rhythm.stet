@@ -58,14 +58,25 @@ pub fn Rhythm.is_open(self, shift: Shift, time: Int) -> Bool {
   open_from <= @pace(shift.layer, time) <= open_until
 }
 
+// A layer strikes on the ticks that its stride divides, and the one pulse gives their times.
+pub spec fn Rhythm.is_beat_of(self, layer: Layer, strike: Beat) -> Bool {
+  strike.tick % @ladder.stride(layer) == 0 and strike.time == @pulse.time_of(strike.tick)
+}
+
 // A layer's beats from `from` up to, but not including, `until`.
 pub fn Rhythm.beats(self, layer: Layer, from: Int, until: Int) -> List<Beat> {
-  claim every found in result { from <= found.time < until }
+  claim every found in result { from <= found.time < until and @is_beat_of(layer, found) }
+
+  // None is played twice.
+  claim every i in 1..result.size { result[i - 1].tick < result[i].tick }
 
   first = @nearest_count(layer, from)
   last = @nearest_count(layer, until)
   var found = List<Beat>()
   for count in first..=last {
+    invariant if found.last() is some(latest) { latest.tick < count * @ladder.stride(layer) }
+    invariant every i in 1..found.size { found[i - 1].tick < found[i].tick }
+
     next = @beat_of(layer, count)
     if from <= next.time < until { found.push(next) }
   }
@@ -75,6 +86,8 @@ pub fn Rhythm.beats(self, layer: Layer, from: Int, until: Int) -> List<Beat> {
 
 // The beat of the followed layer whose window `time` is inside, if any.
 pub fn Rhythm.own_beat(self, time: Int) -> Beat? {
+  claim if result is some(own) { @is_beat_of(:followed, own) }
+
   (own, error) = @nearest(:followed, time)
   if error <= window_edge { own } else { none }
 }
@@ -82,6 +95,9 @@ pub fn Rhythm.own_beat(self, time: Int) -> Beat? {
 // The one beat that a tap lands on, if any, going by its time alone. The slower layers need no
 // search, since each of their beats is also one of the followed layer's.
 pub fn Rhythm.landing(self, time: Int) -> Beat? {
+  claim result == @own_beat(time)
+    or result is some(faster) and @is_open(:up, time) and @is_beat_of(:one_up, faster)
+
   (own, own_error) = @nearest(:followed, time)
   (faster, faster_error) = @nearest(:one_up, time)
   if @is_open(:up, time) and faster_error <= window_edge and faster_error < own_error {

@@ -45,10 +45,22 @@ pub fn Trail.follow(edit self, tick: Int, ladder: Ladder, open: [Shift]) -> Read
       == (open.has(shift) and leads_up_to(old @taps, tick, ladder.stride(shift.layer)))
   }
 
+  claim (result == :slipped) == breaks_stride(old @taps, tick, ladder, open)
+
   // The trail holds nothing but the latest taps, with none left out.
   claim 1 <= @taps.size <= old @taps.size + 1 and @taps.last() == tick
   claim every back in 1..@taps.size {
     @taps[@taps.size - 1 - back] == (old @taps)[old @taps.size - back]
+  }
+
+  // A tap at an open layer's spacing is kept for the attempt, and one that carries it on loses
+  // none.
+  claim if result is not :shifted(_) and old @taps.last() is some(last) {
+    if any shift in open { ladder.stride(shift.layer) == tick - last } {
+      @taps == if result == :held { old @taps + [tick] } else { [last, tick] }
+    } else {
+      @taps == [tick]
+    }
   }
 
   last = @taps.last() else {
@@ -88,6 +100,15 @@ pub spec fn leads_up_to(taps: [Int], tick: Int, stride: Int) -> Bool {
     and taps[0] == tick - 3 * stride
     and taps[1] == tick - 2 * stride
     and taps[2] == tick - stride
+}
+
+// A tap has to keep the spacing of the attempt that's under way, if there is one. That has to be
+// the followed layer's spacing or an open layer's.
+pub spec fn breaks_stride(taps: [Int], tick: Int, ladder: Ladder, open: [Shift]) -> Bool {
+  last = taps.last() else return false
+  gap = tick - last
+  taps.size > 1 and gap != last - taps[taps.size - 2]
+    or gap != beat and every shift in open { gap != ladder.stride(shift.layer) }
 }
 
 // A player makes two steady taps, one stray one anywhere at all, and two more steady ones from
