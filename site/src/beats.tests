@@ -1,9 +1,16 @@
 // The tests' own account of when the beats fall. It shares no code with the page's.
 
 // The time of a beat of the opening layer, which starts at 100 a minute and doubles in 15 seconds.
-pub fn time_of_beat(number: F64) -> Int {
+pub fn time_of_beat(number: F64) -> Int { exact_time(number).round().to_int_clamped() }
+
+// Among a billion beats, one falls so near half a millisecond that it may be rounded either way.
+pub fn is_time_of_beat(time: Int, number: F64) -> Bool {
+  F64(time).is_near(exact_time(number), 0.500_001)
+}
+
+fn exact_time(number: F64) -> F64 {
   beats_in_first_doubling = 25.0 / F64(2).ln()
-  (15_000.0 * (1.0 + number / beats_in_first_doubling).log2()).round().to_int_clamped()
+  15_000.0 * (1.0 + number / beats_in_first_doubling).log2()
 }
 
 // The beats from `first` to `last`, taking one in every `stride`.

@@ -67,3 +67,15 @@ pub proof fn a_shift_keeps_the_ratio(ladder: Ladder, shift: Shift) {
   claim ladder.after(shift).stride(ladder.left_behind(shift)) * ladder.stride(shift.layer)
     == beat * beat
 }
+
+// So do the faster layers, which each move one place.
+pub proof fn a_shift_keeps_the_faster_layers(ladder: Ladder, shift: Shift) {
+  spec (shifted, joined) = (ladder.after(shift), ladder.stride(shift.layer))
+  claim if shift == :up {
+    shifted.stride(:one_up) * joined == ladder.stride(:two_up) * beat
+      and shifted.stride(:two_up) * joined == ladder.stride(:three_up) * beat
+  } else {
+    shifted.stride(:two_up) * joined == ladder.stride(:one_up) * beat
+      and shifted.stride(:three_up) * joined == ladder.stride(:two_up) * beat
+  }
+}

@@ -26,11 +26,14 @@ pub fn Pulse.ticks_at(self, time: Int) -> F64 {
 pub fn Pulse.time_of(self, tick: Int) -> Int { @time_of_pace(@pace_on(tick)) }
 
 // A pace that grows exponentially with time gains the same amount on every beat.
-fn Pulse.pace_on(self, tick: Int) -> F64 { @pace + growth * minute * F64(tick) / F64(beat) }
+pub fn Pulse.pace_on(self, tick: Int) -> F64 { @pace + growth * minute * F64(tick) / F64(beat) }
 
 // The same pulse, counted afresh from `tick` in beats of `stride` ticks. Recounting at each shift
 // keeps the numbers small, where one count from the start would overflow in a quarter of an hour.
 pub fn Pulse.recounted(self, tick: Int, stride: Int) -> Pulse {
+  // The new count starts when `tick` falls.
+  claim result.start.round().to_int_clamped() == @time_of(tick)
+
   pace = @pace_on(tick)
   Pulse { start: @start + (pace / @pace).ln() / growth, pace: pace * F64(beat) / F64(stride) }
 }

@@ -110,6 +110,11 @@ pub fn Rhythm.landing(self, time: Int) -> Beat? {
 // The rhythm once the player has made `shift` with a tap on `tick`, and what that tick is now
 // called.
 pub fn Rhythm.after(self, shift: Shift, tick: Int) -> (Rhythm, Int) {
+  claim result.0.ladder == @ladder.after(shift) and result.0.left == @ladder.left_behind(shift)
+
+  // The tap is on a beat of the layer that's now followed.
+  claim if @can_shift_on(shift, tick) { result.1 % beat == 0 }
+
   stride = @ladder.stride(shift.layer)
 
   // Counting from a beat that both layers share keeps each of them in its place.
@@ -121,6 +126,11 @@ pub fn Rhythm.after(self, shift: Shift, tick: Int) -> (Rhythm, Int) {
   }
 
   (shifted, into_beat * beat / stride)
+}
+
+// A drop can be made on any beat of the followed layer, and a move up on any of the faster one's.
+pub spec fn Rhythm.can_shift_on(self, shift: Shift, tick: Int) -> Bool {
+  tick % @ladder.stride(if shift == :up { :one_up } else { :followed }) == 0
 }
 
 // A layer's nearest beat, and how far off it is, where 1 is the edge of the layer's window.
