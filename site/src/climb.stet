@@ -2,7 +2,7 @@
 import ./layers { Shift, beat }
 import ./rhythm { Beat, Rhythm, widest_window }
 import ./tally { Step, Stumble, Tally }
-import ./trail { Reading, Trail, breaks_stride, leads_up_to }
+import ./trail { Reading, Trail, breaks_stride, is_steady_but_for, kept_after, leads_up_to }
 
 pub table Mode | title: Str | length: Int? {
   sprint       | "Sprint"   | 90_000
@@ -168,7 +168,8 @@ pub fn Climb.tap(edit self, time: Int) -> Outcome {
       and if result is :shifted(shift) {
         step.shift == shift
       } else {
-        step.shift is none and @trail.taps.last() == landed.tick
+        step.shift is none
+          and @trail.taps == kept_after(found.trail.taps, landed.tick, found.rhythm.ladder, open)
       }
   }
 
@@ -223,6 +224,34 @@ pub fn Climb.tap(edit self, time: Int) -> Outcome {
           or found.trail.taps.last() == landed.tick - found.rhythm.ladder.stride(:one_up))))
   claim if result == :stumbled {
     @tally.stumbles == found.tally.stumbles + [Stumble { time, fault: :off_beat }]
+  }
+
+  // Four steps on an open layer's beats in a row always make a shift.
+  claim if is_in_climb and meant is some(landed) and found.tally.is_fresh(landed.time) {
+    every shift: Shift {
+      (result == :shifted(shift))
+        == (found.rhythm.is_open(shift, time)
+          and found.rhythm.can_shift_on(shift, landed.tick)
+          and leads_up_to(found.trail.taps, landed.tick, found.rhythm.ladder.stride(shift.layer)))
+    }
+  }
+
+  // It leaves the player on the layer that was tapped, as ratios.stet proves of `Rhythm.after`.
+  claim if result is :shifted(shift) and meant is some(landed) {
+    (rhythm, renamed) = found.rhythm.after(shift, landed.tick)
+    identical(@rhythm, rhythm) and @trail.taps == [renamed]
+  }
+
+  // One stray tap never shifts. Wherever it falls, and whatever stride the others keep, the player
+  // is moved to no layer but the one with that stride.
+  claim if result is :shifted(shift) and meant is some(landed) {
+    every stray: Int {
+      every stride: Int {
+        if is_steady_but_for(found.trail.taps + [landed.tick], stray, stride) {
+          stride == found.rhythm.ladder.stride(shift.layer) and stride != beat
+        }
+      }
+    }
   }
 
   // A shift costs the player nothing.

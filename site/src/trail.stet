@@ -53,15 +53,7 @@ pub fn Trail.follow(edit self, tick: Int, ladder: Ladder, open: [Shift]) -> Read
     @taps[@taps.size - 1 - back] == (old @taps)[old @taps.size - back]
   }
 
-  // A tap at an open layer's spacing is kept for the attempt, and one that carries it on loses
-  // none.
-  claim if result is not :shifted(_) and old @taps.last() is some(last) {
-    if any shift in open { ladder.stride(shift.layer) == tick - last } {
-      @taps == if result == :held { old @taps + [tick] } else { [last, tick] }
-    } else {
-      @taps == [tick]
-    }
-  }
+  claim if result is not :shifted(_) { @taps == kept_after(old @taps, tick, ladder, open) }
 
   last = @taps.last() else {
     @taps = [tick]
@@ -109,6 +101,21 @@ pub spec fn breaks_stride(taps: [Int], tick: Int, ladder: Ladder, open: [Shift])
   gap = tick - last
   taps.size > 1 and gap != last - taps[taps.size - 2]
     or gap != beat and every shift in open { gap != ladder.stride(shift.layer) }
+}
+
+// A tap at an open layer's spacing carries an attempt on or begins one, and any other starts
+// afresh.
+pub spec fn kept_after(taps: [Int], tick: Int, ladder: Ladder, open: [Shift]) -> [Int] {
+  last = taps.last() else return [tick]
+  if every shift in open { tick - last != ladder.stride(shift.layer) } { return [tick] }
+  if breaks_stride(taps, tick, ladder, open) { [last, tick] } else { taps + [tick] }
+}
+
+// Whether the taps are `stride` apart, if the one at position `stray` is overlooked.
+pub spec fn is_steady_but_for(taps: [Int], stray: Int, stride: Int) -> Bool {
+  every i in 1..taps.size {
+    i == stray or i - 1 == stray or taps[i] - taps[i - 1] == stride
+  }
 }
 
 // A player makes two steady taps, one stray one anywhere at all, and two more steady ones from
