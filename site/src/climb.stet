@@ -96,21 +96,6 @@ pub fn Climb.advance(edit self, time: Int) {
   }
 }
 
-// The climb as a tap at `time` finds it. Only claims use this.
-fn Climb.advanced(self, time: Int) -> Climb {
-  var climb = copy self
-  climb.advance(time)
-  climb
-}
-
-// When the wait becomes a silence. Only claims use this.
-fn Climb.silence_time(self) -> Int { @rhythm.pulse.time_of(@quiet_since + 4 * beat) }
-
-// The pace of the player's layer, to the nearest whole number. Only claims use this.
-fn Climb.pace_shown(self, time: Int) -> Size {
-  @rhythm.pace(:followed, time).round().to_int_clamped(0, Size.largest())
-}
-
 pub fn Climb.stop(edit self, time: Int) {
   // Stepping off ends the climb, costs no more than waiting does, and replaces no other ending.
   spec found = (old self).advanced(time)
@@ -122,29 +107,24 @@ pub fn Climb.stop(edit self, time: Int) {
 }
 
 pub fn Climb.tap(edit self, time: Int) -> Outcome {
-  // A tap takes one step or none, and leaves the earlier steps as they were.
+  // `found` is the climb once the time up to the tap has passed, which `advance` has claims about.
   spec before = old @tally.steps
+  spec found = (old self).advanced(time)
+  spec is_in_climb = found.ending is none and time >= -widest_window
+  spec meant = found.beat_meant(time)
+  spec ladder = found.rhythm.ladder
+  spec open = Shift.all.filter(shift => found.rhythm.is_open(shift, time))
+
+  // Steps
+
+  // A tap takes one step or none, and leaves the earlier steps as they were.
   claim @tally.steps.size == before.size + (if result is :stepped | :shifted(_) { 1 } else { 0 })
   claim every i in 0..before.size { @tally.steps[i] == before[i] }
 
-  // Only a shift changes the layer, and a shift takes four taps on that layer's beats in a row.
-  claim result is :shifted(_) or identical(@rhythm, old @rhythm)
-  claim if result is :shifted(shift) {
-    old @beat_meant(time) is some(landed)
-      and leads_up_to(old @trail.taps, landed.tick, old @rhythm.ladder.stride(shift.layer))
-  }
-
-  // A stray tap wipes the trail, so no shift is made of taps from both sides of it.
-  claim if result == :stumbled { @trail.taps.is_empty() }
-
   // A tap during the climb, inside the window of an unscored beat of the player's layer, is a step
   // on that beat, whatever other beat is near, unless a move up is under way.
-  spec found = (old self).advanced(time)
-  spec meant = found.beat_meant(time)
-  spec open = Shift.all.filter(shift => found.rhythm.is_open(shift, time))
-  spec is_in_climb = found.ending is none and time >= -widest_window
   claim if is_in_climb and found.rhythm.own_beat(time) is some(own) {
-    if found.tally.is_fresh(own.time) and not found.trail.is_moving_up(found.rhythm.ladder) {
+    if found.tally.is_fresh(own.time) and not found.trail.is_moving_up(ladder) {
       result is :stepped | :shifted(_)
         and @tally.steps[before.size].step.time == own.time
         and @tally.steps[before.size].step.late == time - own.time
@@ -158,53 +138,27 @@ pub fn Climb.tap(edit self, time: Int) -> Outcome {
     }
   }
 
-  // A step is on the beat that the tap was taken for, and that beat goes on the trail.
+  // Every step is on the beat that its tap was taken for, and is marked if it made a shift.
   claim if result is :stepped | :shifted(_) {
     step = @tally.steps[before.size].step
     meant is some(landed)
       and found.rhythm.is_beat_of(:one_up, landed)
-      and step.time == landed.time
-      and step.late == time - landed.time
-      and if result is :shifted(shift) {
-        step.shift == shift
-      } else {
-        step.shift is none
-          and @trail.taps == kept_after(found.trail.taps, landed.tick, found.rhythm.ladder, open)
-      }
+      and (step.time, step.late) == (landed.time, time - landed.time)
+      and if result is :shifted(shift) { step.shift == shift } else { step.shift is none }
   }
 
-  // A step is a stumble too just when it breaks the stride.
-  claim if result is :stepped | :shifted(_) and meant is some(landed) {
-    is_slip = breaks_stride(found.trail.taps, landed.tick, found.rhythm.ladder, open)
-    @tally.stumbles
-      == found.tally.stumbles + if is_slip { [Stumble { time, fault: :broken_stride }] } else { [] }
-  }
-
-  // A tap ends the climb only by a stumble of its own, on the last foothold.
-  claim if found.ending is none and @ending is some(ending) {
-    ending == Ending { time, cause: :fell }
-      and found.tally.footing == 1
-      and @tally.stumbles.size == found.tally.stumbles.size + 1
-  }
-
-  // A tap is ignored just when it's outside the climb or on a scored beat, and then changes
-  // nothing.
+  // Only a tap outside the climb or on a scored beat is ignored, and it changes nothing.
   claim (result == :ignored)
     == (not is_in_climb or meant is some(landed) and not found.tally.is_fresh(landed.time))
   claim if result == :ignored { identical(self, found) }
 
-  // A player who keeps to their layer's beats in a row loses nothing.
-  claim if is_in_climb and found.rhythm.own_beat(time) is some(own) {
-    if found.tally.is_fresh(own.time) and found.trail.taps == [own.tick - beat] {
-      result == :stepped and @tally.stumbles == found.tally.stumbles and @ending is none
-    }
-  }
+  // Points
 
   // A step earns a point for each 10 beats a minute of the layer that it leaves the player on.
   // That's multiplied by one more for each 20 steps in a row before it, and by five at most.
   claim if result is :stepped | :shifted(_) {
     scored = @tally.steps[before.size]
-    scored.step.pace == @pace_shown(scored.step.time)
+    scored.step.pace == @whole_pace(scored.step.time)
       and scored.points == scored.step.pace / 10 * min(1 + (@tally.combo - 1) / 20, 5)
       and @tally.score == old @tally.score + scored.points
   } else {
@@ -216,27 +170,30 @@ pub fn Climb.tap(edit self, time: Int) -> Outcome {
     == (if @tally.stumbles == old @tally.stumbles { old @tally.combo } else { 0 })
       + (@tally.steps.size - before.size)
 
-  // A tap on no beat is a stumble, and so is one on the faster layer's that follows no step.
-  claim (result == :stumbled)
-    == (result != :ignored
-      and not (meant is some(landed)
-        and (landed.tick % beat == 0
-          or found.trail.taps.last() == landed.tick - found.rhythm.ladder.stride(:one_up))))
-  claim if result == :stumbled {
-    @tally.stumbles == found.tally.stumbles + [Stumble { time, fault: :off_beat }]
+  // Shifts
+
+  // Only a shift changes the layer, and a shift takes four taps on that layer's beats in a row.
+  claim result is :shifted(_) or identical(@rhythm, old @rhythm)
+  claim if result is :shifted(shift) {
+    old @beat_meant(time) is some(landed)
+      and leads_up_to(old @trail.taps, landed.tick, old @rhythm.ladder.stride(shift.layer))
   }
 
-  // Four steps on an open layer's beats in a row always make a shift.
+  // Four such taps always make one, if the layer is open. The first three stay on the trail.
   claim if is_in_climb and meant is some(landed) and found.tally.is_fresh(landed.time) {
     every shift: Shift {
       (result == :shifted(shift))
-        == (found.rhythm.is_open(shift, time)
+        == (open.has(shift)
           and found.rhythm.can_shift_on(shift, landed.tick)
-          and leads_up_to(found.trail.taps, landed.tick, found.rhythm.ladder.stride(shift.layer)))
+          and leads_up_to(found.trail.taps, landed.tick, ladder.stride(shift.layer)))
     }
   }
 
-  // It leaves the player on the layer that was tapped, as ratios.stet proves of `Rhythm.after`.
+  claim if result == :stepped and meant is some(landed) {
+    @trail.taps == kept_after(found.trail.taps, landed.tick, ladder, open)
+  }
+
+  // A shift leaves the player on the layer that was tapped, as ratios.stet proves of `after`.
   claim if result is :shifted(shift) and meant is some(landed) {
     (rhythm, renamed) = found.rhythm.after(shift, landed.tick)
     identical(@rhythm, rhythm) and @trail.taps == [renamed]
@@ -248,7 +205,7 @@ pub fn Climb.tap(edit self, time: Int) -> Outcome {
     every stray: Int {
       every stride: Int {
         if is_steady_but_for(found.trail.taps + [landed.tick], stray, stride) {
-          stride == found.rhythm.ladder.stride(shift.layer) and stride != beat
+          stride == ladder.stride(shift.layer) and stride != beat
         }
       }
     }
@@ -257,6 +214,41 @@ pub fn Climb.tap(edit self, time: Int) -> Outcome {
   // A shift costs the player nothing.
   claim if result is :shifted(_) {
     @tally.combo == old @tally.combo + 1 and @tally.footing >= old @tally.footing
+  }
+
+  // Stumbles
+
+  // A tap is off the beat just when it's on none, or on one that only the faster layer has and
+  // doesn't follow a step. It wipes the trail, so no shift is made of taps from both sides of it.
+  spec is_on_beat = meant is some(landed)
+    and (landed.tick % beat == 0 or found.trail.taps.last() == landed.tick - ladder.stride(:one_up))
+  claim (result == :stumbled) == (result != :ignored and not is_on_beat)
+  claim if result == :stumbled {
+    @tally.stumbles == found.tally.stumbles + [Stumble { time, fault: :off_beat }]
+      and @trail.taps.is_empty()
+  }
+
+  // A step is a stumble too just when it breaks the stride.
+  claim if result is :stepped | :shifted(_) and meant is some(landed) {
+    is_slip = breaks_stride(found.trail.taps, landed.tick, ladder, open)
+    @tally.stumbles
+      == found.tally.stumbles + if is_slip { [Stumble { time, fault: :broken_stride }] } else { [] }
+  }
+
+  // A player who keeps to their layer's beats in a row loses nothing.
+  claim if is_in_climb and found.rhythm.own_beat(time) is some(own) {
+    if found.tally.is_fresh(own.time) and found.trail.taps == [own.tick - beat] {
+      result == :stepped and @tally.stumbles == found.tally.stumbles and @ending is none
+    }
+  }
+
+  // A tap costs a foothold only by a stumble of its own, and ends the climb only if that's the
+  // last.
+  claim found.tally.footing - @tally.footing <= @tally.stumbles.size - found.tally.stumbles.size
+  claim if found.ending is none and @ending is some(ending) {
+    ending == Ending { time, cause: :fell }
+      and found.tally.footing == 1
+      and @tally.stumbles.size == found.tally.stumbles.size + 1
   }
 
   claim if old @ending is not none { identical(self, old self) }
@@ -282,6 +274,11 @@ pub fn Climb.recent_shift(self, since: Int) -> (Shift, Int)? {
 // The beat that a tap is judged against. Where two layers' windows overlap, a tap can't show which
 // it was meant for, so the player's own unscored beat comes first unless a move up is under way.
 fn Climb.beat_meant(self, time: Int) -> Beat? {
+  spec is_own = not @trail.is_moving_up(@rhythm.ladder)
+    and @rhythm.own_beat(time) is some(own)
+    and @tally.is_fresh(own.time)
+  claim result == if is_own { @rhythm.own_beat(time) } else { @rhythm.landing(time) }
+
   if not @trail.is_moving_up(@rhythm.ladder) and @rhythm.own_beat(time) is some(own) {
     if @tally.is_fresh(own.time) { return own }
   }
@@ -336,4 +333,21 @@ pub fn Climb.limit(self) -> Ending {
   } else {
     Ending { time: fade_time, cause: :faded }
   }
+}
+
+// Only claims use the rest of this file.
+
+// The climb as a tap at `time` finds it.
+fn Climb.advanced(self, time: Int) -> Climb {
+  var climb = copy self
+  climb.advance(time)
+  climb
+}
+
+// When the wait becomes a silence.
+fn Climb.silence_time(self) -> Int { @rhythm.pulse.time_of(@quiet_since + 4 * beat) }
+
+// The pace of the player's layer, to the nearest whole number.
+fn Climb.whole_pace(self, time: Int) -> Size {
+  @rhythm.pace(:followed, time).round().to_int_clamped(0, Size.largest())
 }

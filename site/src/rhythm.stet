@@ -55,6 +55,8 @@ pub fn Rhythm.loudness(self, layer: Layer, time: Int) -> F64 {
 pub fn Rhythm.fade_time(self) -> Int { @pulse.time_of_pace(silent_above) }
 
 pub fn Rhythm.is_open(self, shift: Shift, time: Int) -> Bool {
+  claim result == (45.0 <= @pace(shift.layer, time) <= 480.0)
+
   open_from <= @pace(shift.layer, time) <= open_until
 }
 
@@ -87,6 +89,9 @@ pub fn Rhythm.beats(self, layer: Layer, from: Int, until: Int) -> List<Beat> {
 // The beat of the followed layer whose window `time` is inside, if any.
 pub fn Rhythm.own_beat(self, time: Int) -> Beat? {
   claim if result is some(own) { @is_beat_of(:followed, own) }
+  claim if result is some(own) and 1.0 <= @pace(:followed, time) <= 10_000.0 {
+    (time - own.time).abs() <= 130
+  }
 
   (own, error) = @nearest(:followed, time)
   if error <= window_edge { own } else { none }
@@ -135,9 +140,15 @@ pub spec fn Rhythm.can_shift_on(self, shift: Shift, tick: Int) -> Bool {
 
 // A layer's nearest beat, and how far off it is, where 1 is the edge of the layer's window.
 fn Rhythm.nearest(self, layer: Layer, time: Int) -> (Beat, F64) {
+  claim if result.1 <= window_edge and 1.0 <= @pace(layer, time) <= 10_000.0 {
+    (time - result.0.time).abs() <= 130
+  }
+
   nearest = @beat_of(layer, @nearest_count(layer, time))
   window = min(window_share * minute / @pace(layer, time), F64(widest_window))
-  (nearest, F64(time - nearest.time).abs() / window)
+  late = time - nearest.time
+  proof misses_every_window(late, window)
+  (nearest, F64(late).abs() / window)
 }
 
 fn Rhythm.nearest_count(self, layer: Layer, time: Int) -> Int {
@@ -147,4 +158,9 @@ fn Rhythm.nearest_count(self, layer: Layer, time: Int) -> Int {
 fn Rhythm.beat_of(self, layer: Layer, count: Int) -> Beat {
   tick = count * @ladder.stride(layer)
   Beat { tick, time: @pulse.time_of(tick) }
+}
+
+proof fn misses_every_window(late: Int, window: F64) {
+  require Int.min_value() <= late <= Int.max_value()
+  claim if late.abs() > 130 and 1.0 <= window <= 130.0 { F64(late).abs() / window > window_edge }
 }

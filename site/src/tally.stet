@@ -52,6 +52,8 @@ pub proof fn faster_earns_more(slow: Size, fast: Size, combo: Size) {
 
 // Whether a beat at `time` is still to be scored.
 pub fn Tally.is_fresh(self, time: Int) -> Bool {
+  claim result == every scored in @steps { scored.step.time < time }
+
   last = @steps.last() else return true
   time > last.step.time
 }

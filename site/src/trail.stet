@@ -35,7 +35,11 @@ pub fn Trail.attempt(self, ladder: Ladder) -> Attempt? {
 
 // This holds from a step on a beat that only the faster layer has, until the move is made, broken
 // off or ended by a stumble.
-pub fn Trail.is_moving_up(self, ladder: Ladder) -> Bool { @attempt(ladder)?.shift == :up }
+pub fn Trail.is_moving_up(self, ladder: Ladder) -> Bool {
+  claim result == (@taps.size > 1 and @taps[1] - @taps[0] == ladder.stride(:one_up))
+
+  @attempt(ladder)?.shift == :up
+}
 
 // Takes in a tap on `tick`. `open` has the shifts that can be made just now.
 pub fn Trail.follow(edit self, tick: Int, ladder: Ladder, open: [Shift]) -> Reading {
