@@ -29,6 +29,49 @@ test "each layer's drum strikes once on each of its beats, right through a drop"
   expect heard().count(note => note.seconds == 1.3) == 3
 }
 
+// The chime's pitches, as multiples of the pitch of the drum whose pace is `pace`.
+fn chime(pace: F64) -> List<F64> {
+  heard().filter(note => note.seconds == 1.3).map(note => (note.pitch / (1.4 * pace)).round_to(6))
+}
+
+// Beat 15 is at 142 beats a minute.
+test "after a drop on the off-beats, the slower drum falls in with the player"
+    with test_tabs, Speaker = Listener {} {
+  var player = Player.starting()
+  player.tap_on(every_nth(1, 0, 9) + every_nth(2, 11, 21))
+  expect player.read(".combo") == "×1 combo 16"
+  expect strikes(1.0) == every_nth(1, -4, 21).map(time_of_beat)
+  expect strikes(2.0) == (every_nth(2, -4, 14) + every_nth(2, 17, 21)).map(time_of_beat)
+  expect chime(71.0) == [6.0, 5.0, 4.0]
+}
+
+// The drum on every third beat has faded in by beat 3, and the one on every second isn't kept.
+test "after a drop to every third beat, that drum is on the player's beats"
+    with test_tabs, Speaker = Listener {} {
+  set_time_limit(120s)
+  (from, thirds) = each((12, every_nth(3, 3, 27)), (13, every_nth(3, 3, 21) + [25.0, 28.0]))
+  var player = Player.starting()
+  player.tap_on(every_nth(1, 0, from) + every_nth(3, from + 3, from + 15))
+  expect player.read(".combo") == "×1 combo {from + 6}"
+  expect strikes(1.0) == every_nth(1, -4, from + 15).map(time_of_beat)
+  expect strikes(2.0) == every_nth(2, -4, from + 9).map(time_of_beat)
+  expect strikes(3.0) == thirds.map(time_of_beat)
+}
+
+// Beat 5.5 is at 115 beats a minute, so the faster layer is at 230.
+test "a move up leaves the drums where they were, and its chime rises"
+    with test_tabs, Speaker = Listener {} {
+  var player = Player.starting()
+  player.tap_on(every_nth(1, 0, 4) + halves(9, 16))
+  expect player.read(".advice") == "Now on the faster layer. Your combo carries over."
+  expect strikes(0.5) == halves(-8, 16).map(time_of_beat)
+  expect strikes(1.0) == every_nth(1, -4, 8).map(time_of_beat)
+  expect strikes(1.5) == [6.5, 8.0].map(time_of_beat)
+  expect chime(230.0) == [2.0, 3.0, 4.0]
+}
+
+fn halves(first: Int, last: Int) -> List<F64> { every_nth(1, first, last).map(half => half / 2.0) }
+
 test "the title is silent, and so is a climb that has ended" with test_tabs, Speaker = Listener {} {
   tab = test_tabs.open_tab("/")
   tab.set_frame_rate(2)
