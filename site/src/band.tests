@@ -83,10 +83,11 @@ test "the title is silent, and so is a climb that has ended" with test_tabs, Spe
   expect 8500 < (heard().map(note => note.time).max() else 0) < 10_500
 }
 
-test "a pause stops the drums, and the run-up plays them again"
+test "a pause stops the drums, and the run-up plays them again, whatever the allowance"
     with test_tabs, Speaker = Listener {} {
-  var player = Player.starting()
-  player.tap_on(every_nth(1, 0, 4))
+  delay = each(0, 300)
+  var player = Player.starting(delay: delay)
+  player.tap_on(every_nth(1, 0, 4), late: delay)
   player.tab.press("escape")
   before = heard().size
   test_tabs.wait(3s)

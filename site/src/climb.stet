@@ -124,7 +124,7 @@ pub fn Climb.tap(edit self, time: Int) -> Outcome {
   // A tap during the climb, inside the window of an unscored beat of the player's layer, is a step
   // on that beat, whatever other beat is near, unless a move up is under way.
   claim if is_in_climb and found.rhythm.own_beat(time) is some(own) {
-    if found.tally.is_fresh(own.time) and not found.trail.is_moving_up(ladder) {
+    if found.tally.is_fresh(own.time) and not found.is_moving_up() {
       result is :stepped | :shifted(_)
         and @tally.steps[before.size].step.time == own.time
         and @tally.steps[before.size].step.late == time - own.time
@@ -261,6 +261,23 @@ pub fn Climb.tap(edit self, time: Int) -> Outcome {
   @step_on(landing, time)
 }
 
+// A tap at the very end of the run-up after a pause. It may be an early one for the next beat, so
+// it can be a step. But the player has been told to tap along, so it's dropped if it would do harm.
+pub fn Climb.tap_in_run_up(edit self, time: Int) {
+  claim @tally.stumbles == old @tally.stumbles and @tally.combo >= old @tally.combo
+  claim @tally.footing >= old @tally.footing
+
+  // A move up that the player never meant would end in a broken stride.
+  claim if @is_moving_up() { old @is_moving_up() }
+
+  var tried = copy self
+  _ = tried.tap(time)
+  begins_move_up = tried.is_moving_up() and not @is_moving_up()
+  if tried.tally.stumbles.size == @tally.stumbles.size and not begins_move_up { self = tried }
+}
+
+fn Climb.is_moving_up(self) -> Bool { @trail.is_moving_up(@rhythm.ladder) }
+
 // The latest shift and its time, if that's after `since`.
 pub fn Climb.recent_shift(self, since: Int) -> (Shift, Int)? {
   for scored in reverse @tally.steps {
@@ -274,12 +291,11 @@ pub fn Climb.recent_shift(self, since: Int) -> (Shift, Int)? {
 // The beat that a tap is judged against. Where two layers' windows overlap, a tap can't show which
 // it was meant for, so the player's own unscored beat comes first unless a move up is under way.
 fn Climb.beat_meant(self, time: Int) -> Beat? {
-  spec is_own = not @trail.is_moving_up(@rhythm.ladder)
-    and @rhythm.own_beat(time) is some(own)
-    and @tally.is_fresh(own.time)
+  spec is_own =
+    not @is_moving_up() and @rhythm.own_beat(time) is some(own) and @tally.is_fresh(own.time)
   claim result == if is_own { @rhythm.own_beat(time) } else { @rhythm.landing(time) }
 
-  if not @trail.is_moving_up(@rhythm.ladder) and @rhythm.own_beat(time) is some(own) {
+  if not @is_moving_up() and @rhythm.own_beat(time) is some(own) {
     if @tally.is_fresh(own.time) { return own }
   }
 

@@ -223,3 +223,12 @@ test "a tap on the last foothold is judged as usual, unless a silence has alread
   expect waited.tap(time_of_beat(14.0) + 1) == :ignored
   expect waited.ending == Ending { time: time_of_beat(14.0), cause: :fell }
 }
+
+test "a tap at the end of a run-up can carry on a move up, but can't begin one" {
+  var climb = climb_by(every_nth(1, 0, 4))
+  climb.tap_in_run_up(time_of_beat(4.5))
+  expect climb == climb_by(every_nth(1, 0, 4))
+  climb.tap_on([4.5])
+  for number in [5.0, 5.5] { climb.tap_in_run_up(time_of_beat(number)) }
+  expect climb.shifts() == [:up] and climb.tally.combo == 8
+}

@@ -95,10 +95,13 @@ task keep_final_score {
 
 // A tap is timed by when it happened, since its handler may run a frame later.
 pub fn tap(time_stamp: F64) {
+  if @phase != :climbing or @is_watching { return }
   time = time_at(time_stamp)
-  is_running_up = time < @reached - widest_window and @now < @reached
-  if @phase == :climbing and not @is_watching and not is_running_up {
+  is_running_up = time < @reached and @now < @reached
+  if not is_running_up {
     _ = @current.tap(time - @delay)
+  } else if time >= @reached - widest_window {
+    @current.tap_in_run_up(time - @delay)
   }
 }
 

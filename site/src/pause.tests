@@ -1,5 +1,5 @@
-import test_tabs { wait }
-import ./beats { every_nth }
+import test_tabs { css, wait }
+import ./beats { every_nth, time_of_beat }
 import ./player { Player }
 
 with test_tabs
@@ -57,4 +57,56 @@ test "starting over begins the same kind of climb from nothing" {
   player.now = -2700
   player.tap_on([0.0])
   expect player.read(".score") == "10"
+}
+
+// Beats 5 and 6 fall at 2,809 and 3,330. With an allowance of 300, beat 6 has been played by the
+// pause, but its tap isn't yet due.
+test "with a timing allowance, a pause neither loses a beat nor scores one twice" {
+  set_time_limit(120s)
+  delay = each(300, -100)
+  var player = Player.starting(delay: delay)
+  player.tap_on(every_nth(1, 0, 5), late: delay)
+  player.pause_at(3150 + delay)
+  player.tap_on([3.0, 3.5, 4.0, 5.0], late: delay)
+  expect player.read(".score") == "62" and player.read(".combo") == "×1 combo 6"
+  player.tap_on([6.0, 7.0], late: delay)
+  expect player.read(".score") == "84" and player.read(".combo") == "×1 combo 8"
+  expect player.footing() == 6
+}
+
+test "a drop can be finished after a pause, with an early tap at the very end of the run-up" {
+  set_time_limit(120s)
+  delay = each(0, 300)
+  var player = Player.starting(delay: delay)
+  player.tap_on([0.0, 1.0, 3.0], late: delay)
+  player.pause_at(time_of_beat(5.0) + delay + 10)
+  player.tap_on([5.0], late: delay - 110)
+  player.tap_on([7.0], late: delay)
+  expect player.read(".advice") == "Now on every 2nd beat. Your combo carries over."
+  expect player.read(".combo") == "×1 combo 5" and player.footing() == 6
+}
+
+// After beat 1, the wait becomes a silence on beat 5, by the clock that the taps are judged by.
+test "a pause, and stepping off in it, go by the timing allowance in judging a silence" {
+  set_time_limit(120s)
+  (delay, overdue, stumbles) = each((300, -20, 0), (300, 20, 1), (-100, -20, 0), (-100, 20, 1))
+  var player = Player.starting(delay: delay)
+  player.tap_on([0.0, 1.0], late: delay)
+  player.wait_until(time_of_beat(5.0) + delay + overdue)
+  player.tab.press("escape")
+  expect player.footing() == 6 - stumbles
+  player.tab.click("End the climb")
+  expect player.tab.count(css(".stumble")) == stumbles
+}
+
+// Beat 5.27 is on no layer's beat, and 5.5 is on one of the faster layer's.
+test "a stray tap at the very end of the run-up costs nothing, and one just after it does" {
+  set_time_limit(120s)
+  (delay, stray, past_pause, combo, footing) =
+    each((0, 5.27, -10, 8, 6), (300, 5.27, -10, 8, 6), (300, 5.5, -10, 8, 6), (300, 5.27, 10, 2, 5))
+  var player = Player.starting(delay: delay)
+  player.tap_on(every_nth(1, 0, 5), late: delay)
+  player.pause_at(time_of_beat(stray) + delay - past_pause)
+  player.tap_on([stray, 6.0, 7.0], late: delay)
+  expect player.read(".combo") == "×1 combo {combo}" and player.footing() == footing
 }

@@ -1,14 +1,16 @@
 // Helps a page test to play in time.
-import test_tabs { BrowserTab, css, open_tab, wait }
+import test_tabs { BrowserTab, css, open_blank_tab, wait }
 import ./beats { time_of_beat }
 
 // `now` is the climb's time, as the test reckons it.
 pub data Player { tab: BrowserTab, now: Int = -2700 }
 
 // Opens the page and presses one of the title's buttons. Taps don't depend on frames, so a few will
-// do.
-pub fn Player.starting(button: Str = "Sprint for 90 seconds") -> Player {
-  tab = open_tab("/")
+// do. `delay` is the timing allowance that has been saved.
+pub fn Player.starting(button: Str = "Sprint for 90 seconds", delay: Int = 0) -> Player {
+  tab = open_blank_tab()
+  if delay != 0 { tab.store(:local, "stair.settings", "\{\"delay\": {delay}}") }
+  tab.visit("/")
   tab.set_frame_rate(4)
   tab.click(button)
   Player { tab }
@@ -24,6 +26,15 @@ pub fn Player.tap_on(edit self, beats: [F64], late: Int = 0) {
     @wait_until(time_of_beat(number) + late)
     @tab.press("space")
   }
+}
+
+// Pauses at `time` for longer than a silence takes, and resumes at the start of the run-up.
+pub fn Player.pause_at(edit self, time: Int) {
+  @wait_until(time)
+  @tab.press("escape")
+  wait(3s)
+  @tab.press("escape")
+  @now = time - 2000
 }
 
 pub fn Player.step_off(self) {
