@@ -1,6 +1,8 @@
 // The page's screens, and the keys and touches that count as taps.
 import ./band
+import ./climb { Climb }
 import ./game
+import ./ghost
 import ./hud { Hud }
 import ./pause { Pause }
 import ./results { Results }
@@ -9,6 +11,9 @@ import ./speaker { Speaker, WebSpeaker }
 import ./title { Title }
 
 with Speaker = WebSpeaker {}
+
+// No handler or task makes a tap of its own. Each is a person's or the ghost's.
+claim never uses Climb.tap except [game.tap, ghost.play]
 
 // Enter and Tab are left for the buttons, and keys with a modifier for the browser.
 fn press(event: KeyEvent) {

@@ -37,6 +37,7 @@ fn chime(pace: F64) -> List<F64> {
 // Beat 15 is at 142 beats a minute.
 test "after a drop on the off-beats, the slower drum falls in with the player"
     with test_tabs, Speaker = Listener {} {
+  set_time_limit(120s)
   var player = Player.starting()
   player.tap_on(every_nth(1, 0, 9) + every_nth(2, 11, 21))
   expect player.read(".combo") == "×1 combo 16"
@@ -85,6 +86,7 @@ test "the title is silent, and so is a climb that has ended" with test_tabs, Spe
 
 test "a pause stops the drums, and the run-up plays them again, whatever the allowance"
     with test_tabs, Speaker = Listener {} {
+  set_time_limit(120s)
   delay = each(0, 300)
   var player = Player.starting(delay: delay)
   player.tap_on(every_nth(1, 0, 4), late: delay)

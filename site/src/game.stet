@@ -95,6 +95,9 @@ task keep_final_score {
 
 // A tap is timed by when it happened, since its handler may run a frame later.
 pub fn tap(time_stamp: F64) {
+  // A press is judged once at most.
+  claim Climb.tap.calls.size <= 1
+
   if @phase != :climbing or @is_watching { return }
   time = time_at(time_stamp)
   is_running_up = time < @reached and @now < @reached

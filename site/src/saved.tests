@@ -26,6 +26,18 @@ test "each kind of climb keeps its own best, which a worse climb doesn't replace
   expect player.read(".best") == "Best: 20 | Best: 30"
 }
 
+test "of two climbs at once in two tabs, the better is kept, whichever ends last" {
+  set_time_limit(120s)
+  var better = Player.starting(), worse = Player.starting()
+  better.tap_on([0.0])
+  worse.tab.press("space")
+  better.tap_on([1.0])
+  for player in each([better, worse], [worse, better]) { player.step_off() }
+  expect better.read(".total") == "20 points" and worse.read(".total") == "10 points"
+  worse.tab.reload()
+  expect worse.read(".best:nth-of-type(1)") == "Best: 20"
+}
+
 test "taps that run late can be allowed for, once" {
   var player = Player.starting()
   player.tap_on(every_nth(1, 0, 11), late: 80)
