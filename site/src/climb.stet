@@ -228,6 +228,9 @@ pub fn Climb.tap(edit self, time: Int) -> Outcome {
       and @trail.taps.is_empty()
   }
 
+  // Only a step puts off the next silence.
+  claim if result == :stumbled { @quiet_since == found.quiet_since }
+
   // A step is a stumble too just when it breaks the stride.
   claim if result is :stepped | :shifted(_) and meant is some(landed) {
     is_slip = breaks_stride(found.trail.taps, landed.tick, ladder, open)
