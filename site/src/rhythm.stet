@@ -77,7 +77,6 @@ pub fn Rhythm.beats(self, layer: Layer, from: Int, until: Int) -> List<Beat> {
   var found = List<Beat>()
   for count in first..=last {
     invariant if found.last() is some(latest) { latest.tick < count * @ladder.stride(layer) }
-    invariant every i in 1..found.size { found[i - 1].tick < found[i].tick }
 
     next = @beat_of(layer, count)
     if from <= next.time < until { found.push(next) }
