@@ -46,6 +46,16 @@ pub type Climb {
   }
   // A silence is counted from the trail's latest beat.
   claim if @trail.taps.last() is some(tick) { @quiet_since == tick }
+  // No method, even one that's added later, changes a climb that's over, takes a step back, or
+  // changes the layer without a step that makes a shift.
+  claim every method {
+    (old @ending is none or identical(self, old self))
+      and @mode == old @mode
+      and (old @tally.steps).is_prefix_of(@tally.steps)
+      and (identical(@rhythm, old @rhythm)
+        or @tally.steps.size == old @tally.steps.size + 1
+          and @tally.steps[@tally.steps.size - 1].step.shift is not none)
+  }
 
 pub fn Climb.new(mode: Mode) -> Climb { Climb { mode } }
 
