@@ -25,21 +25,42 @@ Chromium.
 A sprint lasts 90 seconds, and an endless climb lasts until you fall. Escape pauses. "Watch and
 listen" has a ghost play, and "Timing" allows for slow headphones. The browser keeps your best scores.
 
+## An open question
+
+Should one stray tap and one very early one be able to take you up a layer? Today they can, from
+about 140 to 240 beats a minute. A stray tap halfway between two beats begins a move up, and the
+next beat carries it on. If the tap after that is near the early edge of its window, it's taken for
+the faster layer's beat and makes the move. The page can't tell that from a move up that's a little
+late, and the rule about windows, below, asks for it.
+
 ## The rules, and how they're checked
 
-**One stray tap never switches the layer.** It's proved that the layer changes only when a tap and
-the three before it are on the new layer's beats in a row, and that a stray tap at any place among
-steady ones makes no shift. It's also proved that four such taps on an open layer are read as a
-shift, and that a shift adds to the combo and costs no footing. (trail.stet, climb.stet)
+The proofs are about the code that judges each real tap, for any taps at any times. They take as
+given when each beat falls, where its window lies and what the pace is at a given moment, since
+those come from logarithms. The tests check those against their own account of the beats.
+
+**One stray tap never switches the layer.** It's proved that the layer changes just when a tap and
+the three latest steps are on an open layer's beats in a row, with no stray tap or silence among
+them. So if all but one of those four keep a steady stride, of any length, the player is moved to no
+layer but the one with that stride. This goes by the beats that the taps were taken for, which is
+where the question above comes in. It's also proved that a shift leaves the player on the layer that
+was tapped, adds to the combo and costs no footing. (trail.stet, climb.stet, ratios.stet)
 
 **Layer speeds stay in exact whole-number ratios.** Every layer is a whole number of ticks of one
 pulse. It's proved that each faster layer is exactly two or three times as fast as the one below it,
-that the slower two are exactly a half and a third of the player's, and that a shift keeps the ratio
-between the layer that's left and the one that's joined. (layers.stet)
+that the slower two are exactly a half and a third of the player's, and that a shift keeps the
+ratios among the layer that's joined, the one that's left and the faster ones that are kept.
+(layers.stet)
 
-**A tap scores once, even where beats coincide.** It's proved that a tap adds one step at most, that
-no two steps are for the same moment, and that the score is the sum of the steps' points.
-(tally.stet, climb.stet)
+It's proved that the real paces have those ratios too, to a millionth of a beat a minute, and that
+after a shift each beat of the layer that's joined, and of the one that's left, has the pace that it
+would have had. That's for paces from 1 to 10,000 and the next 1,000 beats. It's only tested that
+the beats then fall at the right times, to the nearest millisecond, and that rounding doesn't build
+up over many shifts. (ratios.stet)
+
+**A tap scores once, even where beats coincide.** It's proved that a press is judged once at most,
+that a tap adds one step at most, that no two steps are for the same moment, and that the score is
+the sum of the steps' points. (game.stet, climb.stet, tally.stet)
 
 **A tap inside the window of an unscored beat of your layer is a step on that beat,** early or late.
 It scores, counts toward a drop and goes into your average lateness like any other. The one
@@ -47,32 +68,53 @@ exception is while a move up is under way: from a step on a beat that only the f
 until that move is made, broken off or ended by a stumble. Then a tap that's inside both layers'
 windows goes to the beat that it misses by the smaller share of the window.
 
-It's proved that, with no move up under way, a tap in that window is a step on that beat, with its
-own lateness, so long as the climb goes on. Where the windows lie, when a move up begins and ends,
-and that such a step counts toward a drop are only tested. (climb.stet, windows.tests)
+It's proved that, with no move up under way, such a tap during a climb is a step on that beat, with
+its own lateness, and counts toward a drop. That holds even if it shows a broken stride that ends
+the climb. How far the windows reach, and which beat gets a tap that's in two, are only tested.
+(climb.stet, windows.tests, model.tests)
 
-**Faster earns more.** It's proved that, at the same combo, a faster step never earns less, and earns
-more if it's 10 beats a minute faster. The flights that the results list are proved to add up to all
-the steps and all the points. (tally.stet, summary.stet)
+**Faster earns more.** It's proved that a step earns a point for each 10 beats a minute of the layer
+that it leaves you on, times the multiplier, and that no other tap changes the score. At the same
+combo, a faster step never earns less, and earns more if it's 10 beats a minute faster. The flights
+that the results list are proved to add up to all the steps and all the points. (climb.stet,
+tally.stet, summary.stet)
 
-**The rest is only tested.** That includes turning ticks into times and paces, finding the beat that
-a tap lands on, which layers are open, the fades, how a climb ends, pausing, saving, and what's drawn
-and played. The tests keep their own account of when beats fall (beats.tests), and page tests read back
-the figures, the spiral, a few pixels of the stair, and the notes that are sent to the speaker. No
-test checks the sound that comes out of it.
+**Only a stumble ends the combo or costs a foothold.** It's proved that every stumble ends the combo
+and nothing else does, just which taps and waits are stumbles, and that a player who keeps to their
+layer's beats in a row makes none by tapping. It's also proved that a stumble costs one foothold
+unless it's within 700 ms of the last that did, and that every 20 steps in a row win one back. That
+the next beat's window closes before a wait becomes a silence is only tested. (climb.stet,
+tally.stet)
+
+**A climb ends only for a reason.** It's proved that it ends when the last foothold is lost, when the
+layer reaches 720 beats a minute, when a sprint reaches 90 seconds or when the player steps off, and
+at no other time. A tap ends it only by a stumble of its own on the last foothold, and nothing
+changes a climb that's over. (climb.stet)
+
+**A pause costs nothing.** The clock is wound back two seconds, and taps in that run-up don't count,
+except that one in its last 130 ms can be an early step. Such a tap is checked on every call, and is
+dropped if it would be a stumble or begin a move up. The rest of pausing is only tested, with and
+without a timing allowance. (climb.stet, pause.tests)
+
+**The rest is only tested.** That includes the time that the page gives each tap, the fades, saving,
+and what's drawn and played. model.tests plays random climbs against a plain model of the rules for
+taps, and beats.tests has the tests' own account of when beats fall. Page tests read back the
+figures, the spiral, a few pixels of the stair, and the notes that are sent to the speaker through
+each kind of shift. No test checks the sound that comes out of it.
 
 ## Where the brief was silent
 
 - A drop may start from any beat. If you take the off-beats, the slower drum falls in with you.
 - A skipped beat might be the start of a drop, so it's a stumble only once the next tap shows that
-  it wasn't. A wait of four beats is a silence.
+  it wasn't. That tap is still a step.
+- A wait of four beats since the last step is a silence, and so is each three beats more.
 - A tap may miss by 40% of the time between beats, and by 130 ms at most. A second tap on a beat
   that has been scored is ignored, unless it's near enough to the faster layer's next beat to be
   taken for that.
 - A layer is open to a shift from 45 to 480 beats a minute. It has faded away at 720, which ends the
   climb of anyone who's still on it.
 - Stumbles within 700 ms of one that cost a foothold don't cost another.
-- After a pause the clock is wound back two seconds, and taps in that run-up don't count.
+- Until a shift is made, its steps earn at the pace of the layer that's being left.
 
 ## The code
 
@@ -81,7 +123,8 @@ It's all in site/src.
 | Part | Files |
 |-|-|
 | The rules | layers, pulse, rhythm, trail, tally, climb |
-| Built on them, with no state | ghost, coach, summary, notes, tower, coil, colors |
+| Proofs alone | ratios |
+| Built on the rules, with no state | ghost, coach, summary, notes, tower, coil, colors |
 | State | game, saved |
 | Sound | band, speaker |
 | The canvas | scene, stair, arcades, climber |
