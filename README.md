@@ -39,12 +39,13 @@ The proofs are about the code that judges each real tap, for any taps at any tim
 given when each beat falls, where its window lies and what the pace is at a given moment, since
 those come from logarithms. The tests check those against their own account of the beats.
 
-**One stray tap never switches the layer.** It's proved that the layer changes just when a tap and
-the three latest steps are on an open layer's beats in a row, with no stray tap or silence among
+**One stray tap never switches the layer.** It's proved that the layer changes only when a tap and
+the three latest steps are on the new layer's beats in a row, with no stray tap or silence among
 them. So if all but one of those four keep a steady stride, of any length, the player is moved to no
 layer but the one with that stride. This goes by the beats that the taps were taken for, which is
-where the question above comes in. It's also proved that a shift leaves the player on the layer that
-was tapped, adds to the combo and costs no footing. (trail.stet, climb.stet, ratios.stet)
+where the question above comes in. It's also proved that four such steps always make a shift if the
+layer is open for them, and that a shift leaves the player on the layer that was tapped, adds to the
+combo and costs no footing. (trail.stet, climb.stet, ratios.stet)
 
 **Layer speeds stay in exact whole-number ratios.** Every layer is a whole number of ticks of one
 pulse. It's proved that each faster layer is exactly two or three times as fast as the one below it,
@@ -86,9 +87,9 @@ unless it's within 700 ms of the last that did, and that every 20 steps in a row
 the next beat's window closes before a wait becomes a silence is only tested. (climb.stet,
 tally.stet)
 
-**A climb ends only for a reason.** It's proved that it ends when the last foothold is lost, when the
-layer reaches 720 beats a minute, when a sprint reaches 90 seconds or when the player steps off, and
-at no other time. A tap ends it only by a stumble of its own on the last foothold, and nothing
+**A climb ends only for a reason.** It's proved that it ends when the last foothold is lost, when
+the layer reaches 720 beats a minute, when a sprint reaches 90 seconds or when the player steps off,
+and at no other time. A tap ends it only by a stumble of its own on the last foothold, and nothing
 changes a climb that's over. (climb.stet)
 
 **A pause costs nothing.** The clock is wound back two seconds, and taps in that run-up don't count,
