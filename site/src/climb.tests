@@ -1,5 +1,5 @@
 import random
-import ./beats { every_nth, time_of_beat }
+import ./beats { beat_near, every_nth, opening_pace_at, time_of_beat }
 
 fn climb_by(beats: [F64], mode: Mode = :endless) -> Climb {
   var climb = Climb(mode)
@@ -231,4 +231,36 @@ test "a tap at the end of a run-up can carry on a move up, but can't begin one" 
   climb.tap_on([4.5])
   for number in [5.0, 5.5] { climb.tap_in_run_up(time_of_beat(number)) }
   expect climb.shifts() == [:up] and climb.tally.combo == 8
+}
+
+// A faultless climb that ends with a move up on the beat `last`. Each of its drops to a half is on
+// the beats or the off-beats, whichever lead there.
+fn climb_up_on(last: Int) -> Climb {
+  var last_stride = 2
+  while opening_pace_at(time_of_beat(F64(last))) > 235.0 * F64(last_stride) { last_stride *= 2 }
+  from = last - 3 * last_stride / 2
+
+  var climb = climb_by([0.0]), at = 0, stride = 1
+  while at < from {
+    is_tired = opening_pace_at(time_of_beat(F64(at))) > 150.0 * F64(stride)
+    is_dropping = is_tired and stride < last_stride and (from - at) % (2 * stride) == 0
+    if is_dropping { stride *= 2 }
+    next = at + (if is_dropping { 3 } else { 1 }) * stride
+    climb.tap_on(every_nth(stride, at + stride, next))
+    at = next
+  }
+
+  climb.tap_on(every_nth(stride / 2, from + stride / 2, last))
+  expect climb.faults().is_empty() and climb.tally.steps.last()?.step.shift == :up
+  climb
+}
+
+// Eleven minutes in, there's a beat so near any half millisecond that recounting the pulse may
+// round it the other way. It does for these three.
+test "the beat that made a move up isn't scored again, even if it falls on half a millisecond" {
+  time = each(662_250, 668_250, 671_000)
+  var climb = climb_up_on(beat_near(F64(time) + 0.5))
+  before = copy climb
+  expect climb.tap(time + 5) == :ignored
+  expect climb == before
 }

@@ -1,7 +1,7 @@
 // Plays climbs at random, with taps all over their windows, at every pace and after all sorts of
 // shifts. The player here keeps their own account of their layer and its windows, from the README.
 import random
-import ./beats { time_of_beat }
+import ./beats { opening_pace_at, time_of_beat }
 import ./climb { Climb, Outcome }
 
 // `at` is the player's latest beat, and `stride` the distance to their next, both in the opening
@@ -15,8 +15,6 @@ data Walker {
 }
 
 fn Walker.time_of(self, beats_ahead: F64) -> Int { time_of_beat(@at + beats_ahead * @stride) }
-
-fn opening_pace_at(time: Int) -> F64 { 100.0 * (F64(time) / 15_000.0).exp2() }
 
 fn Walker.pace_at(self, time: Int) -> F64 { opening_pace_at(time) / @stride }
 
