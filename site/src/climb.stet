@@ -24,6 +24,8 @@ pub type Climb {
   pub readonly trail: Trail = Trail(),
   pub readonly tally: Tally = Tally(),
   pub readonly ending: Ending? = none,
+  // The tick of the latest step.
+  scored_tick: Int? = none,
   // The tick of the latest step, or the end of the latest silence.
   quiet_since: Int = -beat,
 }
@@ -44,8 +46,9 @@ pub type Climb {
     step = @tally.steps[@tally.steps.size - @trail.taps.size + i].step
     if step.shift is none { step.time == @rhythm.pulse.time_of(tick) } else { i == 0 }
   }
-  // A silence is counted from the trail's latest beat.
-  claim if @trail.taps.last() is some(tick) { @quiet_since == tick }
+  claim (@scored_tick is none) == @tally.steps.is_empty()
+  // The trail's latest beat is the latest to be scored, and a silence is counted from it.
+  claim if @trail.taps.last() is some(tick) { @scored_tick == tick and @quiet_since == tick }
   // No method, even one that's added later, changes a climb that's over, takes a step back, or
   // changes the layer without a step that makes a shift.
   claim every method {
@@ -55,6 +58,18 @@ pub type Climb {
       and (identical(@rhythm, old @rhythm)
         or @tally.steps.size == old @tally.steps.size + 1
           and @tally.steps[@tally.steps.size - 1].step.shift is not none)
+  }
+  // No method scores a beat twice. Each step is on a later tick than the one before, unless it
+  // makes a shift, which renames the ticks. `tap` has the claim for those.
+  claim every method {
+    if @tally.steps.size == old @tally.steps.size {
+      @scored_tick == old @scored_tick
+    } else {
+      @tally.steps.size == old @tally.steps.size + 1
+        and @trail.taps.last() is some(tick)
+        and (@tally.steps[@tally.steps.size - 1].step.shift is not none
+          or if old @scored_tick is some(earlier) { earlier < tick })
+    }
   }
 
 pub fn Climb.new(mode: Mode) -> Climb { Climb { mode } }
@@ -130,6 +145,11 @@ pub fn Climb.tap(edit self, time: Int) -> Outcome {
   // A tap takes one step or none, and leaves the earlier steps as they were.
   claim @tally.steps.size == before.size + (if result is :stepped | :shifted(_) { 1 } else { 0 })
   claim every i in 0..before.size { @tally.steps[i] == before[i] }
+
+  // No beat is scored twice, however its time is rounded.
+  claim if result is :stepped | :shifted(_) and old @scored_tick is some(earlier) {
+    meant is some(landed) and earlier < landed.tick
+  }
 
   // A tap during the climb, inside the window of an unscored beat of the player's layer, is a step
   // on that beat, whatever other beat is near, unless a move up is under way.
@@ -317,6 +337,7 @@ fn Climb.beat_meant(self, time: Int) -> Beat? {
 
 fn Climb.step_on(edit self, landing: Beat, time: Int) -> Outcome {
   proved require @ending is none and @tally.is_fresh(landing.time)
+  proved require if @scored_tick is some(earlier) { earlier < landing.tick }
   proved require landing.time == @rhythm.pulse.time_of(landing.tick)
 
   rhythm = @rhythm
@@ -334,6 +355,7 @@ fn Climb.step_on(edit self, landing: Beat, time: Int) -> Outcome {
     @trail = Trail.from(@quiet_since)
   }
 
+  @scored_tick = @quiet_since
   pace = @rhythm.pace(:followed, landing.time).round().to_int_clamped(0, Size.largest())
   @tally.add_step(Step { time: landing.time, late: time - landing.time, pace, shift })
   if shift is some(made) { :shifted(made) } else { :stepped }
