@@ -154,7 +154,7 @@ pub fn Climb.tap(edit self, time: Int) -> Outcome {
   // A tap during the climb, inside the window of an unscored beat of the player's layer, is a step
   // on that beat, whatever other beat is near, unless a move up is under way.
   claim if is_in_climb and found.rhythm.own_beat(time) is some(own) {
-    if found.tally.is_fresh(own.time) and not found.is_moving_up() {
+    if found.is_unscored(own) and not found.is_moving_up() {
       result is :stepped | :shifted(_)
         and @tally.steps[before.size].step.time == own.time
         and @tally.steps[before.size].step.late == time - own.time
@@ -163,9 +163,7 @@ pub fn Climb.tap(edit self, time: Int) -> Outcome {
 
   // Even during a move up, a tap that lands on such a beat is a step.
   claim if is_in_climb and found.rhythm.landing(time) is some(landed) {
-    if landed.tick % beat == 0 and found.tally.is_fresh(landed.time) {
-      result is :stepped | :shifted(_)
-    }
+    if landed.tick % beat == 0 and found.is_unscored(landed) { result is :stepped | :shifted(_) }
   }
 
   // Every step is on the beat that its tap was taken for, and is marked if it made a shift.
@@ -179,7 +177,7 @@ pub fn Climb.tap(edit self, time: Int) -> Outcome {
 
   // Only a tap outside the climb or on a scored beat is ignored, and it changes nothing.
   claim (result == :ignored)
-    == (not is_in_climb or meant is some(landed) and not found.tally.is_fresh(landed.time))
+    == (not is_in_climb or meant is some(landed) and not found.is_unscored(landed))
   claim if result == :ignored { identical(self, found) }
 
   // Points
@@ -210,7 +208,7 @@ pub fn Climb.tap(edit self, time: Int) -> Outcome {
   }
 
   // Four such taps always make one, if the layer is open. The first three stay on the trail.
-  claim if is_in_climb and meant is some(landed) and found.tally.is_fresh(landed.time) {
+  claim if is_in_climb and meant is some(landed) and found.is_unscored(landed) {
     every shift: Shift {
       (result == :shifted(shift))
         == (open.has(shift)
@@ -270,7 +268,7 @@ pub fn Climb.tap(edit self, time: Int) -> Outcome {
 
   // A player who keeps to their layer's beats in a row loses nothing.
   claim if is_in_climb and found.rhythm.own_beat(time) is some(own) {
-    if found.tally.is_fresh(own.time) and found.trail.taps == [own.tick - beat] {
+    if found.is_unscored(own) and found.trail.taps == [own.tick - beat] {
       result == :stepped and @tally.stumbles == found.tally.stumbles and @ending is none
     }
   }
@@ -289,7 +287,7 @@ pub fn Climb.tap(edit self, time: Int) -> Outcome {
   @advance(time)
   if @ending is not none or time < -widest_window { return :ignored }
   landing = @beat_meant(time) else return @stray(time)
-  if not @tally.is_fresh(landing.time) { return :ignored }
+  if not @is_unscored(landing) { return :ignored }
   if not @trail.admits(landing.tick, @rhythm.ladder) { return @stray(time) }
   @step_on(landing, time)
 }
@@ -309,6 +307,15 @@ pub fn Climb.tap_in_run_up(edit self, time: Int) {
   if tried.tally.stumbles.size == @tally.stumbles.size and not begins_move_up { self = tried }
 }
 
+// A beat's time alone can't tell, since a shift's recounted pulse may round it the other way.
+fn Climb.is_unscored(self, strike: Beat) -> Bool {
+  claim result
+    == (@tally.is_fresh(strike.time) and if @scored_tick is some(tick) { tick < strike.tick })
+
+  if @scored_tick is some(latest) and strike.tick <= latest { return false }
+  @tally.is_fresh(strike.time)
+}
+
 fn Climb.is_moving_up(self) -> Bool { @trail.is_moving_up(@rhythm.ladder) }
 
 // The latest shift and its time, if that's after `since`.
@@ -324,20 +331,18 @@ pub fn Climb.recent_shift(self, since: Int) -> (Shift, Int)? {
 // The beat that a tap is judged against. Where two layers' windows overlap, a tap can't show which
 // it was meant for, so the player's own unscored beat comes first unless a move up is under way.
 fn Climb.beat_meant(self, time: Int) -> Beat? {
-  spec is_own =
-    not @is_moving_up() and @rhythm.own_beat(time) is some(own) and @tally.is_fresh(own.time)
+  spec is_own = not @is_moving_up() and @rhythm.own_beat(time) is some(own) and @is_unscored(own)
   claim result == if is_own { @rhythm.own_beat(time) } else { @rhythm.landing(time) }
 
   if not @is_moving_up() and @rhythm.own_beat(time) is some(own) {
-    if @tally.is_fresh(own.time) { return own }
+    if @is_unscored(own) { return own }
   }
 
   @rhythm.landing(time)
 }
 
 fn Climb.step_on(edit self, landing: Beat, time: Int) -> Outcome {
-  proved require @ending is none and @tally.is_fresh(landing.time)
-  proved require if @scored_tick is some(earlier) { earlier < landing.tick }
+  proved require @ending is none and @is_unscored(landing)
   proved require landing.time == @rhythm.pulse.time_of(landing.tick)
 
   rhythm = @rhythm
