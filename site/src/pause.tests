@@ -110,3 +110,21 @@ test "a stray tap at the very end of the run-up costs nothing, and one just afte
   player.tap_on([stray, 6.0, 7.0], late: delay)
   expect player.read(".combo") == "×1 combo {combo}" and player.footing() == footing
 }
+
+test "a beat that was scored just before a pause can be tapped along with, however late" {
+  set_time_limit(120s)
+  var player = Player.starting()
+  player.tap_on(every_nth(1, 0, 18))
+  player.pause_at(time_of_beat(18.0) + 40)
+  player.tap_on([17.0, 18.0, 19.0, 20.0], late: 125)
+  expect player.read(".combo") == "×2 combo 21" and player.footing() == 6
+}
+
+test "a beat that a pause came just after can still be tapped early" {
+  set_time_limit(120s)
+  var player = Player.starting()
+  player.tap_on(every_nth(1, 0, 5))
+  player.pause_at(time_of_beat(6.0) + 70)
+  player.tap_on([4.0, 5.0, 6.0, 7.0, 8.0], late: -70)
+  expect player.read(".combo") == "×1 combo 9" and player.footing() == 6
+}
