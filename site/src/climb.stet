@@ -292,19 +292,26 @@ pub fn Climb.tap(edit self, time: Int) -> Outcome {
   @step_on(landing, time)
 }
 
-// A tap at the very end of the run-up after a pause. It may be an early one for the next beat, so
-// it can be a step. But the player has been told to tap along, so it's dropped if it would do harm.
-pub fn Climb.tap_in_run_up(edit self, time: Int) {
-  claim @tally.stumbles == old @tally.stumbles and @tally.combo >= old @tally.combo
-  claim @tally.footing >= old @tally.footing
+// A tap in a climb that was last paused at `paused_at`. Its clock has since been wound back, and
+// the player has been told to tap along as it runs up to that time again.
+pub fn Climb.tap_after_pause(edit self, time: Int, paused_at: Int) {
+  // A tap in the run-up costs nothing. A move up that the player never meant would end in a broken
+  // stride, so none is begun.
+  claim if time < paused_at {
+    @tally.stumbles == old @tally.stumbles
+      and @tally.combo >= old @tally.combo
+      and @tally.footing >= old @tally.footing
+      and if @is_moving_up() { old @is_moving_up() }
+  }
 
-  // A move up that the player never meant would end in a broken stride.
-  claim if @is_moving_up() { old @is_moving_up() }
-
-  var tried = copy self
-  _ = tried.tap(time)
-  begins_move_up = tried.is_moving_up() and not @is_moving_up()
-  if tried.tally.stumbles.size == @tally.stumbles.size and not begins_move_up { self = tried }
+  if time >= paused_at {
+    _ = @tap(time)
+  } else if time >= paused_at - widest_window {
+    var tried = copy self
+    _ = tried.tap(time)
+    begins_move_up = tried.is_moving_up() and not @is_moving_up()
+    if tried.tally.stumbles.size == @tally.stumbles.size and not begins_move_up { self = tried }
+  }
 }
 
 // A beat's time alone can't tell, since a shift's recounted pulse may round it the other way.

@@ -226,10 +226,13 @@ test "a tap on the last foothold is judged as usual, unless a silence has alread
 
 test "a tap at the end of a run-up can carry on a move up, but can't begin one" {
   var climb = climb_by(every_nth(1, 0, 4))
-  climb.tap_in_run_up(time_of_beat(4.5))
+  climb.tap_after_pause(time_of_beat(4.5), time_of_beat(4.5) + 10)
   expect climb == climb_by(every_nth(1, 0, 4))
   climb.tap_on([4.5])
-  for number in [5.0, 5.5] { climb.tap_in_run_up(time_of_beat(number)) }
+  for number in [5.0, 5.5] {
+    climb.tap_after_pause(time_of_beat(number), time_of_beat(number) + 10)
+  }
+
   expect climb.shifts() == [:up] and climb.tally.combo == 8
 }
 

@@ -2,7 +2,6 @@
 import browser
 import ./climb { Climb, Mode }
 import ./ghost
-import ./rhythm { widest_window }
 import ./saved
 import ./speaker { Speaker }
 
@@ -35,6 +34,9 @@ pub var origin = window.performance.now() - F64(title_head_start)
 // The furthest that the climb has got. After a pause the clock is wound back, and runs up to this.
 pub var reached = 0
 
+// How far the climb had got at its latest pause.
+var paused_at: Int? = none
+
 fn set_clock(time: Int) {
   @now = time
   @origin = window.performance.now() - F64(time)
@@ -57,6 +59,7 @@ pub fn start(mode: Mode, is_watching: Bool = false) {
   @delay = if is_watching { 0 } else { saved.delay }
   @score_to_beat = saved.best(mode)
   @reached = -count_in
+  @paused_at = none
   set_clock(-count_in)
 }
 
@@ -75,6 +78,7 @@ pub fn resume() {
   if @phase != :paused { return }
   Speaker.wake()
   @phase = :climbing
+  @paused_at = @reached
   set_clock(max(@reached - run_up, -count_in))
 }
 
@@ -99,12 +103,11 @@ pub fn tap(time_stamp: F64) {
   claim Climb.tap.calls.size <= 1
 
   if @phase != :climbing or @is_watching { return }
-  time = time_at(time_stamp)
-  is_running_up = time < @reached and @now < @reached
-  if not is_running_up {
-    _ = @current.tap(time - @delay)
-  } else if time >= @reached - widest_window {
-    @current.tap_in_run_up(time - @delay)
+  time = time_at(time_stamp) - @delay
+  if @paused_at is some(paused_at) {
+    @current.tap_after_pause(time, paused_at - @delay)
+  } else {
+    _ = @current.tap(time)
   }
 }
 
