@@ -295,13 +295,32 @@ pub fn Climb.tap(edit self, time: Int) -> Outcome {
 // A tap in a climb that was last paused at `paused_at`. Its clock has since been wound back, and
 // the player has been told to tap along as it runs up to that time again.
 pub fn Climb.tap_after_pause(edit self, time: Int, paused_at: Int) {
-  // A tap in the run-up costs nothing. A move up that the player never meant would end in a broken
-  // stride, so none is begun.
-  claim if time < paused_at {
+  // `unpaused` is what the tap would have done with no pause. It does that or nothing.
+  spec unpaused = (old self).tapped(time)
+  spec own = old @rhythm.own_beat(time)
+  claim identical(self, unpaused) or identical(self, old self)
+
+  // Tapping along costs nothing, in the run-up or on a beat that was scored before the pause. A move
+  // up that the player never meant would end in a broken stride, so none is begun.
+  spec is_along = time < paused_at
+    or own is some(replayed)
+      and not old @is_unscored(replayed)
+      and old @tally.steps.last() is some(last)
+      and last.step.time + last.step.late <= paused_at
+  claim if is_along {
     @tally.stumbles == old @tally.stumbles
       and @tally.combo >= old @tally.combo
       and @tally.footing >= old @tally.footing
       and if @is_moving_up() { old @is_moving_up() }
+  } else {
+    identical(self, unpaused)
+  }
+
+  // A beat whose window may have been open at the pause keeps the whole of that window.
+  claim if own is some(due) and old @is_unscored(due) and due.time >= paused_at - 130 {
+    if not old @is_moving_up() and not unpaused.is_moving_up() {
+      unpaused.tally.stumbles.size > old @tally.stumbles.size or identical(self, unpaused)
+    }
   }
 
   if time >= paused_at {
@@ -404,6 +423,12 @@ pub fn Climb.limit(self) -> Ending {
 fn Climb.advanced(self, time: Int) -> Climb {
   var climb = copy self
   climb.advance(time)
+  climb
+}
+
+fn Climb.tapped(self, time: Int) -> Climb {
+  var climb = copy self
+  _ = climb.tap(time)
   climb
 }
 

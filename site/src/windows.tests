@@ -30,15 +30,21 @@ fn Walker.reach(self, due: Int, side: Int) -> Int {
   miss
 }
 
-// Taps a beat of the player's layer, at an edge of its window half the time.
-fn Walker.step(edit self, beats_ahead: Int, outcome: Outcome = :stepped) {
-  due = @time_of(F64(beats_ahead))
+// How late a tap on the beat at `due` is. It's at an edge of the window half the time.
+fn Walker.miss(edit self, due: Int) -> Int {
   side = 2 * @dice.below(2) - 1
   reach = @reach(due, side)
-  late = side * (if @dice.below(2) == 0 { reach } else { @dice.below(reach) })
+  side * (if @dice.below(2) == 0 { reach } else { @dice.below(reach) })
+}
+
+// Taps a beat of the player's layer.
+fn Walker.step(edit self, beats_ahead: Int, outcome: Outcome = :stepped) {
+  due = @time_of(F64(beats_ahead))
+  late = @miss(due)
+  side = if late < 0 { -1 } else { 1 }
 
   var just_outside = copy @climb
-  _ = just_outside.tap(due + side * (reach + 1))
+  _ = just_outside.tap(due + side * (@reach(due, side) + 1))
   expect just_outside.tally.steps.last()?.step.time != due
 
   expect @climb.tap(due + late) == outcome
@@ -102,5 +108,40 @@ test "any tap in the window is a step on its beat, and every shift can still be 
     }
 
     expect walker.climb.tally.stumbles.size == stumbles + lapses
+  }
+}
+
+// Pauses at any time from the latest tap until the window of the next closes, and then taps along
+// with the run-up as far as that beat.
+fn Walker.step_through_pause(edit self, beats_ahead: Int) {
+  before = copy @climb.tally
+  last = before.steps[before.steps.size - 1].step
+  due = @time_of(F64(beats_ahead))
+  paused_at = last.time + last.late + @dice.below(due + @reach(due, 1) - last.time - last.late + 1)
+  @climb.advance(paused_at)
+  for count in -2..=1 {
+    played = @time_of(F64(count * beats_ahead))
+    time = played + @miss(played)
+    if time >= paused_at - 2000 { @climb.tap_after_pause(time, paused_at) }
+  }
+
+  expect @climb.tally.stumbles.is_empty() and @climb.tally.combo == before.combo + 1
+  expect @climb.tally.steps.last()?.step.time == due
+  @at += F64(beats_ahead) * @stride
+}
+
+test "a player who taps along loses nothing by a pause, at any moment of any beat or drop" (
+  seed: u64,
+) {
+  var walker = Walker { dice: random.new(seed) }
+  for _ in 0..8 { walker.step(1) }
+  while walker.time_of(0.0) < 60_000 {
+    for _ in 0..=walker.dice.below(12) { walker.step_through_pause(1) }
+
+    split = 2 + walker.dice.below(2)
+    if walker.pace_at(walker.time_of(0.0)) < F64(135 + walker.dice.below(450)) { continue }
+    for _ in 0..3 { walker.step_through_pause(split) }
+    expect walker.climb.tally.steps.last()?.step.shift is some(:half | :third)
+    walker.stride *= F64(split)
   }
 }
