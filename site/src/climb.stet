@@ -300,8 +300,8 @@ pub fn Climb.tap_after_pause(edit self, time: Int, paused_at: Int) {
   spec own = old @rhythm.own_beat(time)
   claim identical(self, unpaused) or identical(self, old self)
 
-  // Tapping along costs nothing, in the run-up or on a beat that was scored before the pause. A move
-  // up that the player never meant would end in a broken stride, so none is begun.
+  // Tapping along costs nothing, in the run-up or on a beat that was scored before the pause. A
+  // move up that the player never meant would end in a broken stride, so none is begun.
   spec is_along = time < paused_at
     or own is some(replayed)
       and not old @is_unscored(replayed)
@@ -323,14 +323,24 @@ pub fn Climb.tap_after_pause(edit self, time: Int, paused_at: Int) {
     }
   }
 
-  if time >= paused_at {
+  if time >= paused_at and not @is_repeat(time, paused_at) {
     _ = @tap(time)
-  } else if time >= paused_at - widest_window {
-    var tried = copy self
-    _ = tried.tap(time)
-    begins_move_up = tried.is_moving_up() and not @is_moving_up()
-    if tried.tally.stumbles.size == @tally.stumbles.size and not begins_move_up { self = tried }
+    return
   }
+
+  // Only a tap that's near the pause, or whose beat is, can be a step.
+  meant = @beat_meant(time) else return
+  if max(time, meant.time) < paused_at - widest_window { return }
+  var tried = copy self
+  _ = tried.tap(time)
+  begins_move_up = tried.is_moving_up() and not @is_moving_up()
+  if tried.tally.stumbles.size == @tally.stumbles.size and not begins_move_up { self = tried }
+}
+
+// Whether a tap is inside the window of a beat that had already been scored at `paused_at`.
+fn Climb.is_repeat(self, time: Int, paused_at: Int) -> Bool {
+  (some(own), some(last)) = (@rhythm.own_beat(time), @tally.steps.last()) else return false
+  not @is_unscored(own) and last.step.time + last.step.late <= paused_at
 }
 
 // A beat's time alone can't tell, since a shift's recounted pulse may round it the other way.
