@@ -128,3 +128,14 @@ test "a beat that a pause came just after can still be tapped early" {
   player.tap_on([4.0, 5.0, 6.0, 7.0, 8.0], late: -70)
   expect player.read(".combo") == "×1 combo 9" and player.footing() == 6
 }
+
+test "the climb stays paused while Escape is held down" {
+  var player = Player.starting()
+  player.tap_on([0.0])
+  player.tab.key_down("escape")
+  wait(500ms)
+  player.tab.key_repeat("escape")
+  player.tab.key_up("escape")
+  wait(100ms)
+  expect player.tab.is_visible("Paused")
+}
