@@ -129,13 +129,26 @@ test "a beat that a pause came just after can still be tapped early" {
   expect player.read(".combo") == "×1 combo 9" and player.footing() == 6
 }
 
-test "the climb stays paused while Escape is held down" {
+// Each of these keys resumes when it's pressed afresh. Enter pauses too, on the Pause button, and
+// Space may be down for a step when something else does.
+test "a key that's still held from before a pause doesn't end it" {
+  set_time_limit(120s)
+  key = each("escape", "enter", "space")
   var player = Player.starting()
-  player.tap_on([0.0])
-  player.tab.key_down("escape")
-  wait(500ms)
-  player.tab.key_repeat("escape")
-  player.tab.key_up("escape")
+  tab = player.tab
+  player.wait_until(0)
+  tab.focus("Pause")
+  tab.key_down(key)
+  if key == "space" { tab.press("escape") }
+  for _ in 0..3 {
+    wait(250ms)
+    tab.key_repeat(key)
+    expect tab.is_visible("Paused")
+  }
+
+  tab.key_up(key)
   wait(100ms)
-  expect player.tab.is_visible("Paused")
+  expect tab.is_visible("Paused")
+  tab.press(key)
+  expect not tab.is_visible("Paused")
 }
