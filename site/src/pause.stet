@@ -2,8 +2,13 @@
 import widgets/dialog
 import ./game
 
+// A key that's still down from before the pause would otherwise end it by repeating.
+fn ignore_repeat(event: KeyEvent) {
+  if event.repeat and event.key != "Tab" { event.prevent_default() }
+}
+
 pub view Pause() {
-  <dialog.Dialog aria-label="Paused" on.close={game.resume()}>
+  <dialog.Dialog aria-label="Paused" on.close={game.resume()} on.keydown={ignore_repeat(event)}>
     <div class="stack">
       <h2>"Paused"</h2>
       if not game.is_watching {
