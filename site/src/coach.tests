@@ -33,4 +33,12 @@ test "a drop is talked through" {
   expect said_after(steady + [62.0, 64.0, 66.0, 69.0]) == "Off the beat."
 }
 
+test "of a stumble and a drop that come close together, the later one is reported" {
+  steady = every_nth(1, 0, 80)
+  expect said_after(steady + [80.5] + every_nth(2, 81, 87))
+    == "Now on every 2nd beat. Your combo carries over."
+  expect said_after(steady + [82.0, 84.0, 86.0, 89.0] + every_nth(2, 90, 98))
+    == "Faster steps earn more. Stay as long as you dare."
+}
+
 expect [-5, 0, 9999, 61_000].map(clock_text) == ["0:00", "0:00", "0:09", "1:01"]
