@@ -1,4 +1,6 @@
+import random
 import ./beats { every_nth, time_of_beat }
+import ./layers { beat }
 
 // What the coach says just after the last of these taps.
 fn said_after(beats: [F64]) -> Text {
@@ -39,6 +41,38 @@ test "of a stumble and a drop that come close together, the later one is reporte
     == "Now on every 2nd beat. Your combo carries over."
   expect said_after(steady + [82.0, 84.0, 86.0, 89.0] + every_nth(2, 90, 98))
     == "Faster steps earn more. Stay as long as you dare."
+}
+
+// The player makes for any open layer at random, and now and then taps between two beats.
+test "the advice tells of the latest stumble or shift for a while, and never of an earlier one" (
+  seed: u64,
+) {
+  var dice = random.new(seed), climb = Climb(:sprint), tick = 0, stride = beat
+  var news = Advice { text: "" }, stale_at = 0
+  _ = climb.tap(0)
+  while climb.ending is none {
+    tick += stride
+    now = climb.rhythm.pulse.time_of(if dice.below(25) == 0 { tick - stride / 2 } else { tick })
+    stumbles = climb.tally.stumbles.size
+    if climb.tap(now) is :shifted(shift) {
+      words = "Now on {spacing(shift)}. Your combo carries over."
+      news = Advice { text: words, tone: tone_of(shift) }
+      stale_at = climb.tally.steps[climb.tally.steps.size - 1].step.time + 2200
+      (tick, stride) = (climb.trail.taps[0], beat)
+    } else if climb.tally.stumbles[stumbles..].last() is some(stumble) {
+      news = Advice { text: complaint(stumble.fault), tone: :warning }
+      stale_at = stumble.time + 1200
+    }
+
+    if climb.trail.attempt(climb.rhythm.ladder) is not none { continue }
+    usual = by_pace(climb.rhythm.pace(:followed, now).round().to_int_clamped())
+    expect advice(climb, now) == if now < stale_at { news } else { usual }
+
+    wanted = Shift.all[dice.below(3)]
+    if dice.below(6) == 0 and climb.rhythm.is_open(wanted, now) {
+      stride = climb.rhythm.ladder.stride(wanted.layer)
+    }
+  }
 }
 
 expect [-5, 0, 9999, 61_000].map(clock_text) == ["0:00", "0:00", "0:09", "1:01"]
