@@ -47,15 +47,17 @@ pub fn advice(climb: Climb, now: Int, reached: Int = Int.min_value()) -> Advice 
     return Advice { text, tone: tone_of(attempt.shift) }
   }
 
-  if climb.tally.stumbles.last() is some(stumble) and now - stumble.time < stumble_shown_for {
-    return Advice { text: complaint(stumble.fault), tone: :warning }
-  }
-
-  if climb.recent_shift(now - shift_shown_for) is some((shift, _)) {
+  // Of a shift and a stumble, only the later is news.
+  latest = climb.tally.stumbles.last()
+  if climb.recent_shift(max(now - shift_shown_for, latest?.time else 0)) is some((shift, _)) {
     return Advice {
       text: "Now on {spacing(shift)}. Your combo carries over.",
       tone: tone_of(shift),
     }
+  }
+
+  if latest is some(stumble) and now - stumble.time < stumble_shown_for {
+    return Advice { text: complaint(stumble.fault), tone: :warning }
   }
 
   by_pace(climb.rhythm.pace(:followed, now).round().to_int_clamped())
