@@ -34,6 +34,7 @@ test "of two climbs at once in two tabs, the better is kept, whichever ends last
   better.tap_on([1.0])
   for player in each([better, worse], [worse, better]) { player.step_off() }
   expect better.read(".total") == "20 points" and worse.read(".total") == "10 points"
+  expect better.read(".record") == "A new best" and worse.read(".record") == "Best: 20"
   worse.tab.reload()
   expect worse.read(".best:nth-of-type(1)") == "Best: 20"
 }
