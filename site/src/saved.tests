@@ -39,6 +39,20 @@ test "of two climbs at once in two tabs, the better is kept, whichever ends last
   expect worse.read(".best:nth-of-type(1)") == "Best: 20"
 }
 
+// This climb scores 20, and another tab saves its own best partway through.
+test "the results give the best of every other climb, unless this one has beaten it" {
+  set_time_limit(120s)
+  (earlier, meanwhile) = each((10, 10), (10, 15), (10, 30), (20, 20), (30, 40))
+  tab = open_blank_tab()
+  tab.store(:local, "stair.bests", "\{\"sprint\": {earlier}}")
+  var player = Player.starting()
+  player.tap_on([0.0])
+  tab.store(:local, "stair.bests", "\{\"sprint\": {meanwhile}, \"endless\": 99}")
+  player.tap_on([1.0])
+  player.step_off()
+  expect player.read(".record") == if meanwhile < 20 { "A new best" } else { "Best: {meanwhile}" }
+}
+
 test "taps that run late can be allowed for, once" {
   var player = Player.starting()
   player.tap_on(every_nth(1, 0, 11), late: 80)
