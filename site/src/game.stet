@@ -25,7 +25,16 @@ pub var is_watching = true
 
 // These are as they were when the climb began. Taps are judged by a clock that's `delay` behind.
 pub var delay = 0
-pub var score_to_beat = 0
+var earlier_best = 0
+
+// The saved best may be this climb's own score. A higher one may be another tab's.
+live saved_best = saved.best(@current.mode)
+
+pub live score_to_beat = if @saved_best > @current.tally.score {
+  @saved_best
+} else {
+  @earlier_best
+}
 
 // The climb's time at the latest frame, and the browser's time when that was 0.
 pub var now = title_head_start
@@ -57,7 +66,7 @@ pub fn start(mode: Mode, is_watching: Bool = false) {
   @current = Climb(mode)
   @is_watching = is_watching
   @delay = if is_watching { 0 } else { saved.delay }
-  @score_to_beat = saved.best(mode)
+  @earlier_best = saved.best(mode)
   @reached = -count_in
   @paused_at = none
   set_clock(-count_in)
