@@ -89,7 +89,8 @@ pub fn Climb.advance(edit self, time: Int) {
   spec earlier = old @tally.stumbles
   claim earlier.is_prefix_of(@tally.stumbles)
   claim every i in earlier.size..@tally.stumbles.size {
-    @tally.stumbles[i].fault == :silence and @tally.stumbles[i].time <= time
+    due = @rhythm.pulse.time_of(old @quiet_since + (4 + 3 * (i - earlier.size)) * beat)
+    @tally.stumbles[i] == Stumble { time: due, fault: :silence } and due <= time
   }
 
   claim @tally.combo == if @tally.stumbles.size > earlier.size { 0 } else { old @tally.combo }
@@ -98,7 +99,11 @@ pub fn Climb.advance(edit self, time: Int) {
 
   // The climb never ends ahead of time, and never goes on past its limit or an unpunished silence.
   claim if old @ending is none and @ending is some(ending) {
-    ending.time <= time and ending.cause != :stopped
+    ending.time <= time
+      and ending.cause != :stopped
+      and (ending.cause == :fell or ending.time <= @silence_time())
+      and ending.time <= @rhythm.pulse.time_of_pace(720.0)
+      and (@mode == :endless or ending.time <= 90_000)
   }
 
   claim if @ending is none {
