@@ -145,3 +145,32 @@ test "a player who taps along loses nothing by a pause, at any moment of any bea
     walker.stride *= F64(split)
   }
 }
+
+// That's README.md's first open question. The shift is then a move up, and never a drop.
+test "one stray among taps all over their windows shifts only with the help of a very early one" (
+  seed: u64,
+) {
+  var walker = Walker { dice: random.new(seed) }
+  while walker.time_of(0.0) < 60_000 {
+    for _ in 0..=walker.dice.below(12) { walker.step(1) }
+
+    var times = List<Int>(), climb = copy walker.climb
+    for ahead in 1..=6 {
+      due = walker.time_of(F64(ahead))
+      times.push(due + walker.miss(due))
+    }
+
+    times.push(walker.time_of(0.0) + walker.dice.below(walker.time_of(2.0) - walker.time_of(0.0)))
+    for time in times.sorted() {
+      if climb.tap(time) is not :shifted(shift) { continue }
+      expect shift == :up and walker.split() == 2.0
+      expect 135.0 < walker.pace_at(time) <= 240.0
+      expect any ahead in 1..=6 { 80 < walker.time_of(F64(ahead)) - time <= 130 }
+      break
+    }
+
+    if walker.pace_at(walker.time_of(0.0)) > F64(135 + walker.dice.below(450)) {
+      walker.drop(2 + walker.dice.below(2))
+    }
+  }
+}
