@@ -59,6 +59,15 @@ test "starting over begins the same kind of climb from nothing" {
   expect player.read(".score") == "10"
 }
 
+test "one climb's pause has no hold on the next climb's taps" {
+  var player = Player.starting()
+  player.pause_at(1500)
+  player.step_off()
+  player.start_again()
+  player.tap_on([0.0])
+  expect player.read(".score") == "10"
+}
+
 // Beats 5 and 6 fall at 2,809 and 3,330. With an allowance of 300, beat 6 has been played by the
 // pause, but its tap isn't yet due.
 test "with a timing allowance, a pause neither loses a beat nor scores one twice" {
