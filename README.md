@@ -25,13 +25,27 @@ Chromium.
 A sprint lasts 90 seconds, and an endless climb lasts until you fall. Escape pauses. "Watch and
 listen" has a ghost play, and "Timing" allows for slow headphones. The browser keeps your best scores.
 
-## An open question
+## Open questions
 
-Should one stray tap and one very early one be able to take you up a layer? Today they can, from
+**Should one stray tap and one very early one be able to take you up a layer?** Today they can, from
 about 140 to 240 beats a minute. A stray tap halfway between two beats begins a move up, and the
-next beat carries it on. If the tap after that is near the early edge of its window, it's taken for
-the faster layer's beat and makes the move. The page can't tell that from a move up that's a little
-late, and the rule about windows, below, asks for it.
+next beat carries it on. If the tap after that is over 80 ms early, it may be taken for the faster
+layer's beat and make the move. The page can't tell that from a move up that's a little late, and
+the rule about windows, below, asks for it. The alternative is to give that tap to the player's own
+beat, so that a late move up would fail.
+
+**Should two keys that are pressed together, but late, be two steps?** Today they can be. At 200
+beats a minute and 110 ms late, the first scores its beat, and the second is taken for the faster
+layer's. It scores too, and begins a move up that then breaks the stride. The alternative is to
+ignore a press that comes within some 30 ms of a step.
+
+**Should the timing allowance hold the stair back too?** Today it moves only the judging. So with
+200 ms allowed for headphones, a tap made just as a step reaches the line is off the beat. Holding
+the stair back would suit slow headphones, but not a slow touch screen.
+
+**Should a last tap be able to end a pause?** Today a fresh press of Space, or a touch outside the
+dialog, resumes at once, so a player who makes one more tap after pausing is back in the run-up.
+The alternative is to ignore those for the first half second.
 
 ## The rules, and how they're checked
 
@@ -43,9 +57,10 @@ those come from logarithms. The tests check those against their own account of t
 the three latest steps are on the new layer's beats in a row, with no stray tap or silence among
 them. So if all but one of those four keep a steady stride, of any length, the player is moved to no
 layer but the one with that stride. This goes by the beats that the taps were taken for, which is
-where the question above comes in. It's also proved that four such steps always make a shift if the
-layer is open for them, and that a shift leaves the player on the layer that was tapped, adds to the
-combo and costs no footing. (trail.stet, climb.stet, ratios.stet)
+where the first question above comes in, and it's only tested that a stray leads to a shift in no
+other way. It's also proved that four such steps always make a shift if the layer is open for them,
+and that a shift leaves the player on the layer that was tapped, adds to the combo and costs no
+footing. (trail.stet, climb.stet, ratios.stet)
 
 **Layer speeds stay in exact whole-number ratios.** Every layer is a whole number of ticks of one
 pulse. It's proved that each faster layer is exactly two or three times as fast as the one below it,
@@ -59,9 +74,10 @@ would have had. That's for paces from 1 to 10,000 and the next 1,000 beats. It's
 the beats then fall at the right times, to the nearest millisecond, and that rounding doesn't build
 up over many shifts. (ratios.stet)
 
-**A tap scores once, even where beats coincide.** It's proved that a press is judged once at most,
-that a tap adds one step at most, that no two steps are for the same moment, and that the score is
-the sum of the steps' points. (game.stet, climb.stet, tally.stet)
+**A tap scores once, even where beats coincide.** It's proved that a tap is judged once at most and
+adds one step at most, that each step is on a later beat than the one before, however their times
+are rounded, and that the score is the sum of the steps' points. That a press of a key or the screen
+makes just one tap is only tested. (game.stet, climb.stet, tally.stet)
 
 **A tap inside the window of an unscored beat of your layer is a step on that beat,** early or late.
 It scores, counts toward a drop and goes into your average lateness like any other. The one
@@ -93,9 +109,12 @@ and at no other time. A tap ends it only by a stumble of its own on the last foo
 changes a climb that's over. (climb.stet)
 
 **A pause costs nothing.** The clock is wound back two seconds, and taps in that run-up don't count,
-except that one in its last 130 ms can be an early step. Such a tap is checked on every call, and is
-dropped if it would be a stumble or begin a move up. The rest of pausing is only tested, with and
-without a timing allowance. (climb.stet, pause.tests)
+except that one can be a step if it or its beat is within 130 ms of the pause. A tap on a beat that
+was scored before the pause is part of the run-up, even if it comes just after it. Such taps are
+checked on every call, and dropped if they would be a stumble or begin a move up. It's proved that
+every other tap after the run-up is judged as usual. That a player who taps along keeps every beat
+is only tested, as is the rest of pausing, with and without a timing allowance. (climb.stet,
+windows.tests, pause.tests)
 
 **The rest is only tested.** That includes the time that the page gives each tap, the fades, saving,
 and what's drawn and played. model.tests plays random climbs against a plain model of the rules for
