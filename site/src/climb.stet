@@ -89,7 +89,7 @@ pub fn Climb.advance(edit self, time: Int) {
   spec earlier = old @tally.stumbles
   claim earlier.is_prefix_of(@tally.stumbles)
   claim every i in earlier.size..@tally.stumbles.size {
-    due = @rhythm.pulse.time_of(old @quiet_since + (4 + 3 * (i - earlier.size)) * beat)
+    due = (old self).silence_time(after: i - earlier.size)
     @tally.stumbles[i] == Stumble { time: due, fault: :silence } and due <= time
   }
 
@@ -113,8 +113,16 @@ pub fn Climb.advance(edit self, time: Int) {
   }
 
   while @ending is none {
+    invariant identical(@rhythm, old @rhythm) and earlier.is_prefix_of(@tally.stumbles)
+    invariant @quiet_since == old @quiet_since + 3 * beat * (@tally.stumbles.size - earlier.size)
+    invariant every i in earlier.size..@tally.stumbles.size {
+      due = (old self).silence_time(after: i - earlier.size)
+      @tally.stumbles[i] == Stumble { time: due, fault: :silence } and due <= time
+    }
+
     limit = @limit()
     silence = @rhythm.pulse.time_of(@quiet_since + longest_stride + beat)
+    prove silence == (old self).silence_time(after: @tally.stumbles.size - earlier.size)
     if time < min(limit.time, silence) { return }
     if limit.time <= silence {
       @ending = limit
@@ -447,8 +455,10 @@ fn Climb.tapped(self, time: Int) -> Climb {
   climb
 }
 
-// When the wait becomes a silence.
-fn Climb.silence_time(self) -> Int { @rhythm.pulse.time_of(@quiet_since + 4 * beat) }
+// When the wait becomes a silence, or becomes one again after so many more.
+fn Climb.silence_time(self, after: Int = 0) -> Int {
+  @rhythm.pulse.time_of(@quiet_since + (4 + 3 * after) * beat)
+}
 
 // The pace of the player's layer, to the nearest whole number.
 fn Climb.whole_pace(self, time: Int) -> Size {
