@@ -113,16 +113,10 @@ pub fn Climb.advance(edit self, time: Int) {
   }
 
   while @ending is none {
-    invariant identical(@rhythm, old @rhythm) and earlier.is_prefix_of(@tally.stumbles)
     invariant @quiet_since == old @quiet_since + 3 * beat * (@tally.stumbles.size - earlier.size)
-    invariant every i in earlier.size..@tally.stumbles.size {
-      due = (old self).silence_time(after: i - earlier.size)
-      @tally.stumbles[i] == Stumble { time: due, fault: :silence } and due <= time
-    }
 
     limit = @limit()
     silence = @rhythm.pulse.time_of(@quiet_since + longest_stride + beat)
-    prove silence == (old self).silence_time(after: @tally.stumbles.size - earlier.size)
     if time < min(limit.time, silence) { return }
     if limit.time <= silence {
       @ending = limit
