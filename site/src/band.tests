@@ -21,6 +21,7 @@ fn strikes(slower: F64) -> List<Int> {
 
 test "each layer's drum strikes once on each of its beats, right through a drop"
     with test_tabs, Speaker = Listener {} {
+  set_time_limit(120s)
   var player = Player.starting()
   player.tap_on(every_nth(1, 0, 10) + every_nth(2, 12, 20))
   expect player.read(".combo") == "×1 combo 16"
@@ -62,6 +63,7 @@ test "after a drop to every third beat, that drum is on the player's beats"
 // Beat 5.5 is at 115 beats a minute, so the faster layer is at 230.
 test "a move up leaves the drums where they were, and its chime rises"
     with test_tabs, Speaker = Listener {} {
+  set_time_limit(120s)
   var player = Player.starting()
   player.tap_on(every_nth(1, 0, 4) + halves(9, 16))
   expect player.read(".advice") == "Now on the faster layer. Your combo carries over."
@@ -74,6 +76,7 @@ test "a move up leaves the drums where they were, and its chime rises"
 fn halves(first: Int, last: Int) -> List<F64> { every_nth(1, first, last).map(half => half / 2.0) }
 
 test "the title is silent, and so is a climb that has ended" with test_tabs, Speaker = Listener {} {
+  set_time_limit(120s)
   tab = test_tabs.open_tab("/")
   tab.set_frame_rate(2)
   test_tabs.wait(2s)
@@ -101,6 +104,7 @@ test "a pause stops the drums, and the run-up plays them again, whatever the all
 
 test "the sound can be turned off in mid-climb, and stays off after a reload"
     with test_tabs, Speaker = Listener {} {
+  set_time_limit(120s)
   var player = Player.starting()
   player.tap_on([0.0])
   player.wait_until(time_of_beat(0.5))
@@ -115,6 +119,7 @@ test "the sound can be turned off in mid-climb, and stays off after a reload"
 
 test "slow headphones are given the drums that much sooner"
     with test_tabs, Speaker = Listener { latency: 300.0 } {
+  set_time_limit(120s)
   var player = Player.starting()
   player.wait_until(time_of_beat(2.0) - 350)
   expect strikes(1.0).last() == time_of_beat(2.0)

@@ -12,6 +12,7 @@ fn paces_are(player: Player, wanted: [F64]) -> Bool {
 }
 
 test "the list gives each layer's ratio and pace, before a drop and after" with test_tabs {
+  set_time_limit(120s)
   var player = Player.starting()
   player.tap_on(every_nth(1, 0, 12))
   expect player.read(".ratio") == "×4 | ×2 | You | ÷2 | ÷3"

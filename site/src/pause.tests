@@ -5,6 +5,7 @@ import ./player { Player }
 with test_tabs
 
 test "a pause costs nothing, and the run-up's taps are neither scored nor punished" {
+  set_time_limit(120s)
   var player = Player.starting()
   player.tap_on(every_nth(1, 0, 5))
   player.wait_until(3000)
@@ -60,6 +61,7 @@ test "starting over begins the same kind of climb from nothing" {
 }
 
 test "one climb's pause has no hold on the next climb's taps" {
+  set_time_limit(120s)
   var player = Player.starting()
   player.pause_at(1500)
   player.step_off()

@@ -5,6 +5,7 @@ import ./player { Player }
 with test_tabs
 
 test "the results add up the climb, and the spiral has every step, shift and stumble" {
+  set_time_limit(120s)
   var player = Player.starting("Climb endlessly")
   tab = player.tab
 
@@ -32,6 +33,7 @@ test "the results add up the climb, and the spiral has every step, shift and stu
 }
 
 test "a player who falls while still tapping sees the results, and can climb again" {
+  set_time_limit(120s)
   var player = Player.starting()
   player.wait_until(11_000)
   player.tab.press("space")

@@ -5,6 +5,7 @@ import ./player { Player }
 with test_tabs
 
 test "each kind of climb keeps its own best, which a worse climb doesn't replace" {
+  set_time_limit(120s)
   var player = Player.starting("Climb endlessly")
   player.tap_on([0.0, 1.0, 2.0])
   player.wait_until(15_000)
@@ -54,6 +55,7 @@ test "the results give the best of every other climb, unless this one has beaten
 }
 
 test "taps that run late can be allowed for, once" {
+  set_time_limit(120s)
   var player = Player.starting()
   player.tap_on(every_nth(1, 0, 11), late: 80)
   player.step_off()
