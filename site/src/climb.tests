@@ -11,6 +11,10 @@ fn Climb.tap_on(edit self, beats: [F64]) {
   for number in beats { _ = @tap(time_of_beat(number)) }
 }
 
+fn Climb.tap_at(edit self, times: [Int]) {
+  for time in times { _ = @tap(time) }
+}
+
 // The score, the combo and the footing.
 fn Climb.figures(self) -> (Int, Int, Int) { (@tally.score, @tally.combo, @tally.footing) }
 
@@ -172,11 +176,38 @@ test "a late tap counts toward a drop" {
   expect climb.figures() == (854, 38, 6) and climb.faults().is_empty()
 }
 
-test "a tap inside the next beat's window can finish a move up" {
+// Beats 36 and 37 fall at 14,980 and 15,278. The first tap is halfway to 36.
+test "a stray tap, a good one and a very early one don't make a move up" {
+  var climb = climb_by(every_nth(1, 0, 35))
+  climb.tap_at([14_829, 14_980, 15_178])
+  climb.tap_on(every_nth(1, 38, 41))
+  expect climb.shifts().is_empty() and climb.figures() == (992, 4, 5)
+  expect climb.tally.stumbles == [Stumble { time: 15_572, fault: :broken_stride }]
+}
+
+// The faster layer has a beat at 15,426, and the window of beat 38, at 15,572, opens at 15,455.
+test "a move up whose fourth tap is inside the next beat's window takes a fifth" {
   var climb = climb_by(every_nth(1, 0, 36))
-  for time in [15_129, 15_278] { _ = climb.tap(time) }
-  expect climb.tap(15_466) == :shifted(:up)
+  climb.tap_at([15_129, 15_278, 15_466])
+  expect climb.shifts().is_empty() and climb.figures() == (952, 40, 6)
+  expect climb.tap(15_572) == :shifted(:up)
+  expect climb.figures() == (1075, 41, 6) and climb.faults().is_empty()
+}
+
+test "a move up whose fourth tap is clear of that window takes no more" {
+  var climb = climb_by(every_nth(1, 0, 36))
+  climb.tap_at([15_129, 15_278])
+  expect climb.tap(15_426) == :shifted(:up)
   expect climb.figures() == (992, 40, 6) and climb.faults().is_empty()
+}
+
+// The opening layer's beats 136 and 137 fall at 33,813 and 33,938, and it's open until 33,945.
+test "a fifth tap makes the move only while the faster layer is open" {
+  var climb = climb_by(every_nth(1, 0, 61) + every_nth(2, 63, 133) + [134.0, 135.0])
+  expect climb.tap(33_843) == :stepped and climb.faults().is_empty()
+  var too_late = copy climb
+  expect climb.tap(33_945) == :shifted(:up) and climb.faults().is_empty()
+  expect too_late.tap(33_946) == :stepped and too_late.faults() == [:broken_stride]
 }
 
 test "a tap inside the next beat's window can carry on a move back up from every third beat" {
