@@ -246,6 +246,12 @@ pub fn Climb.tap(edit self, time: Int) -> Outcome {
     }
   }
 
+  // Nor does a tap that may have been meant for the player's own unscored beat make a shift as any
+  // other beat.
+  claim if result is :shifted(_) and found.rhythm.own_beat(time) is some(own) {
+    not found.is_unscored(own) or meant is some(landed) and landed.tick % beat == 0
+  }
+
   // A shift costs the player nothing.
   claim if result is :shifted(_) {
     @tally.combo == old @tally.combo + 1 and @tally.footing >= old @tally.footing

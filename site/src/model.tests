@@ -118,7 +118,8 @@ fn Model.step(edit self, place: Int, time: Int) -> Outcome {
   }
 
   @run = if toward is none { [place] } else { @run + [place] }
-  shift = if @run.size == 4 { toward } else { none }
+  could_be_own = @hit(@stride, time) is some((own, _)) and own > @last_step and own != place
+  shift = if @run.size == 5 or @run.size == 4 and not could_be_own { toward } else { none }
   if shift is some(made) {
     if made == :up { _ = @splits.pop() } else { @splits.push(gap / @stride) }
     (@anchor, @stride, @run) = (place, gap, [place])

@@ -20,6 +20,8 @@ fn Walker.pace_at(self, time: Int) -> F64 { opening_pace_at(time) / @stride }
 
 fn Walker.split(self) -> F64 { F64(@splits.last() else 2) }
 
+fn Walker.can_go_up(self) -> Bool { @split() * @pace_at(@time_of(2.0) + 30) <= 480.0 }
+
 // How far the window of the beat at `due` reaches, before it if `side` is -1 and after it if
 // it's 1.
 fn Walker.reach(self, due: Int, side: Int) -> Int {
@@ -59,13 +61,20 @@ fn Walker.drop(edit self, split: Int) {
   @splits.push(split)
 }
 
-// Once the move is under way, the hand is allowed to shake.
+// Once the move is under way, the hand is allowed to shake. If that puts the fourth tap inside the
+// window of the player's second beat, it takes a fifth.
 fn Walker.go_up(edit self) {
   expect @climb.tap(@time_of(1.0 / @split())) == :stepped
   expect @climb.tap(@time_of(2.0 / @split()) + @dice.below(61) - 30) == :stepped
-  expect @climb.tap(@time_of(3.0 / @split()) + @dice.below(61) - 30) == :shifted(:up)
+  var last = @time_of(3.0 / @split()) + @dice.below(61) - 30, beats = 3.0
+  if last >= @time_of(2.0) - @reach(@time_of(2.0), -1) {
+    expect @climb.tap(last) == :stepped
+    (last, beats) = (@time_of(2.0) + @dice.below(61) - 30, 4.0)
+  }
+
+  expect @climb.tap(last) == :shifted(:up)
   @stride /= @split()
-  @at += 3.0 * @stride
+  @at += beats * @stride
   _ = @splits.pop()
 }
 
@@ -95,11 +104,10 @@ test "any tap in the window is a step on its beat, and every shift can still be 
 
     split = 2 + walker.dice.below(2)
     pace = walker.pace_at(walker.time_of(0.0))
-    can_go_up = walker.split() * walker.pace_at(walker.time_of(2.0)) <= 480.0
     var lapses = 0
     match walker.dice.below(6) {
-      0 if can_go_up => walker.go_up()
-      1 if can_go_up and walker.climb.tally.footing > 1 => {
+      0 if walker.can_go_up() => walker.go_up()
+      1 if walker.can_go_up() and walker.climb.tally.footing > 1 => {
         walker.give_up(Lapse.all[walker.dice.below(3)])
         lapses = 1
       }
@@ -146,31 +154,45 @@ test "a player who taps along loses nothing by a pause, at any moment of any bea
   }
 }
 
-// That's README.md's first open question. The shift is then a move up, and never a drop.
-test "one stray among taps all over their windows shifts only with the help of a very early one" (
+// Shifts now and then, and whenever the layer is about to fade.
+fn Walker.wander(edit self) {
+  for _ in 0..=@dice.below(12) { @step(1) }
+
+  if @pace_at(@time_of(0.0)) > F64(135 + @dice.below(450)) {
+    @drop(2 + @dice.below(2))
+  } else if @can_go_up() and @dice.below(4) == 0 {
+    @go_up()
+  }
+}
+
+test "one stray among taps all over their windows never shifts, at any pace or after any shifts" (
   seed: u64,
 ) {
   var walker = Walker { dice: random.new(seed) }
   while walker.time_of(0.0) < 60_000 {
-    for _ in 0..=walker.dice.below(12) { walker.step(1) }
+    walker.wander()
+    for _ in 0..20 {
+      var times = List<Int>(), climb = copy walker.climb
+      for ahead in 1..=6 {
+        due = walker.time_of(F64(ahead))
+        times.push(due + walker.miss(due))
+      }
 
-    var times = List<Int>(), climb = copy walker.climb
-    for ahead in 1..=6 {
-      due = walker.time_of(F64(ahead))
-      times.push(due + walker.miss(due))
+      from = walker.time_of(0.0)
+      times.push(from + walker.dice.below(walker.time_of(2.0) - from))
+      for time in times.sorted() { expect climb.tap(time) is not :shifted(_) }
     }
+  }
+}
 
-    times.push(walker.time_of(0.0) + walker.dice.below(walker.time_of(2.0) - walker.time_of(0.0)))
-    for time in times.sorted() {
-      if climb.tap(time) is not :shifted(shift) { continue }
-      expect shift == :up and walker.split() == 2.0
-      expect 135.0 < walker.pace_at(time) <= 240.0
-      expect any ahead in 1..=6 { 80 < walker.time_of(F64(ahead)) - time <= 130 }
-      break
-    }
-
-    if walker.pace_at(walker.time_of(0.0)) > F64(135 + walker.dice.below(450)) {
-      walker.drop(2 + walker.dice.below(2))
-    }
+test "four taps exactly on an open faster layer's beats make a move up, at any pace" (seed: u64) {
+  var walker = Walker { dice: random.new(seed) }
+  while walker.time_of(0.0) < 60_000 {
+    walker.wander()
+    times = List.filled_by(4, i => walker.time_of(1.0 + F64(i) / walker.split()))
+    if walker.split() * walker.pace_at(times[3]) > 480.0 { continue }
+    var climb = copy walker.climb
+    for time in times[..3] { expect climb.tap(time) == :stepped }
+    expect climb.tap(times[3]) == :shifted(:up)
   }
 }
