@@ -27,13 +27,6 @@ listen" has a ghost play, and "Timing" allows for slow headphones. The browser k
 
 ## Open questions
 
-**Should one stray tap and one very early one be able to take you up a layer?** Today they can, from
-about 140 to 240 beats a minute. A stray tap halfway between two beats begins a move up, and the
-next beat carries it on. If the tap after that is over 80 ms early, it may be taken for the faster
-layer's beat and make the move. The page can't tell that from a move up that's a little late, and
-the rule about windows, below, asks for it. The alternative is to give that tap to the player's own
-beat, so that a late move up would fail.
-
 **Should two keys that are pressed together, but late, be two steps?** Today they can be. At 200
 beats a minute and 110 ms late, the first scores its beat, and the second is taken for the faster
 layer's. It scores too, and begins a move up that then breaks the stride. The alternative is to
@@ -53,14 +46,23 @@ The proofs are about the code that judges each real tap, for any taps at any tim
 given when each beat falls, where its window lies and what the pace is at a given moment, since
 those come from logarithms. The tests check those against their own account of the beats.
 
-**One stray tap never switches the layer.** It's proved that the layer changes only when a tap and
-the three latest steps are on the new layer's beats in a row, with no stray tap or silence among
-them. So if all but one of those four keep a steady stride, of any length, the player is moved to no
-layer but the one with that stride. This goes by the beats that the taps were taken for, which is
-where the first question above comes in, and it's only tested that a stray leads to a shift in no
-other way. It's also proved that four such steps always make a shift if the layer is open for them,
-and that a shift leaves the player on the layer that was tapped, adds to the combo and costs no
-footing. (trail.stet, climb.stet, ratios.stet)
+**One stray tap never switches the layer.** If your other taps keep to your layer's beats in a row,
+each inside its window, that holds wherever the stray falls, at any pace and after any shifts.
+
+So a tap that's taken for a beat that only the faster layer has, but is also inside the window of an
+unscored beat of your layer, never makes a move up. It's still a step, and the move stays under way.
+Your next step makes the move if it's on the faster layer's next beat and that layer is still open,
+and otherwise the move breaks off. Every other shift takes four taps.
+
+It's proved that such a tap makes no shift, and that the layer changes only when a tap and the three
+latest steps are on the new layer's beats in a row, with no stray tap or silence among them. So if
+all but one of those four keep a steady stride, of any length, the player is moved to no layer but
+the one with that stride. It's also proved that, while a layer is open, four such steps make the
+shift but for that one exception, and five always do, and that a shift leaves the player on the
+layer that was tapped, adds to the combo and costs no footing. All that goes by the beats that the
+taps were taken for. Going by their real times, it's only tested that one stray never shifts, and
+that four taps exactly on the faster layer's beats always move up. (trail.stet, climb.stet,
+ratios.stet, windows.tests)
 
 **Layer speeds stay in exact whole-number ratios.** Every layer is a whole number of ticks of one
 pulse. It's proved that each faster layer is exactly two or three times as fast as the one below it,

@@ -49,6 +49,12 @@ pub type Climb {
   claim (@scored_tick is none) == @tally.steps.is_empty()
   // The trail's latest beat is the latest to be scored, and a silence is counted from it.
   claim if @trail.taps.last() is some(tick) { @scored_tick == tick and @quiet_since == tick }
+  // Only a move up leaves the player's beats. One in threes has its fourth tap on one of them.
+  claim if @trail.is_moving_up(@rhythm.ladder) {
+    @trail.taps[0] % (if @rhythm.ladder.one_up == 2 { beat / 2 } else { beat }) == 0
+  } else {
+    every tick in @trail.taps { tick % beat == 0 }
+  }
   // No method, even one that's added later, changes a climb that's over, takes a step back, or
   // changes the layer without a step that makes a shift.
   claim every method {
@@ -214,13 +220,24 @@ pub fn Climb.tap(edit self, time: Int) -> Outcome {
       and leads_up_to(old @trail.taps, landed.tick, old @rhythm.ladder.stride(shift.layer))
   }
 
-  // Four such taps always make one, if the layer is open. The first three stay on the trail.
+  // Four such taps always make one, if the layer is open and the fourth isn't in doubt. The first
+  // three stay on the trail.
   claim if is_in_climb and meant is some(landed) and found.is_unscored(landed) {
     every shift: Shift {
       (result == :shifted(shift))
         == (open.has(shift)
           and found.rhythm.can_shift_on(shift, landed.tick)
-          and leads_up_to(found.trail.taps, landed.tick, ladder.stride(shift.layer)))
+          and leads_up_to(found.trail.taps, landed.tick, ladder.stride(shift.layer))
+          and not found.is_in_doubt(landed, time))
+    }
+  }
+
+  // Five always do. After a fourth that's in doubt, the faster layer's next beat would complete the
+  // move, and it's one of the player's own, where no tap is in doubt.
+  claim if result == :stepped and meant is some(landed) and open.has(:up) {
+    stride = ladder.stride(:one_up)
+    if leads_up_to(found.trail.taps, landed.tick, stride) {
+      leads_up_to(@trail.taps, landed.tick + stride, stride) and (landed.tick + stride) % beat == 0
     }
   }
 
@@ -390,14 +407,27 @@ fn Climb.beat_meant(self, time: Int) -> Beat? {
   @rhythm.landing(time)
 }
 
+// Whether a tap that's taken for a beat that only the faster layer has could as well be an early
+// one on the player's own. After a stray tap, that's just what it is.
+fn Climb.is_in_doubt(self, landing: Beat, time: Int) -> Bool {
+  claim result
+    == (landing.tick % beat != 0 and @rhythm.own_beat(time) is some(own) and @is_unscored(own))
+
+  own = @rhythm.own_beat(time) else return false
+  landing.tick % beat != 0 and @is_unscored(own)
+}
+
 fn Climb.step_on(edit self, landing: Beat, time: Int) -> Outcome {
   proved require @ending is none and @is_unscored(landing)
   proved require landing.time == @rhythm.pulse.time_of(landing.tick)
+  proved require @trail.admits(landing.tick, @rhythm.ladder)
+  proved require landing.tick % beat == 0 or @rhythm.is_open(:up, time)
 
   rhythm = @rhythm
   open = Shift.all.filter(shift => rhythm.is_open(shift, time))
   var trail = @trail
-  reading = trail.follow(landing.tick, rhythm.ladder, open)
+  reading =
+    trail.follow(landing.tick, rhythm.ladder, open, is_in_doubt: @is_in_doubt(landing, time))
 
   // The fault was in the taps before this one, so it's still a step, even if the player falls.
   if reading == :slipped { @stumble(Stumble { time, fault: :broken_stride }) }

@@ -35,6 +35,13 @@ test "a drop is talked through" {
   expect said_after(steady + [62.0, 64.0, 66.0, 69.0]) == "Off the beat."
 }
 
+test "a move up that needs a fifth tap asks for one more" {
+  steady = every_nth(1, 0, 36)
+  expect said_after(steady + [36.5, 37.0, 37.64]) == "Hold the faster layer for 1 more…"
+  expect said_after(steady + [36.5, 37.0, 37.64, 38.0])
+    == "Now on the faster layer. Your combo carries over."
+}
+
 test "of a stumble and a drop that come close together, the later one is reported" {
   steady = every_nth(1, 0, 80)
   expect said_after(steady + [80.5] + every_nth(2, 81, 87))

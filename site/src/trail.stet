@@ -41,12 +41,22 @@ pub fn Trail.is_moving_up(self, ladder: Ladder) -> Bool {
   @attempt(ladder)?.shift == :up
 }
 
-// Takes in a tap on `tick`. `open` has the shifts that can be made just now.
-pub fn Trail.follow(edit self, tick: Int, ladder: Ladder, open: [Shift]) -> Reading {
-  // It's a shift just when this tap and the three before it are on an open layer's beats in a row.
+// Takes in a tap on `tick`. `open` has the shifts that can be made just now. A tap that's in doubt
+// can carry an attempt on, but leaves it to the next one to make the shift.
+pub fn Trail.follow(
+  edit self,
+  tick: Int,
+  ladder: Ladder,
+  open: [Shift],
+  is_in_doubt: Bool = false,
+) -> Reading {
+  // It's a shift just when this tap and the three before it are on an open layer's beats in a row,
+  // and it isn't in doubt.
   claim every shift: Shift {
     (result == :shifted(shift))
-      == (open.has(shift) and leads_up_to(old @taps, tick, ladder.stride(shift.layer)))
+      == (open.has(shift)
+        and leads_up_to(old @taps, tick, ladder.stride(shift.layer))
+        and not is_in_doubt)
   }
 
   claim (result == :slipped) == breaks_stride(old @taps, tick, ladder, open)
@@ -76,6 +86,9 @@ pub fn Trail.follow(edit self, tick: Int, ladder: Ladder, open: [Shift]) -> Read
     :slipped
   } else if @taps.size + 1 < taps_to_shift {
     @taps.push(tick)
+    :held
+  } else if is_in_doubt {
+    @taps = [@taps[1], last, tick]
     :held
   } else {
     @taps = [tick]
@@ -108,11 +121,12 @@ pub spec fn breaks_stride(taps: [Int], tick: Int, ladder: Ladder, open: [Shift])
 }
 
 // A tap at an open layer's spacing carries an attempt on or begins one, and any other starts
-// afresh.
+// afresh. Three are kept at most.
 pub spec fn kept_after(taps: [Int], tick: Int, ladder: Ladder, open: [Shift]) -> [Int] {
   last = taps.last() else return [tick]
   if every shift in open { tick - last != ladder.stride(shift.layer) } { return [tick] }
-  if breaks_stride(taps, tick, ladder, open) { [last, tick] } else { taps + [tick] }
+  if breaks_stride(taps, tick, ladder, open) { return [last, tick] }
+  taps[max(taps.size - 2, 0)..] + [tick]
 }
 
 // Whether the taps are `stride` apart, if the one at position `stray` is overlooked.
