@@ -152,6 +152,30 @@ test "a beat that was scored early isn't scored again on time" {
   expect climb.tally.steps.size == 41 and climb.tally.score == 1015
 }
 
+test "a second key, pressed late, isn't a step on the faster layer" {
+  var climb = climb_by(every_nth(1, 0, 35))
+  expect climb.tap(15_090) == :stepped and climb.tap(15_095) == :ignored
+  climb.tap_on(every_nth(1, 37, 40))
+  expect climb.tally.steps.size == 41 and climb.figures() == (1015, 41, 6)
+  expect climb.faults().is_empty()
+}
+
+// Beat 6 falls at 3,330, and its window closes at 3,460.
+test "a press is ignored for 30 ms after a step's tap, and an ignored one doesn't extend that" {
+  last = each(3480, 3481)
+  var climb = climb_by(every_nth(1, 0, 5))
+  climb.tap_at([3450] + each([], [3470]) + [last])
+  climb.tap_on([7.0, 8.0])
+  expect climb.figures() == if last == 3480 { (96, 9, 6) } else { (96, 2, 5) }
+  expect climb.faults() == if last == 3480 { [] } else { [:off_beat] }
+}
+
+test "two taps that are close together are both steps if each is in its own beat's window" {
+  var climb = climb_by(every_nth(1, 0, 189))
+  expect climb.tap(39_755) == :stepped and climb.tap(39_780) == :stepped
+  expect climb.tally.steps.size == 192 and climb.tally.score == 31_044
+}
+
 test "a tap just outside the window is off the beat" {
   var climb = climb_by(every_nth(1, 0, 35))
   expect climb.tap(15_105) == :stumbled
