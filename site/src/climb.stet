@@ -188,6 +188,14 @@ pub fn Climb.tap(edit self, time: Int) -> Outcome {
       and if result is :shifted(shift) { step.shift == shift } else { step.shift is none }
   }
 
+  // Keys that are pressed together are one tap. A press up to 30 ms after the latest step's does
+  // nothing, unless it's for the player's own next beat, with no move up under way.
+  spec is_second_key = before.last() is some(last)
+    and 0 <= time - (last.step.time + last.step.late) <= 30
+    and (found.is_moving_up()
+      or not (found.rhythm.own_beat(time) is some(own) and found.is_unscored(own)))
+  claim if is_second_key { identical(self, found) }
+
   // Only a tap outside the climb or on a scored beat is ignored, and it changes nothing.
   claim (result == :ignored)
     == (not is_in_climb or meant is some(landed) and not found.is_unscored(landed))

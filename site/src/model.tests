@@ -20,6 +20,7 @@ data Model {
   splits: List<Int> = [],
   run: List<Int> = [],
   last_step: Int = -8,
+  last_step_tapped: Int = -10_000,
   quiet_since: Int = -8,
   steps: List<Scored> = [],
   stumbles: List<Stumble> = [],
@@ -60,12 +61,18 @@ fn Model.is_toss_up(self, time: Int) -> Bool {
   own.0 != faster.0 and own.1.is_near(faster.1, 1e-9)
 }
 
+fn Model.is_moving_up(self) -> Bool { @run.size > 1 and @run[1] - @run[0] < @stride }
+
+fn Model.is_second_key(self, time: Int) -> Bool {
+  is_own = @hit(@stride, time) is some((place, _)) and place > @last_step
+  0 <= time - @last_step_tapped <= 30 and (@is_moving_up() or not is_own)
+}
+
 fn Model.beat_for(self, time: Int) -> Int? {
   own = @hit(@stride, time)
   faster = if @is_open(:up, time) { @hit(@stride_of(:up), time) } else { none }
   (place, share) = own else return faster.map(found => found.0)
-  is_moving_up = @run.size > 1 and @run[1] - @run[0] < @stride
-  if place > @last_step and not is_moving_up { return place }
+  if place > @last_step and not @is_moving_up() { return place }
   if faster is some((other, other_share)) and other_share < share { other } else { place }
 }
 
@@ -97,6 +104,7 @@ fn Model.wait_until(edit self, time: Int) {
 fn Model.tap(edit self, time: Int) -> Outcome {
   @wait_until(time)
   if @ending is not none or time < -130 { return :ignored }
+  if @is_second_key(time) { return :ignored }
   landed = @beat_for(time)
   if landed is some(place) {
     if place <= @last_step { return :ignored }
@@ -129,7 +137,7 @@ fn Model.step(edit self, place: Int, time: Int) -> Outcome {
   pace = pace_of(@stride, due).round().to_int_clamped(0, 1000)
   points = pace / 10 * min(1 + @combo / 20, 5)
   @steps.push(Scored { step: Step { time: due, late: time - due, pace, shift }, points })
-  (@last_step, @quiet_since) = (place, place)
+  (@last_step, @last_step_tapped, @quiet_since) = (place, time, place)
   @combo += 1
   if @combo % 20 == 0 and @footing < 6 { @footing += 1 }
   if shift is some(made) { :shifted(made) } else { :stepped }
@@ -154,7 +162,9 @@ fn Model.next_taps(self, edit dice: random.Rng, clumsiness: Int) -> List<Int> {
   var times = List<Int>()
   for i in 1..=(if is_clumsy { 1 + dice.below(4) } else { 3 }) {
     for _ in 0..(if is_clumsy { 1 + dice.below(2) } else { 1 }) {
-      times.push(time_of(from + i * stride) + dice.below(2 * shake + 1) - shake)
+      time = time_of(from + i * stride) + dice.below(2 * shake + 1) - shake
+      times.push(time)
+      if is_clumsy and dice.below(3) == 0 { times.push(time + dice.below(40)) }
     }
   }
 

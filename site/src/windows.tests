@@ -196,3 +196,20 @@ test "four taps exactly on an open faster layer's beats make a move up, at any p
     expect climb.tap(times[3]) == :shifted(:up)
   }
 }
+
+// This plays a walk again. A press that's inside the next beat's window may be a step, so it's left
+// out.
+test "a second key with every tap changes nothing, at any pace or in any shift" (seed: u64) {
+  var walker = Walker { dice: random.new(seed) }, doubled = Climb(:endless)
+  while walker.time_of(0.0) < 60_000 { walker.wander() }
+
+  for scored in walker.climb.tally.steps {
+    time = scored.step.time + scored.step.late
+    _ = doubled.tap(time)
+    second = time + walker.dice.below(31)
+    is_in_next_window = doubled.rhythm.own_beat(second) is some(own) and own.time > scored.step.time
+    if not is_in_next_window { expect doubled.tap(second) == :ignored }
+  }
+
+  expect doubled == walker.climb
+}
