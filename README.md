@@ -27,11 +27,6 @@ listen" has a ghost play, and "Timing" allows for slow headphones. The browser k
 
 ## Open questions
 
-**Should two keys that are pressed together, but late, be two steps?** Today they can be. At 200
-beats a minute and 110 ms late, the first scores its beat, and the second is taken for the faster
-layer's. It scores too, and begins a move up that then breaks the stride. The alternative is to
-ignore a press that comes within some 30 ms of a step.
-
 **Should the timing allowance hold the stair back too?** Today it moves only the judging. So with
 200 ms allowed for headphones, a tap made just as a step reaches the line is off the beat. Holding
 the stair back would suit slow headphones, but not a slow touch screen.
@@ -81,11 +76,18 @@ adds one step at most, that each step is on a later beat than the one before, ho
 are rounded, and that the score is the sum of the steps' points. That a press of a key or the screen
 makes just one tap is only tested. (game.stet, climb.stet, tally.stet)
 
+**Two keys pressed together are one tap.** A press that comes 0 to 30 ms after the tap that made your
+latest step is ignored, and doesn't extend the 30 ms. The one exception is that, with no move up
+under way, a tap inside the window of your layer's unscored beat is still a step. It's proved that
+those presses change nothing, and that the only other taps that a climb ignores are on scored beats.
+After a pause, the 30 ms go by the wound-back clock. (climb.stet)
+
 **A tap inside the window of an unscored beat of your layer is a step on that beat,** early or late.
 It scores, counts toward a drop and goes into your average lateness like any other. The one
 exception is while a move up is under way: from a step on a beat that only the faster layer has,
 until that move is made, broken off or ended by a stumble. Then a tap that's inside both layers'
-windows goes to the beat that it misses by the smaller share of the window.
+windows goes to the beat that it misses by the smaller share of the window, and a second key is
+ignored.
 
 It's proved that, with no move up under way, such a tap during a climb is a step on that beat, with
 its own lateness, and counts toward a drop. That holds even if it shows a broken stride that ends

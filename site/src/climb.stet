@@ -12,11 +12,15 @@ pub table Mode | title: Str | length: Int? {
 pub type Cause = summit | fell | faded | stopped
 pub data Ending { time: Int, cause: Cause }
 
-// `ignored` is for a tap outside the climb, or a second one on a beat that has been scored.
+// `ignored` is for a tap outside the climb, a second one on a beat that has been scored, or a
+// second key that was pressed with a step's.
 pub type Outcome = stepped | shifted(Shift) | stumbled | ignored
 
 // The slowest layer skips two beats, so a silence is a wait that has gone past the third.
 const longest_stride = 3 * beat
+
+// Keys that are pressed together go down within this many milliseconds.
+const key_spread = 30
 
 pub type Climb {
   pub readonly mode: Mode,
@@ -155,6 +159,14 @@ pub fn Climb.tap(edit self, time: Int) -> Outcome {
 
   // Steps
 
+  // Keys that are pressed together are one tap. A press up to 30 ms after the latest step's does
+  // nothing, unless it's for the player's own next beat, with no move up under way.
+  spec is_second_key = before.last() is some(last)
+    and 0 <= time - (last.step.time + last.step.late) <= 30
+    and (found.is_moving_up()
+      or not (found.rhythm.own_beat(time) is some(own) and found.is_unscored(own)))
+  claim if is_second_key { identical(self, found) }
+
   // A tap takes one step or none, and leaves the earlier steps as they were.
   claim @tally.steps.size == before.size + (if result is :stepped | :shifted(_) { 1 } else { 0 })
   claim every i in 0..before.size { @tally.steps[i] == before[i] }
@@ -174,8 +186,8 @@ pub fn Climb.tap(edit self, time: Int) -> Outcome {
     }
   }
 
-  // Even during a move up, a tap that lands on such a beat is a step.
-  claim if is_in_climb and found.rhythm.landing(time) is some(landed) {
+  // Even during a move up, a tap that lands on such a beat is a step, unless it's a second key.
+  claim if is_in_climb and not is_second_key and found.rhythm.landing(time) is some(landed) {
     if landed.tick % beat == 0 and found.is_unscored(landed) { result is :stepped | :shifted(_) }
   }
 
@@ -188,17 +200,10 @@ pub fn Climb.tap(edit self, time: Int) -> Outcome {
       and if result is :shifted(shift) { step.shift == shift } else { step.shift is none }
   }
 
-  // Keys that are pressed together are one tap. A press up to 30 ms after the latest step's does
-  // nothing, unless it's for the player's own next beat, with no move up under way.
-  spec is_second_key = before.last() is some(last)
-    and 0 <= time - (last.step.time + last.step.late) <= 30
-    and (found.is_moving_up()
-      or not (found.rhythm.own_beat(time) is some(own) and found.is_unscored(own)))
-  claim if is_second_key { identical(self, found) }
-
-  // Only a tap outside the climb or on a scored beat is ignored, and it changes nothing.
+  // Only such a key, or a tap outside the climb or on a scored beat, is ignored, and it changes
+  // nothing.
   claim (result == :ignored)
-    == (not is_in_climb or meant is some(landed) and not found.is_unscored(landed))
+    == (not is_in_climb or is_second_key or meant is some(landed) and not found.is_unscored(landed))
   claim if result == :ignored { identical(self, found) }
 
   // Points
@@ -230,7 +235,10 @@ pub fn Climb.tap(edit self, time: Int) -> Outcome {
 
   // Four such taps always make one, if the layer is open and the fourth isn't in doubt. The first
   // three stay on the trail.
-  claim if is_in_climb and meant is some(landed) and found.is_unscored(landed) {
+  claim if is_in_climb
+      and not is_second_key
+      and meant is some(landed)
+      and found.is_unscored(landed) {
     every shift: Shift {
       (result == :shifted(shift))
         == (open.has(shift)
@@ -323,7 +331,7 @@ pub fn Climb.tap(edit self, time: Int) -> Outcome {
   claim if old @ending is not none { identical(self, old self) }
 
   @advance(time)
-  if @ending is not none or time < -widest_window { return :ignored }
+  if @ending is not none or time < -widest_window or @is_second_key(time) { return :ignored }
   landing = @beat_meant(time) else return @stray(time)
   if not @is_unscored(landing) { return :ignored }
   if not @trail.admits(landing.tick, @rhythm.ladder) { return @stray(time) }
@@ -381,6 +389,18 @@ fn Climb.is_repeat(self, time: Int, paused_at: Int) -> Bool {
   not @is_unscored(own) and last.step.time + last.step.late <= paused_at
 }
 
+// At the fastest paces two windows are closer than `key_spread`, so the next beat's is excepted.
+fn Climb.is_second_key(self, time: Int) -> Bool {
+  last = @tally.steps.last()?.step else return false
+  if not (0 <= time - (last.time + last.late) <= key_spread) { return false }
+  @is_moving_up() or not @is_in_own_window(time)
+}
+
+// Whether a tap is inside the window of an unscored beat of the player's layer.
+fn Climb.is_in_own_window(self, time: Int) -> Bool {
+  @rhythm.own_beat(time) is some(own) and @is_unscored(own)
+}
+
 // A beat's time alone can't tell, since a shift's recounted pulse may round it the other way.
 fn Climb.is_unscored(self, strike: Beat) -> Bool {
   claim result
@@ -421,8 +441,7 @@ fn Climb.is_in_doubt(self, landing: Beat, time: Int) -> Bool {
   claim result
     == (landing.tick % beat != 0 and @rhythm.own_beat(time) is some(own) and @is_unscored(own))
 
-  own = @rhythm.own_beat(time) else return false
-  landing.tick % beat != 0 and @is_unscored(own)
+  landing.tick % beat != 0 and @is_in_own_window(time)
 }
 
 fn Climb.step_on(edit self, landing: Beat, time: Int) -> Outcome {

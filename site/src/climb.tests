@@ -176,6 +176,13 @@ test "two taps that are close together are both steps if each is in its own beat
   expect climb.tally.steps.size == 192 and climb.tally.score == 31_044
 }
 
+// All three taps are inside the window of beat 38, and the first is taken for beat 37.5.
+test "during a move up, a second key is ignored even inside the next beat's window" {
+  var climb = climb_by(every_nth(1, 0, 36) + [36.5, 37.0])
+  expect climb.tap(15_470) == :stepped and climb.tap(15_500) == :ignored
+  expect climb.tap(15_501) == :shifted(:up) and climb.faults().is_empty()
+}
+
 test "a tap just outside the window is off the beat" {
   var climb = climb_by(every_nth(1, 0, 35))
   expect climb.tap(15_105) == :stumbled

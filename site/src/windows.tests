@@ -61,10 +61,23 @@ fn Walker.drop(edit self, split: Int) {
   @splits.push(split)
 }
 
+// Taps the faster layer's next beat. After a very late step that may be a second key, and then the
+// beat is tapped again as soon as it counts.
+fn Walker.begin_move_up(edit self) {
+  last = @climb.tally.steps[@climb.tally.steps.size - 1].step
+  var time = @time_of(1.0 / @split())
+  if 0 <= time - (last.time + last.late) <= 30 {
+    expect @climb.tap(time) == :ignored
+    time = last.time + last.late + 31
+  }
+
+  expect @climb.tap(time) == :stepped
+}
+
 // Once the move is under way, the hand is allowed to shake. If that puts the fourth tap inside the
 // window of the player's second beat, it takes a fifth.
 fn Walker.go_up(edit self) {
-  expect @climb.tap(@time_of(1.0 / @split())) == :stepped
+  @begin_move_up()
   expect @climb.tap(@time_of(2.0 / @split()) + @dice.below(61) - 30) == :stepped
   var last = @time_of(3.0 / @split()) + @dice.below(61) - 30, beats = 3.0
   if last >= @time_of(2.0) - @reach(@time_of(2.0), -1) {
@@ -82,7 +95,7 @@ type Lapse = broken_off | stray | silence
 
 // Begins a move up and lets it lapse, after which the whole window counts again.
 fn Walker.give_up(edit self, lapse: Lapse) {
-  expect @climb.tap(@time_of(1.0 / @split())) == :stepped
+  @begin_move_up()
   match lapse {
     :broken_off => {
       expect @climb.tap(@time_of(2.0)) == :stepped
