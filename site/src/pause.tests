@@ -163,3 +163,45 @@ test "a key that's still held from before a pause doesn't end it" {
   tab.press(key)
   expect not tab.is_visible("Paused")
 }
+
+fn paused_with_62_points() -> Player {
+  var player = Player.starting("Climb endlessly")
+  player.tap_on(every_nth(1, 0, 5))
+  player.wait_until(3000)
+  player.tab.press("escape")
+  player
+}
+
+test "one last tap neither ends a pause nor throws the climb away" {
+  set_time_limit(120s)
+  var player = paused_with_62_points()
+  tab = player.tab
+  match each("space", "start over", "outside") {
+    "space" => {
+      wait(300ms)
+      tab.press("space")
+    }
+    "start over" => {
+      wait(200ms)
+      tab.tap("Start over")
+    }
+    else => {
+      wait(400ms)
+      tab.finger_down(css("dialog"), -50.0, -50.0)
+      wait(300ms)
+      tab.finger_up()
+    }
+  }
+
+  wait(100ms)
+  expect tab.is_visible("Paused") and player.read(".score") == "62"
+}
+
+test "Space ends a pause after half a second, and Escape at once" {
+  set_time_limit(120s)
+  (key, delay) = each(("space", 600ms), ("escape", 100ms))
+  player = paused_with_62_points()
+  wait(delay)
+  player.tab.press(key)
+  expect not player.tab.is_visible("Paused") and player.read(".score") == "62"
+}
