@@ -1,4 +1,4 @@
-import test_tabs { css, wait }
+import test_tabs { BrowserTab, css, wait }
 import ./beats { every_nth, time_of_beat }
 import ./player { Player }
 
@@ -204,4 +204,125 @@ test "Space ends a pause after half a second, and Escape at once" {
   wait(delay)
   player.tab.press(key)
   expect not player.tab.is_visible("Paused") and player.read(".score") == "62"
+}
+
+type Presser = space | mouse | finger
+
+// `x` and `y` are measured from the corner of `target`.
+fn Presser.down(self, tab: BrowserTab, target: Str, x: F64, y: F64) {
+  match self {
+    :space => tab.key_down("space")
+    :mouse => {
+      tab.point_at(target, x, y)
+      tab.pointer_down()
+    }
+    :finger => tab.finger_down(target, x, y)
+  }
+}
+
+fn Presser.up(self, tab: BrowserTab) {
+  match self {
+    :space => tab.key_up("space")
+    :mouse => tab.pointer_up()
+    :finger => tab.finger_up()
+  }
+}
+
+// Each button, and a place outside the dialog.
+const exits: List<(Text, F64)> = [
+  ("Resume", 10.0), ("Start over", 10.0), ("End the climb", 10.0), (css("dialog"), -50.0),
+]
+
+// A press that moved the focus would leave Space or Enter to start the climb over.
+test "a press in a pause's first half second does nothing, wherever and however long it is" {
+  set_time_limit(120s)
+  presser = each(Presser.space, :mouse, :finger)
+  tab = Player.starting().tab
+  for (target, inset) in exits + [(css("dialog h2"), 5.0)] {
+    for (begins, lasts) in [(0ms, 50ms), (499ms, 0ms), (499ms, 300ms)] {
+      tab.press("escape")
+      wait(begins)
+      presser.down(tab, target, inset, inset)
+      wait(lasts)
+      presser.up(tab)
+      wait(50ms)
+      expect tab.is_visible("Paused") and tab.is_focused("Resume")
+      tab.press("escape")
+    }
+  }
+}
+
+test "a press that was already down when a pause began does nothing when it's let go" {
+  set_time_limit(120s)
+  presser = each(Presser.space, :mouse, :finger)
+  tab = Player.starting().tab
+  for (target, inset) in exits {
+    tab.press("escape")
+    place = tab.bounding_box(target)
+    tab.press("escape")
+    presser.down(tab, css(".hud"), place.x + inset, place.y + inset)
+    tab.press("escape")
+    wait(600ms)
+    presser.up(tab)
+    wait(50ms)
+    expect tab.is_visible("Paused") and tab.is_focused("Resume")
+    tab.press("escape")
+  }
+}
+
+test "a press works from half a second into a pause, even after one that came too soon" {
+  set_time_limit(120s)
+  presser = each(Presser.space, :mouse, :finger)
+  (target, inset) = each(exits)
+  tab = Player.starting().tab
+  tab.press("escape")
+  for delay in [100ms, 400ms] {
+    expect tab.is_visible("Paused")
+    wait(delay)
+    presser.down(tab, target, inset, inset)
+    presser.up(tab)
+  }
+
+  expect not tab.is_visible("Paused")
+}
+
+test "Escape, Enter and Tab work at once, even with a finger down, and after its touch" {
+  set_time_limit(120s)
+  var player = Player.starting()
+  tab = player.tab
+  for key in ["escape", "enter"] {
+    tab.press("escape")
+    tab.tap("Start over")
+    tab.press(key)
+    expect not tab.is_visible("Paused")
+  }
+
+  tab.press("escape")
+  tab.finger_down("Start over", 10.0, 10.0)
+  tab.press("tab")
+  tab.press("tab")
+  tab.finger_up()
+  expect tab.is_focused("End the climb")
+  tab.press("enter")
+  expect player.read("h1") == "You stepped off"
+}
+
+test "the half second goes by each pause's own start, however that came about" {
+  set_time_limit(120s)
+  tab = Player.starting(each("Climb endlessly", "Watch and listen")).tab
+  for cause in ["button", "hiding"] {
+    if cause == "button" {
+      tab.click("Pause")
+    } else {
+      tab.hide()
+      tab.show()
+    }
+
+    wait(499ms)
+    tab.click("Resume")
+    expect tab.is_visible("Paused")
+    wait(1ms)
+    tab.click("Resume")
+    expect not tab.is_visible("Paused")
+  }
 }
