@@ -31,10 +31,6 @@ listen" has a ghost play, and "Timing" allows for slow headphones. The browser k
 200 ms allowed for headphones, a tap made just as a step reaches the line is off the beat. Holding
 the stair back would suit slow headphones, but not a slow touch screen.
 
-**Should a last tap be able to end a pause?** Today a fresh press of Space, or a touch outside the
-dialog, resumes at once, so a player who makes one more tap after pausing is back in the run-up.
-The alternative is to ignore those for the first half second.
-
 ## The rules, and how they're checked
 
 The proofs are about the code that judges each real tap, for any taps at any times. They take as
@@ -119,6 +115,10 @@ checked on every call, and dropped if they would be a stumble or begin a move up
 every other tap after the run-up is judged as usual. That a player who taps along keeps every beat
 is only tested, as is the rest of pausing, with and without a timing allowance. (climb.stet,
 windows.tests, pause.tests)
+
+**One last tap doesn't end a pause.** A press of Space, a click or a touch that begins less than 500 ms
+into a pause, or before it, does nothing, wherever it lands and whenever it's let go. Escape, Enter
+and Tab work at once. That's only tested. (pause.stet, pause.tests)
 
 **The rest is only tested.** That includes the time that the page gives each tap, the fades, saving,
 and what's drawn and played. model.tests plays random climbs against a plain model of the rules for

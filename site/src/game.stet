@@ -46,6 +46,9 @@ pub var reached = 0
 // How far the climb had got at its latest pause.
 var paused_at: Int? = none
 
+// The browser's time when the latest pause began.
+pub var pause_began = 0.0
+
 fn set_clock(time: Int) {
   @now = time
   @origin = window.performance.now() - F64(time)
@@ -76,7 +79,8 @@ pub fn pause() {
   if @phase != :climbing or @current.ending is not none { return }
 
   // The latest frame may be well behind the clock.
-  climb_on(time_at(window.performance.now()))
+  @pause_began = window.performance.now()
+  climb_on(time_at(@pause_began))
   if @current.ending is none { @phase = :paused }
 
   // The player may never come back to this climb.

@@ -18,6 +18,7 @@ test "every screen fits a phone, either way up" {
   }
 
   tab.click("Pause")
+  wait(500ms)
   tab.click("End the climb")
   expect not tab.overflows_horizontally(css(".results"))
   expect not tab.overflows_horizontally(css(".flights"))

@@ -29,7 +29,7 @@ test "pausing again in the run-up doesn't wind the clock further back" {
   player.wait_until(3000)
   for _ in 0..2 {
     player.tab.click("Pause")
-    player.tab.click("Resume")
+    player.choose("Resume")
     wait(500ms)
   }
 
@@ -52,7 +52,7 @@ test "starting over begins the same kind of climb from nothing" {
   var player = Player.starting("Climb endlessly")
   player.tap_on([0.0, 1.0, 1.27])
   player.tab.press("escape")
-  player.tab.click("Start over")
+  player.choose("Start over")
   expect player.read(".score") == "0" and player.footing() == 6
   expect player.read("[role=timer]") == "0:00"
   player.now = -2700
@@ -106,7 +106,7 @@ test "a pause, and stepping off in it, go by the timing allowance in judging a s
   player.wait_until(time_of_beat(5.0) + delay + overdue)
   player.tab.press("escape")
   expect player.footing() == 6 - stumbles
-  player.tab.click("End the climb")
+  player.choose("End the climb")
   expect player.tab.count(css(".stumble")) == stumbles
 }
 
@@ -238,6 +238,7 @@ test "a press in a pause's first half second does nothing, wherever and however 
   set_time_limit(120s)
   presser = each(Presser.space, :mouse, :finger)
   tab = Player.starting().tab
+  tab.set_frame_rate(1)
   for (target, inset) in exits + [(css("dialog h2"), 5.0)] {
     for (begins, lasts) in [(0ms, 50ms), (499ms, 0ms), (499ms, 300ms)] {
       tab.press("escape")
@@ -284,6 +285,19 @@ test "a press works from half a second into a pause, even after one that came to
   }
 
   expect not tab.is_visible("Paused")
+}
+
+test "a second finger that comes later doesn't make the first one count" {
+  set_time_limit(120s)
+  (target, inset) = each(exits)
+  tab = Player.starting().tab
+  tab.press("escape")
+  tab.finger_down(target, inset, inset)
+  wait(600ms)
+  tab.finger_down(css("dialog h2"), 5.0, 5.0, finger: 2)
+  tab.finger_up()
+  tab.finger_up(finger: 2)
+  expect tab.is_visible("Paused")
 }
 
 test "Escape, Enter and Tab work at once, even with a finger down, and after its touch" {

@@ -37,9 +37,15 @@ pub fn Player.pause_at(edit self, time: Int) {
   @now = time - 2000
 }
 
+// Clicks one of the pause's buttons, as soon as they can be clicked.
+pub fn Player.choose(self, button: Str) {
+  wait(500ms)
+  @tab.click(button)
+}
+
 pub fn Player.step_off(self) {
   @tab.press("escape")
-  @tab.click("End the climb")
+  @choose("End the climb")
 }
 
 pub fn Player.start_again(edit self, button: Str = "Climb again") {

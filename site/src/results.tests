@@ -50,7 +50,7 @@ test "a player who falls while still tapping sees the results, and can climb aga
 test "ending a climb in its count-in leads back to the title" {
   player = Player.starting()
   player.tab.click("Pause")
-  player.tab.click("End the climb")
+  player.choose("End the climb")
   expect player.read(".kicker") == "Sprint · 0:00"
   player.tab.click("Back to the title")
   wait(1s)
