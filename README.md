@@ -25,12 +25,6 @@ Chromium.
 A sprint lasts 90 seconds, and an endless climb lasts until you fall. Escape pauses. "Watch and
 listen" has a ghost play, and "Timing" allows for slow headphones. The browser keeps your best scores.
 
-## Open questions
-
-**Should the timing allowance hold the stair back too?** Today it moves only the judging. So with
-200 ms allowed for headphones, a tap made just as a step reaches the line is off the beat. Holding
-the stair back would suit slow headphones, but not a slow touch screen.
-
 ## The rules, and how they're checked
 
 The proofs are about the code that judges each real tap, for any taps at any times. They take as
@@ -119,6 +113,14 @@ windows.tests, pause.tests)
 **One last tap doesn't end a pause.** A press of Space, a click or a touch that begins less than 500 ms
 into a pause, or before it, does nothing, wherever it lands and whenever it's let go. Escape, Enter
 and Tab work at once. That's only tested. (pause.stet, pause.tests)
+
+**The stair can be held back too.** The timing allowance moves only the judging, which suits a slow
+touch screen. For headphones, Timing has a checkbox, "Hold the stair back too". With it on, the
+stair, its arches, the climber and the count-in run behind by the allowance, or ahead by a negative
+one, in a pause's run-up too. The drums and the judging don't change, so nor does any score, stumble
+or shift, and the ghost's climbs have no allowance. It's saved with the allowance, and like that
+applies from the next climb. It's off at first and in settings that were saved before it, and
+"Reset" turns it off. That's only tested. (game.stet, timing.tests)
 
 **The rest is only tested.** That includes the time that the page gives each tap, the fades, saving,
 and what's drawn and played. model.tests plays random climbs against a plain model of the rules for
