@@ -32,6 +32,17 @@ test "a slower layer's lamp crosses the line on each of its beats" {
   }
 }
 
+test "the title's stair isn't held back after a climb that was" {
+  set_time_limit(120s)
+  var player = Player.starting(delay: 300, is_held: true)
+  player.step_off()
+  player.tab.click("Back to the title")
+  player.tab.set_frame_rate(60)
+  player.now = 24_000
+  player.wait_until(time_of_beat(78.0))
+  expect lamps(player.tab) == [true, true]
+}
+
 test "taps on the beat add to the score and the combo" {
   var player = Player.starting()
   expect player.read(".advice") == "Tap on the beat in 5…"

@@ -90,8 +90,8 @@ test "the title is silent, and so is a climb that has ended" with test_tabs, Spe
 test "a pause stops the drums, and the run-up plays them again, whatever the allowance"
     with test_tabs, Speaker = Listener {} {
   set_time_limit(120s)
-  delay = each(0, 300)
-  var player = Player.starting(delay: delay)
+  (delay, is_held) = each((0, false), (300, false), (300, true))
+  var player = Player.starting(delay: delay, is_held: is_held)
   player.tap_on(every_nth(1, 0, 4), late: delay)
   player.tab.press("escape")
   before = heard().size

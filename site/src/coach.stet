@@ -35,10 +35,15 @@ table by_pace(pace: Int) -> Advice {
   else      => Advice { text: "This layer is fading away. Drop now!", tone: :warning }
 }
 
-// `now` is behind `reached` in the run-up after a pause.
-pub fn advice(climb: Climb, now: Int, reached: Int = Int.min_value()) -> Advice {
-  if now < 0 {
-    return Advice { text: "Tap on the beat in {beats_to_go(climb, now)}…" }
+// `now` is behind `reached` in the run-up after a pause. The count-in keeps time with the stair.
+pub fn advice(
+  climb: Climb,
+  now: Int,
+  reached: Int = Int.min_value(),
+  stair_delay: Int = 0,
+) -> Advice {
+  if now < stair_delay {
+    return Advice { text: "Tap on the beat in {beats_to_go(climb, now - stair_delay)}…" }
   }
 
   if now < reached { return Advice { text: "Find the beat, and tap along…" } }

@@ -23,8 +23,10 @@ pub var current = Climb(:endless)
 // While the player is watching, the ghost makes the taps.
 pub var is_watching = true
 
-// These are as they were when the climb began. Taps are judged by a clock that's `delay` behind.
+// These are as they were when the climb began. Taps are judged by a clock that's `delay` behind,
+// and the stair is drawn by one that's `stair_delay` behind.
 pub var delay = 0
+pub var stair_delay = 0
 var earlier_best = 0
 
 // The saved best may be this climb's own score. A higher one may be another tab's.
@@ -60,6 +62,7 @@ pub fn show_title() {
   @is_watching = true
   @phase = :title
   @current = Climb(:endless)
+  @stair_delay = 0
   set_clock(title_head_start)
 }
 
@@ -69,6 +72,7 @@ pub fn start(mode: Mode, is_watching: Bool = false) {
   @current = Climb(mode)
   @is_watching = is_watching
   @delay = if is_watching { 0 } else { saved.delay }
+  @stair_delay = if saved.holds_stair_back { @delay } else { 0 }
   @earlier_best = saved.best(mode)
   @reached = -count_in
   @paused_at = none

@@ -72,7 +72,7 @@ view Progress() {
 }
 
 view Advice() {
-  live advice = coach.advice(game.current, game.now, game.reached)
+  live advice = coach.advice(game.current, game.now, game.reached, stair_delay: game.stair_delay)
   live stumbles = game.current.tally.stumbles.size
 
   if @stumbles > 0 { <div class="jolt" key={@stumbles}></div> }

@@ -6,10 +6,18 @@ import ./beats { time_of_beat }
 pub data Player { tab: BrowserTab, now: Int = -2700 }
 
 // Opens the page and presses one of the title's buttons. Taps don't depend on frames, so a few will
-// do. `delay` is the timing allowance that has been saved.
-pub fn Player.starting(button: Str = "Sprint for 90 seconds", delay: Int = 0) -> Player {
+// do. `delay` is the timing allowance that has been saved, and `is_held` holds the stair back by
+// it.
+pub fn Player.starting(
+  button: Str = "Sprint for 90 seconds",
+  delay: Int = 0,
+  is_held: Bool = false,
+) -> Player {
   tab = open_blank_tab()
-  if delay != 0 { tab.store(:local, "stair.settings", "\{\"delay\": {delay}}") }
+  if delay != 0 {
+    tab.store(:local, "stair.settings", "\{\"delay\": {delay}, \"holds_stair_back\": {is_held}}")
+  }
+
   tab.visit("/")
   tab.set_frame_rate(4)
   tab.click(button)

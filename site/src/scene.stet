@@ -31,8 +31,8 @@ fn animate(canvas: HTMLCanvasElement) {
 
     (width, height) = (F64(canvas.client_width), F64(canvas.client_height))
     fit(canvas, pen, width, height)
-    camera = Camera.fitting(width, height, aside, game.now)
-    paint_stars(pen, width, height, game.now)
+    camera = Camera.fitting(width, height, aside, game.now - game.stair_delay)
+    paint_stars(pen, width, height, camera.now)
     paint_tower(pen, camera, height, game.current)
   }
 }

@@ -40,9 +40,26 @@ pub view TimingButton() {
             on.input={saved.set_delay(value)}
           />
         </label>
+        <label>
+          <input
+            type="checkbox"
+            checked={saved.holds_stair_back}
+            on.change={saved.hold_stair_back(checked)}
+            aria-describedby="hold-hint"
+          />
+          "Hold the stair back too"
+        </label>
+        <small id="hold-hint" class="muted">
+          "For headphones, so that the stair keeps time with what you hear."
+        </small>
         <div class="row">
           <button class="primary" on.click={@is_open = false}>"Done"</button>
-          <button disabled={saved.delay == 0} on.click={saved.set_delay(0)}>"Reset"</button>
+          <button
+            disabled={saved.delay == 0 and not saved.holds_stair_back}
+            on.click={saved.reset_timing()}
+          >
+            "Reset"
+          </button>
         </div>
       </div>
     </dialog.Dialog>
