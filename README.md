@@ -9,6 +9,7 @@ Chromium.
 
     stet run --watch    # serves it at http://127.0.0.1:8080
     stet test           # needs Node 22.15 or later, and Chromium
+    stet test --scripts # hears the sound too, and needs Python 3.10 or later
     stet prove
     stet release        # writes the site to site/dist
 
@@ -122,11 +123,22 @@ or shift, and the ghost's climbs have no allowance. It's saved with the allowanc
 applies from the next climb. It's off at first and in settings that were saved before it, and
 "Reset" turns it off. That's only tested. (game.stet, timing.tests)
 
+**The page synthesizes its drums, and they strike on the beats.** That's only tested. test/sound.py
+plays the built page in Chromium, and records what its own synthesizer sends to the output. In a
+climb's first three seconds, a strike has to begin within 20 ms of each beat, and the sound may
+never reach full scale. It does that with no output latency, and with 150 ms.
+
+The page's clock and its audio clock are stand-ins there, and the sound is rendered offline. So
+nothing checks that a browser lets the sound start, that it reports its latency truly, that the two
+real clocks are followed as they drift or jump, or that a busy page keeps up. Nor does anything check
+the device's volume, its loudspeaker or a wireless link. The faster and slower drums, the other
+sounds and the rest of a climb are checked only as the notes that the synthesizer is given.
+
 **The rest is only tested.** That includes the time that the page gives each tap, the fades, saving,
 and what's drawn and played. model.tests plays random climbs against a plain model of the rules for
 taps, and beats.tests has the tests' own account of when beats fall. Page tests read back the
 figures, the spiral, a few pixels of the stair, and the notes that are sent to the speaker through
-each kind of shift. No test checks the sound that comes out of it.
+each kind of shift.
 
 ## Where the brief was silent
 
@@ -144,7 +156,7 @@ each kind of shift. No test checks the sound that comes out of it.
 
 ## The code
 
-It's all in site/src.
+It's all in site/src, but for the test of the sound in test/.
 
 | Part | Files |
 |-|-|
