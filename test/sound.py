@@ -44,7 +44,8 @@ class Chromium:
 
         self.process = subprocess.Popen(
             ["sh", "-c", 'exec "$@" 3<&0 4>&1 </dev/null >/dev/null 2>&1', "sh", program, *flags],
-            stdin=subprocess.PIPE, stdout=subprocess.PIPE)
+            stdin=subprocess.PIPE, stdout=subprocess.PIPE, start_new_session=True,
+            env={**os.environ, "TMPDIR": profile})
 
     def next_byte(self):
         return self.process.stdout.read(1) or sys.exit("Chromium quit.")
@@ -80,7 +81,8 @@ class Chromium:
         return peaks
 
     def close(self):
-        self.process.terminate()
+        # Its helpers would go on writing to the profile for a moment.
+        os.killpg(self.process.pid, signal.SIGKILL)
         self.process.wait()
 
 
