@@ -19,12 +19,22 @@ Chromium.
 - **Stay fast.** A step earns a point for each 10 beats a minute. Every 20 steps in a row raise the
   multiplier, up to ×5.
 - **Drop** by tapping every second or third beat, four taps running. The arches under the stair show
-  those layers. Four taps on the layer that you left take you back up.
+  those layers. Four taps on the layer that you left take you back up, or five if the fourth is
+  late.
 - **Keep your footing.** A stray tap, a missed beat or a silence ends the combo and costs one of six
   footholds. Every 20 steps in a row win one back.
 
 A sprint lasts 90 seconds, and an endless climb lasts until you fall. Escape pauses. "Watch and
 listen" has a ghost play, and "Timing" allows for slow headphones. The browser keeps your best scores.
+
+## Open question
+
+**Should a pause call off a move up that's under way?** Today it doesn't, and the run-up invites a
+second tap on a beat, which can act as a second stray. At 200 beats a minute, make one stray tap
+halfway between two beats, tap the next beat, pause, and tap along with that same beat 110 ms late:
+the page moves you up. So does tapping along on time with a beat that you'd tapped so early that it
+left the move for a fifth tap. The page can't tell those from a real move up with a pause in it.
+The alternative is to call the move off at no cost, so that it has to be begun again.
 
 ## The rules, and how they're checked
 
@@ -33,7 +43,8 @@ given when each beat falls, where its window lies and what the pace is at a give
 those come from logarithms. The tests check those against their own account of the beats.
 
 **One stray tap never switches the layer.** If your other taps keep to your layer's beats in a row,
-each inside its window, that holds wherever the stray falls, at any pace and after any shifts.
+each inside its window, that holds wherever the stray falls, at any pace and after any shifts. The
+question above is about a beat that's tapped twice, around a pause.
 
 So a tap that's taken for a beat that only the faster layer has, but is also inside the window of an
 unscored beat of your layer, never makes a move up. It's still a step, and the move stays under way.
@@ -67,11 +78,11 @@ adds one step at most, that each step is on a later beat than the one before, ho
 are rounded, and that the score is the sum of the steps' points. That a press of a key or the screen
 makes just one tap is only tested. (game.stet, climb.stet, tally.stet)
 
-**Two keys pressed together are one tap.** A press that comes 0 to 30 ms after the tap that made your
-latest step is ignored, and doesn't extend the 30 ms. The one exception is that, with no move up
-under way, a tap inside the window of your layer's unscored beat is still a step. It's proved that
-those presses change nothing, and that the only other taps that a climb ignores are on scored beats.
-After a pause, the 30 ms go by the wound-back clock. (climb.stet)
+**Two keys pressed together are one tap.** A press that comes 0 to 30 ms after the tap that made
+your latest step is ignored, and doesn't extend the 30 ms. The one exception is that, with no move
+up under way, a tap inside the window of your layer's unscored beat is still a step. It's proved
+that those presses change nothing, and that the only other taps that a climb ignores are on scored
+beats. After a pause, the 30 ms go by the wound-back clock. (climb.stet)
 
 **A tap inside the window of an unscored beat of your layer is a step on that beat,** early or late.
 It scores, counts toward a drop and goes into your average lateness like any other. The one
@@ -111,9 +122,9 @@ every other tap after the run-up is judged as usual. That a player who taps alon
 is only tested, as is the rest of pausing, with and without a timing allowance. (climb.stet,
 windows.tests, pause.tests)
 
-**One last tap doesn't end a pause.** A press of Space, a click or a touch that begins less than 500 ms
-into a pause, or before it, does nothing, wherever it lands and whenever it's let go. Escape, Enter
-and Tab work at once. That's only tested. (pause.stet, pause.tests)
+**One last tap doesn't end a pause.** A press of Space, a click or a touch that begins less than 500
+ms into a pause, or before it, does nothing, wherever it lands and whenever it's let go. Escape,
+Enter and Tab work at once. That's only tested. (pause.stet, pause.tests)
 
 **The stair can be held back too.** The timing allowance moves only the judging, which suits a slow
 touch screen. For headphones, Timing has a checkbox, "Hold the stair back too". With it on, the
@@ -130,9 +141,9 @@ never reach full scale. It does that with no output latency, and with 150 ms.
 
 The page's clock and its audio clock are stand-ins there, and the sound is rendered offline. So
 nothing checks that a browser lets the sound start, that it reports its latency truly, that the two
-real clocks are followed as they drift or jump, or that a busy page keeps up. Nor does anything check
-the device's volume, its loudspeaker or a wireless link. The faster and slower drums, the other
-sounds and the rest of a climb are checked only as the notes that the synthesizer is given.
+real clocks are followed as they drift or jump, or that a busy page keeps up. Nor does anything
+check the device's volume, its loudspeaker or a wireless link. The faster and slower drums, the
+other sounds and the rest of a climb are checked only as the notes that the synthesizer is given.
 
 **The rest is only tested.** That includes the time that the page gives each tap, the fades, saving,
 and what's drawn and played. model.tests plays random climbs against a plain model of the rules for
@@ -147,8 +158,8 @@ each kind of shift.
   it wasn't. That tap is still a step.
 - A wait of four beats since the last step is a silence, and so is each three beats more.
 - A tap may miss by 40% of the time between beats, and by 130 ms at most. A second tap on a beat
-  that has been scored is ignored, unless it's near enough to the faster layer's next beat to be
-  taken for that.
+  that has been scored is ignored, unless it's over 30 ms after the first, and near enough to the
+  faster layer's next beat to be taken for that.
 - A layer is open to a shift from 45 to 480 beats a minute. It has faded away at 720, which ends the
   climb of anyone who's still on it.
 - Stumbles within 700 ms of one that cost a foothold don't cost another.
