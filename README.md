@@ -25,16 +25,29 @@ Chromium.
   footholds. Every 20 steps in a row win one back.
 
 A sprint lasts 90 seconds, and an endless climb lasts until you fall. Escape pauses. "Watch and
-listen" has a ghost play, and "Timing" allows for slow headphones. The browser keeps your best scores.
+listen" has a ghost play, and "Timing" allows for slow headphones. The browser keeps your best climbs.
 
-## Open question
+## Keeping, watching, racing and sharing
 
-**Should a pause call off a move up that's under way?** Today it doesn't, and the run-up invites a
-second tap on a beat, which can act as a second stray. At 200 beats a minute, make one stray tap
-halfway between two beats, tap the next beat, pause, and tap along with that same beat 110 ms late:
-the page moves you up. So does tapping along on time with a beat that you'd tapped so early that it
-left the move for a fifth tap. The page can't tell those from a real move up with a pause in it.
-The alternative is to call the move off at no cost, so that it has to be begun again.
+**Each mode's best is kept with its whole climb,** and opens from the title. A tie keeps the earlier
+climb. One that's left paused counts as stepped off there. A best from before climbs were kept has
+no climb until it's beaten. Nor has one whose climb can't be stored, and its results say so.
+
+**The limit is 100,000 moves,** for keeping and for sharing. A move is a tap that's a step or a
+stumble, a silence, a pause that calls off a move up, or the end. That's an hour at 27 taps a
+second, and a link of about 270,000 characters at most.
+
+**"Watch it"** plays a climb as it went, without its pauses and with no timing allowance. Taps do
+nothing. Finishing it, or ending it early, returns to the results that it was opened from.
+
+**Each climb races the mode's kept climb,** if there is one as it starts. "Race it" on a shared climb
+makes that the rival until you go back to the title. Your lead is your score, less the rival's points
+from beats that fall no later than your latest step's beat. Flags on the stair mark the rival's
+shifts and its end, and are held back with the stair. The results compare the final scores.
+
+**"Copy link"** copies an address that has the whole climb after its `#`, or shows it if the browser
+refuses. Opening one steps you off any climb, keeping its best, and works the figures out from the
+taps. A link that's cut short, changed or impossible shows the title, with "That link is damaged."
 
 ## The rules, and how they're checked
 
@@ -43,8 +56,7 @@ given when each beat falls, where its window lies and what the pace is at a give
 those come from logarithms. The tests check those against their own account of the beats.
 
 **One stray tap never switches the layer.** If your other taps keep to your layer's beats in a row,
-each inside its window, that holds wherever the stray falls, at any pace and after any shifts. The
-question above is about a beat that's tapped twice, around a pause.
+each inside its window, that holds wherever the stray falls, at any pace and after any shifts.
 
 So a tap that's taken for a beat that only the faster layer has, but is also inside the window of an
 unscored beat of your layer, never makes a move up. It's still a step, and the move stays under way.
@@ -121,6 +133,10 @@ checked on every call, and dropped if they would be a stumble or begin a move up
 every other tap after the run-up is judged as usual. That a player who taps along keeps every beat
 is only tested, as is the rest of pausing, with and without a timing allowance. (climb.stet,
 windows.tests, pause.tests)
+
+**A pause calls off a move up that's under way.** Its steps keep their points. Until your next step
+on your own layer, taps that would be taken for the faster layer's other beats are ignored. That
+step starts afresh, and breaks no stride.
 
 **One last tap doesn't end a pause.** A press of Space, a click or a touch that begins less than 500
 ms into a pause, or before it, does nothing, wherever it lands and whenever it's let go. Escape,
