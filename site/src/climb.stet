@@ -12,8 +12,8 @@ pub table Mode | title: Str | length: Int? {
 pub type Cause = summit | fell | faded | stopped
 pub data Ending { time: Int, cause: Cause }
 
-// `ignored` is for a tap outside the climb, a second one on a beat that has been scored, or a
-// second key that was pressed with a step's.
+// `ignored` is for a tap outside the climb, a second one on a beat that has been scored, a second
+// key that was pressed with a step's, or one that goes on with a move up that was called off.
 pub type Outcome = stepped | shifted(Shift) | stumbled | ignored
 
 // The slowest layer skips two beats, so a silence is a wait that has gone past the third.
@@ -32,6 +32,8 @@ pub type Climb {
   scored_tick: Int? = none,
   // The tick of the latest step, or the end of the latest silence.
   quiet_since: Int = -beat,
+  // Whether a pause has called off a move up since the latest step.
+  is_called_off: Bool = false,
 }
   // The player has fallen just when no foothold is left.
   claim (@tally.footing == 0) == (@ending?.cause == :fell)
@@ -59,6 +61,7 @@ pub type Climb {
   } else {
     every tick in @trail.taps { tick % beat == 0 }
   }
+  claim if @is_called_off { @trail.taps.is_empty() }
   // No method, even one that's added later, changes a climb that's over, takes a step back, or
   // changes the layer without a step that makes a shift.
   claim every method {
@@ -89,6 +92,7 @@ pub fn Climb.advance(edit self, time: Int) {
   claim @tally.steps == old @tally.steps and identical(@rhythm, old @rhythm)
   claim @trail.taps.is_empty() or identical(@trail, old @trail) and identical(@tally, old @tally)
   claim if old @ending is not none { identical(self, old self) }
+  claim @is_called_off == old @is_called_off
 
   // Waiting costs nothing until four beats have gone by.
   claim if old @ending is none and time < old @silence_time() {
@@ -148,6 +152,22 @@ pub fn Climb.stop(edit self, time: Int) {
   if @ending is none { @ending = Ending { time: max(time, 0), cause: :stopped } }
 }
 
+// A pause calls off a move up that's under way. Otherwise a tap along with the run-up could finish
+// one that a stray tap began.
+pub fn Climb.pause(edit self, time: Int) {
+  // It costs no more than waiting does, and changes nothing else.
+  spec found = (old self).advanced(time)
+  claim identical(@tally, found.tally) and @ending == found.ending
+  claim if found.ending is none and found.is_moving_up() {
+    @is_called_off and not @is_moving_up() and @silence_time() == found.silence_time()
+  } else {
+    identical(self, found)
+  }
+
+  @advance(time)
+  if @ending is none and @is_moving_up() { (@trail, @is_called_off) = (Trail(), true) }
+}
+
 pub fn Climb.tap(edit self, time: Int) -> Outcome {
   // `found` is the climb once the time up to the tap has passed, which `advance` has claims about.
   spec before = old @tally.steps
@@ -200,11 +220,25 @@ pub fn Climb.tap(edit self, time: Int) -> Outcome {
       and if result is :shifted(shift) { step.shift == shift } else { step.shift is none }
   }
 
-  // Only such a key, or a tap outside the climb or on a scored beat, is ignored, and it changes
-  // nothing.
+  // Only such a key is ignored, or a tap outside the climb, on a scored beat, or on one that only
+  // the faster layer has once a move up has been called off. It changes nothing.
   claim (result == :ignored)
-    == (not is_in_climb or is_second_key or meant is some(landed) and not found.is_unscored(landed))
+    == (not is_in_climb
+      or is_second_key
+      or meant is some(landed)
+        and (not found.is_unscored(landed) or old @is_called_off and landed.tick % beat != 0))
   claim if result == :ignored { identical(self, found) }
+
+  // That lasts until the next step, which is on the player's own layer. It starts afresh, so no
+  // shift is made of taps from both sides of the pause, and it breaks no stride.
+  claim @is_called_off == (old @is_called_off and @tally.steps.size == before.size)
+  claim if old @is_called_off and result is :stepped | :shifted(_) {
+    result == :stepped
+      and meant is some(landed)
+      and landed.tick % beat == 0
+      and @trail.taps == [landed.tick]
+      and @tally.stumbles == found.tally.stumbles
+  }
 
   // Points
 
@@ -333,7 +367,7 @@ pub fn Climb.tap(edit self, time: Int) -> Outcome {
   @advance(time)
   if @ending is not none or time < -widest_window or @is_second_key(time) { return :ignored }
   landing = @beat_meant(time) else return @stray(time)
-  if not @is_unscored(landing) { return :ignored }
+  if not @is_unscored(landing) or @is_called_off and landing.tick % beat != 0 { return :ignored }
   if not @trail.admits(landing.tick, @rhythm.ladder) { return @stray(time) }
   @step_on(landing, time)
 }
@@ -459,7 +493,7 @@ fn Climb.step_on(edit self, landing: Beat, time: Int) -> Outcome {
   // The fault was in the taps before this one, so it's still a step, even if the player falls.
   if reading == :slipped { @stumble(Stumble { time, fault: :broken_stride }) }
 
-  (@trail, @quiet_since) = (trail, landing.tick)
+  (@trail, @quiet_since, @is_called_off) = (trail, landing.tick, false)
   shift = if reading is :shifted(made) { some(made) } else { none }
   if shift is some(made) {
     (@rhythm, @quiet_since) = rhythm.after(made, landing.tick)

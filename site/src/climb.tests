@@ -286,16 +286,50 @@ test "a tap on the last foothold is judged as usual, unless a silence has alread
   expect waited.ending == Ending { time: time_of_beat(14.0), cause: :fell }
 }
 
-test "a tap at the end of a run-up can carry on a move up, but can't begin one" {
+test "a tap at the end of a run-up can neither begin a move up nor carry one on" {
   var climb = climb_by(every_nth(1, 0, 4))
   climb.tap_after_pause(time_of_beat(4.5), time_of_beat(4.5) + 10)
   expect climb == climb_by(every_nth(1, 0, 4))
   climb.tap_on([4.5])
   for number in [5.0, 5.5] {
+    climb.pause(time_of_beat(number) + 10)
     climb.tap_after_pause(time_of_beat(number), time_of_beat(number) + 10)
   }
 
-  expect climb.shifts() == [:up] and climb.tally.combo == 8
+  expect climb.shifts().is_empty() and climb.tally.combo == 7
+}
+
+// The faster layer has beats at 14,829 and 15,129, and beat 36 falls between them.
+test "a pause calls off a move up, whose steps keep their points" {
+  var climb = climb_by(every_nth(1, 0, 35) + [35.5, 36.0])
+  climb.pause(15_000)
+  climb.tap_after_pause(each(15_090, 15_129), 15_000)
+  climb.tap_on(every_nth(1, 37, 40))
+  expect climb.figures() == (1073, 42, 6) and climb.shifts().is_empty()
+}
+
+test "the step after a move up was called off breaks no stride, and can begin any shift" {
+  (beats, shift) = each(
+    ([37.0, 37.5, 38.0, 38.5], Shift.up),
+    ([38.0, 40.0, 42.0, 44.0], Shift.half),
+    ([39.0, 42.0, 45.0, 48.0], Shift.third),
+  )
+  var climb = climb_by(every_nth(1, 0, 35) + each([35.5], [35.5, 36.0]))
+  climb.pause(15_000)
+  climb.tap_on([36.5] + beats[..3])
+  expect climb.shifts().is_empty()
+  expect climb.tap(time_of_beat(beats[3])) == :shifted(shift) and climb.faults().is_empty()
+}
+
+// Beat 5.27 is on no layer's beat.
+test "a move up stays called off through a stray tap, a silence and another pause" {
+  var climb = climb_by(every_nth(1, 0, 4) + [4.5])
+  climb.pause(time_of_beat(4.7))
+  climb.tap_on([5.27, 5.5])
+  climb.pause(time_of_beat(6.0))
+  climb.tap_on([6.5, 9.5, 10.0])
+  expect climb.faults() == [:off_beat, :silence] and climb.tally.steps.size == 7
+  expect climb.tap(time_of_beat(11.5)) == :stumbled
 }
 
 // A faultless climb that ends with a move up on the beat `last`. Each of its drops to a half is on

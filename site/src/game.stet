@@ -85,6 +85,7 @@ pub fn pause() {
   // The latest frame may be well behind the clock.
   @pause_began = window.performance.now()
   climb_on(time_at(@pause_began))
+  if not @is_watching { @current.pause(@reached - @delay) }
   if @current.ending is none { @phase = :paused }
 
   // The player may never come back to this climb.

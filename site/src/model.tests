@@ -28,6 +28,7 @@ data Model {
   footing: Int = 6,
   last_loss: Int = -10_000,
   ending: Ending? = none,
+  is_called_off: Bool = false,
 }
 
 fn Model.stride_of(self, shift: Shift) -> Int {
@@ -101,6 +102,11 @@ fn Model.wait_until(edit self, time: Int) {
   }
 }
 
+fn Model.pause(edit self, time: Int) {
+  @wait_until(time)
+  if @is_moving_up() { (@run, @is_called_off) = ([], true) }
+}
+
 fn Model.tap(edit self, time: Int) -> Outcome {
   @wait_until(time)
   if @ending is not none or time < -130 { return :ignored }
@@ -108,9 +114,9 @@ fn Model.tap(edit self, time: Int) -> Outcome {
   landed = @beat_for(time)
   if landed is some(place) {
     if place <= @last_step { return :ignored }
-    if (place - @anchor) % @stride == 0 or @run.last() == place - @stride_of(:up) {
-      return @step(place, time)
-    }
+    is_own = (place - @anchor) % @stride == 0
+    if @is_called_off and not is_own { return :ignored }
+    if is_own or @run.last() == place - @stride_of(:up) { return @step(place, time) }
   }
 
   @stumble(time, :off_beat)
@@ -138,6 +144,7 @@ fn Model.step(edit self, place: Int, time: Int) -> Outcome {
   points = pace / 10 * min(1 + @combo / 20, 5)
   @steps.push(Scored { step: Step { time: due, late: time - due, pace, shift }, points })
   (@last_step, @last_step_tapped, @quiet_since) = (place, time, place)
+  @is_called_off = false
   @combo += 1
   if @combo % 20 == 0 and @footing < 6 { @footing += 1 }
   if shift is some(made) { :shifted(made) } else { :stepped }
@@ -178,6 +185,11 @@ fn compare_a_climb(mode: Mode, seed: u64) -> Climb {
     for wanted in model.next_taps(edit dice, clumsiness) {
       now = max(now + 1, wanted)
       if model.is_toss_up(now) { continue }
+      if dice.below(20) == 0 {
+        climb.pause(now)
+        model.pause(now)
+      }
+
       expect climb.tap(now) == model.tap(now)
       expect climb.tally.steps.last() == model.steps.last()
       expect climb.tally.stumbles == model.stumbles and climb.ending == model.ending

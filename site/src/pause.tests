@@ -131,6 +131,22 @@ test "a beat that was scored just before a pause can be tapped along with, howev
   expect player.read(".combo") == "×2 combo 21" and player.footing() == 6
 }
 
+// Without the pause, these taps would move up and then drop, for 1,339 points.
+test "a pause calls off a move up, so tapping along doesn't finish one that a stray tap began" {
+  set_time_limit(120s)
+  (delay, along) = each((0, 15_090), (0, 15_129), (200, 15_090))
+  var player = Player.starting("Climb endlessly", delay: delay)
+  player.tap_on(every_nth(1, 0, 35) + [35.5, 36.0], late: delay)
+  player.pause_at(15_000 + delay)
+  player.wait_until(along + delay)
+  player.tab.press("space")
+  player.tap_on(every_nth(1, 37, 40), late: delay)
+  player.wait_until(16_200 + delay)
+  player.step_off()
+  expect player.read(".total") == "1,073 points" and player.read("dd") == "42 | 42 | 0 | 211"
+  expect player.tab.count(css(".landing, .stumble")) == 0
+}
+
 test "a beat that a pause came just after can still be tapped early" {
   set_time_limit(120s)
   var player = Player.starting()
