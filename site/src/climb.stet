@@ -33,7 +33,7 @@ pub type Climb {
   // The tick of the latest step, or the end of the latest silence.
   quiet_since: Int = -beat,
   // Whether a pause has called off a move up since the latest step.
-  is_called_off: Bool = false,
+  pub readonly is_called_off: Bool = false,
 }
   // The player has fallen just when no foothold is left.
   claim (@tally.footing == 0) == (@ending?.cause == :fell)
@@ -93,6 +93,9 @@ pub fn Climb.advance(edit self, time: Int) {
   claim @trail.taps.is_empty() or identical(@trail, old @trail) and identical(@tally, old @tally)
   claim if old @ending is not none { identical(self, old self) }
   claim @is_called_off == old @is_called_off
+  claim if @tally.stumbles.size == old @tally.stumbles.size and @ending is none {
+    identical(self, old self)
+  }
 
   // Waiting costs nothing until four beats have gone by.
   claim if old @ending is none and time < old @silence_time() {

@@ -2,6 +2,7 @@
 import browser
 import ./climb { Climb, Mode }
 import ./ghost
+import ./recording { Recording, run_up }
 import ./saved
 import ./speaker { Speaker }
 
@@ -12,13 +13,13 @@ const title_head_start = 24_000
 const title_length = 600_000
 
 const count_in = 2700
-const run_up = 2000
 
 // The pause between a climb's end and its results, which also soaks up the last few taps.
 const curtain_time = 1500
 
 pub var phase = Phase.title
-pub var current = Climb(:endless)
+var recording = Recording(:endless)
+pub live current = @recording.climb
 
 // While the player is watching, the ghost makes the taps.
 pub var is_watching = true
@@ -45,7 +46,7 @@ pub var origin = window.performance.now() - F64(title_head_start)
 // The furthest that the climb has got. After a pause the clock is wound back, and runs up to this.
 pub var reached = 0
 
-// How far the climb had got at its latest pause.
+// The time of the latest pause, by the clock that taps are judged by.
 var paused_at: Int? = none
 
 // The browser's time when the latest pause began.
@@ -61,7 +62,7 @@ pub fn time_at(time_stamp: F64) -> Int { (time_stamp - @origin).round().to_int_c
 pub fn show_title() {
   @is_watching = true
   @phase = :title
-  @current = Climb(:endless)
+  @recording = Recording(:endless)
   @stair_delay = 0
   set_clock(title_head_start)
 }
@@ -69,7 +70,7 @@ pub fn show_title() {
 pub fn start(mode: Mode, is_watching: Bool = false) {
   Speaker.wake()
   @phase = :climbing
-  @current = Climb(mode)
+  @recording = Recording(mode)
   @is_watching = is_watching
   @delay = if is_watching { 0 } else { saved.delay }
   @stair_delay = if saved.holds_stair_back { @delay } else { 0 }
@@ -85,7 +86,7 @@ pub fn pause() {
   // The latest frame may be well behind the clock.
   @pause_began = window.performance.now()
   climb_on(time_at(@pause_began))
-  if not @is_watching { @current.pause(@reached - @delay) }
+  if not @is_watching { @recording.pause(@reached - @delay) }
   if @current.ending is none { @phase = :paused }
 
   // The player may never come back to this climb.
@@ -96,12 +97,12 @@ pub fn resume() {
   if @phase != :paused { return }
   Speaker.wake()
   @phase = :climbing
-  @paused_at = @reached
+  @paused_at = @reached - @delay
   set_clock(max(@reached - run_up, -count_in))
 }
 
 pub fn stop() {
-  @current.stop(@reached - @delay)
+  @recording.stop(@reached - @delay)
   @phase = :results
 }
 
@@ -121,12 +122,7 @@ pub fn tap(time_stamp: F64) {
   claim Climb.tap.calls.size <= 1
 
   if @phase != :climbing or @is_watching { return }
-  time = time_at(time_stamp) - @delay
-  if @paused_at is some(paused_at) {
-    @current.tap_after_pause(time, paused_at - @delay)
-  } else {
-    _ = @current.tap(time)
-  }
+  @recording.tap(time_at(time_stamp) - @delay, paused_at: @paused_at)
 }
 
 // Keys can't reach a page that's hidden or has lost the focus, so the climb waits.
@@ -156,12 +152,12 @@ fn haunt(time: Int) {
     time
   }
 
-  ghost.play(edit @current, @now)
+  ghost.play(edit @recording, @now)
 }
 
 fn climb_on(time: Int) {
   @now = time
   @reached = max(@reached, time)
-  if @is_watching { ghost.play(edit @current, time) } else { @current.advance(time - @delay) }
+  if @is_watching { ghost.play(edit @recording, time) } else { @recording.advance(time - @delay) }
   if @current.ending is some(ending) and time > ending.time + curtain_time { @phase = :results }
 }

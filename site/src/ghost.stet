@@ -1,15 +1,19 @@
 // A climber who never misses. It plays behind the title, and shows a newcomer how to drop.
 import ./climb { Climb }
 import ./layers { Ladder, Shift, beat }
+import ./recording { Recording }
 
 // Makes every tap that's due by `time`, through the same rules that judge a person.
-pub fn play(edit climb: Climb, time: Int) {
-  while climb.ending is none {
-    due = climb.rhythm.pulse.time_of(next_tick(climb))
-    if due > time or climb.tap(due) is :ignored | :stumbled { break }
+pub fn play(edit recording: Recording, time: Int) {
+  while recording.climb.ending is none {
+    due = recording.climb.rhythm.pulse.time_of(next_tick(recording.climb))
+    if due > time { break }
+    steps = recording.climb.tally.steps.size
+    recording.tap(due)
+    if recording.climb.tally.steps.size == steps { break }
   }
 
-  climb.advance(time)
+  recording.advance(time)
 }
 
 fn next_tick(climb: Climb) -> Int {

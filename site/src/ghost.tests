@@ -1,6 +1,7 @@
 test "the ghost climbs for an hour with one unbroken combo" {
-  var climb = Climb(:endless)
-  for time in 0..=3_600_000 by 10_000 { play(edit climb, time) }
+  var recording = Recording(:endless)
+  for time in 0..=3_600_000 by 10_000 { play(edit recording, time) }
+  climb = recording.climb
   expect climb.ending is none and climb.tally.stumbles.is_empty()
   expect climb.tally.combo == climb.tally.steps.size
 
@@ -11,8 +12,8 @@ test "the ghost climbs for an hour with one unbroken combo" {
 }
 
 test "it climbs the same way at any frame rate" {
-  var smooth = Climb(:sprint), jerky = Climb(:sprint)
+  var smooth = Recording(:sprint), jerky = Recording(:sprint)
   for time in -2000..=92_000 by 16 { play(edit smooth, time) }
   play(edit jerky, 92_000)
-  expect smooth == jerky and smooth.ending?.cause == :summit
+  expect smooth.climb == jerky.climb and smooth.climb.ending?.cause == :summit
 }

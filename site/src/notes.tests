@@ -1,6 +1,7 @@
 import ./beats { every_nth, time_of_beat }
 import ./climb { Climb }
 import ./ghost
+import ./recording { Recording }
 
 test "layers that strike together are in whole-number ratios of pitch" {
   pitches = drums(Rhythm {}, 0, 1).map(note => note.pitch.round_to(6))
@@ -13,10 +14,10 @@ test "layers that strike together are in whole-number ratios of pitch" {
 }
 
 test "however long the climb, there's always a fast drum and a slow one" {
-  var climb = Climb(:endless)
+  var recording = Recording(:endless)
   for time in 0..600_000 by 5000 {
-    ghost.play(edit climb, time)
-    notes = drums(climb.rhythm, time, time + 2000)
+    ghost.play(edit recording, time)
+    notes = drums(recording.climb.rhythm, time, time + 2000)
 
     // The drums are sparsest at 240 + 120 + 80 a minute, as a layer three times faster dies away.
     expect 13 <= notes.size <= 55

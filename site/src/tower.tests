@@ -1,5 +1,6 @@
 import ./beats { time_of_beat }
 import ./ghost
+import ./recording { Recording }
 
 const camera = Camera { x: 500.0, y: 400.0, radius: 300.0, now: 20_000 }
 
@@ -28,9 +29,9 @@ test "the stair dissolves where its layer fades away" {
 }
 
 test "a sprint's stair stops at its summit" {
-  var climb = Climb(:sprint)
-  ghost.play(edit climb, 88_000)
-  shown = slabs(climb, 88_000)
+  var recording = Recording(:sprint)
+  ghost.play(edit recording, 88_000)
+  shown = slabs(recording.climb, 88_000)
   expect shown.filter(slab => slab.from >= 90_000).map(slab => (slab.from, slab.kind))
     == [(90_000, :summit)]
   expect slabs(Climb(:sprint), 0).all(slab => slab.kind != :summit)

@@ -1,0 +1,103 @@
+// A climb, along with the moves that make it again. They're timed by the clock that taps are judged
+// by, so a pause's length and the timing allowance leave no trace in them.
+import ./climb { Climb, Mode }
+
+// How far the clock is wound back after a pause.
+pub const run_up = 2000
+
+// Waiting is a move too, if it brings a silence or the end. A tap can be judged after a silence
+// that it came before, when a frame or a pause got there first.
+pub type Kind = tap | wait | pause | stop
+pub data Move { kind: Kind, time: Int }
+
+// The moves are in the order that they were judged, and leave out whatever changed nothing.
+pub type Recording { pub readonly climb: Climb, pub readonly moves: List<Move> = [] }
+  // The moves alone give the very same climb, with its steps, stumbles, shifts, score and ending.
+  claim identical(@climb, made_by(@climb.mode, @moves))
+
+pub fn Recording.new(mode: Mode) -> Recording { Recording { climb: Climb(mode) } }
+
+// The finished climb that has these moves, unless nobody could have played it.
+pub fn Recording.of(mode: Mode, moves: [Move]) -> Recording? {
+  claim if result is some(found) {
+    identical(found.climb, made_by(mode, moves)) and found.climb.ending is not none
+  }
+
+  var recording = Recording(mode), latest_tap = 0
+  for move in moves {
+    invariant recording.climb.mode == mode
+
+    if move.kind == :tap {
+      if move.time < latest_tap - run_up { return none }
+      latest_tap = max(latest_tap, move.time)
+    }
+
+    recording.make(move)
+  }
+
+  if recording.moves == moves and recording.climb.ending is not none { recording } else { none }
+}
+
+pub fn Recording.make(edit self, move: Move) {
+  match move.kind {
+    :tap => @tap(move.time)
+    :wait => @advance(move.time)
+    :pause => @pause(move.time)
+    :stop => @stop(move.time)
+  }
+}
+
+// `paused_at` is the time of the climb's latest pause, if it has had one.
+pub fn Recording.tap(edit self, time: Int, paused_at: Int? = none) {
+  before = progress(@climb)
+  if paused_at is some(paused) {
+    @climb.tap_after_pause(time, paused)
+  } else {
+    _ = @climb.tap(time)
+  }
+
+  if progress(@climb) != before { @moves.push(Move { kind: :tap, time }) }
+}
+
+pub fn Recording.advance(edit self, time: Int) {
+  before = progress(@climb)
+  @climb.advance(time)
+  if progress(@climb) != before { @moves.push(Move { kind: :wait, time }) }
+}
+
+pub fn Recording.pause(edit self, time: Int) {
+  before = progress(@climb)
+  @climb.pause(time)
+  if progress(@climb) != before { @moves.push(Move { kind: :pause, time }) }
+}
+
+// Nobody steps off before one of their moves, even if a tap's time stamp ran ahead of the clock.
+pub fn Recording.stop(edit self, time: Int) {
+  if @climb.ending is not none { return }
+  last = max(time, @moves.map(move => move.time).max() else time)
+  @climb.stop(last)
+  @moves.push(Move { kind: :stop, time: last })
+}
+
+// Whatever changes a climb changes one of these.
+fn progress(climb: Climb) -> (Int, Int, Bool, Bool) {
+  (climb.tally.steps.size, climb.tally.stumbles.size, climb.is_called_off, climb.ending is none)
+}
+
+// Only claims use the rest of this file.
+
+spec fn made_by(mode: Mode, moves: [Move]) -> Climb {
+  move = moves.last() else return Climb(mode)
+  after(made_by(mode, moves[..moves.size - 1]), move)
+}
+
+fn after(take climb: Climb, move: Move) -> Climb {
+  match move.kind {
+    :tap => _ = climb.tap(move.time)
+    :wait => climb.advance(move.time)
+    :pause => climb.pause(move.time)
+    :stop => climb.stop(move.time)
+  }
+
+  climb
+}

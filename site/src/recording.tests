@@ -1,0 +1,70 @@
+import ./beats { every_nth, time_of_beat }
+import ./climb { Cause, Ending }
+import ./samples { climb_a, ragged, stepped_off }
+
+test "recording changes nothing in a climb, and its moves make it again" (mode: Mode, seed: u64) {
+  (recording, climb) = ragged(mode, seed)
+  expect recording.climb == climb
+  expect Recording.of(mode, recording.moves) == recording
+}
+
+test "those climbs have every kind of move and of end, and moves that are out of order" {
+  all = List.filled_by(200, seed => ragged(:sprint, u64(seed)).0)
+  for kind in Kind.all {
+    expect all.any(one => one.moves.any(move => move.kind == kind))
+  }
+
+  for cause in [Cause.summit, :fell, :stopped] {
+    expect all.any(one => one.climb.ending?.cause == cause)
+  }
+
+  expect all.any(one => one.moves != one.moves.sorted_by(move => move.time))
+}
+
+// After beat 1, the silence falls on beat 5, at 2,809.
+test "a tap that was judged after a silence that it came before still has that silence" {
+  var recording = Recording(:endless)
+  for number in [0.0, 1.0] { recording.tap(time_of_beat(number)) }
+  recording.advance(2820)
+  recording.tap(2800, paused_at: each(none, some(2820)))
+  recording.stop(3000)
+  again = Recording.of(:endless, recording.moves) else panic("it was played")
+  expect again.climb.tally.stumbles.map(stumble => stumble.fault) == [:silence]
+  expect again.climb.tally.steps.size == 3
+}
+
+test "frames, ignored taps and a pause that calls nothing off leave no trace" {
+  var recording = Recording(:endless)
+  recording.tap(-1000)
+  for time in every_nth(1, 0, 5).map(time_of_beat) {
+    recording.advance(time - 1)
+    recording.tap(time)
+    recording.tap(time + 5)
+    recording.pause(time + 10)
+  }
+
+  recording.stop(3000)
+  expect recording == stepped_off(every_nth(1, 0, 5), 3000)
+}
+
+test "stepping off comes no earlier than the last tap" {
+  expect stepped_off([0.0, 1.0], 591).climb.ending == Ending { time: 592, cause: :stopped }
+}
+
+test "moves that nobody could have made are refused" {
+  whole = climb_a().moves
+  (taps, stop) = (whole[..96], whole[96])
+  expect Recording.of(:endless, taps + [stop]) is not none
+  expect Recording.of(:endless, []) is none and Recording.of(:endless, taps) is none
+  expect Recording.of(:endless, whole + [Move { kind: :tap, time: 31_900 }]) is none
+  expect Recording.of(:endless, taps + [Move { kind: :stop, time: 3000 }]) is none
+  for extra in [
+    taps[95],
+    Move { kind: :tap, time: 250 },
+    Move { kind: :wait, time: 31_750 },
+    Move { kind: :pause, time: 31_750 },
+    stop,
+  ] {
+    expect Recording.of(:endless, taps + [extra, stop]) is none
+  }
+}
