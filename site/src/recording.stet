@@ -23,13 +23,14 @@ pub fn Recording.of(mode: Mode, moves: [Move]) -> Recording? {
     identical(found.climb, made_by(mode, moves)) and found.climb.ending is not none
   }
 
-  var recording = Recording(mode), latest_tap = 0
+  var recording = Recording(mode), latest = 0
   for move in moves {
     invariant recording.climb.mode == mode
 
-    if move.kind == :tap {
-      if move.time < latest_tap - run_up { return none }
-      latest_tap = max(latest_tap, move.time)
+    // Only a run-up takes the player back in time. A frame may get any distance ahead of them.
+    if move.kind is :tap | :pause {
+      if move.time < latest - run_up { return none }
+      latest = max(latest, move.time)
     }
 
     recording.make(move)
