@@ -5,6 +5,7 @@ import ./game
 import ./ghost
 import ./hud { Hud }
 import ./pause { Pause }
+import ./recording { Recording }
 import ./results { Results }
 import ./scene { Scene }
 import ./speaker { Speaker, WebSpeaker }
@@ -12,8 +13,8 @@ import ./title { Title }
 
 with Speaker = WebSpeaker {}
 
-// No handler or task makes a tap of its own. Each is a person's or the ghost's.
-claim never uses Climb.tap except [game.tap, ghost.play]
+// No handler or task makes a tap of its own. Each is a person's, the ghost's or a recorded one.
+claim never uses Climb.tap except [game.tap, ghost.play, Recording.of]
 
 // Enter and Tab are left for the buttons, and keys with a modifier for the browser.
 fn press(event: KeyEvent) {
@@ -40,9 +41,7 @@ view Page() {
     match game.phase {
       :title => <Title/>
       :climbing | :paused => <Hud/>
-      :results => if game.current.ending is some(ending) {
-        <Results climb={game.current} ending={ending}/>
-      }
+      :results => if game.report is some(report) { <Results report={report}/> }
     }
     if game.phase == :paused { <Pause/> }
   </main>

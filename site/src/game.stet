@@ -3,7 +3,8 @@ import browser
 import ./climb { Climb, Mode }
 import ./ghost
 import ./recording { Recording, run_up }
-import ./saved
+import ./report { Report, Source }
+import ./saved { Best, Delay }
 import ./speaker { Speaker }
 
 pub type Phase = title | climbing | paused | results
@@ -26,18 +27,14 @@ pub var is_watching = true
 
 // These are as they were when the climb began. Taps are judged by a clock that's `delay` behind,
 // and the stair is drawn by one that's `stair_delay` behind.
-pub var delay = 0
+var delay: Delay = 0
 pub var stair_delay = 0
-var earlier_best = 0
 
-// The saved best may be this climb's own score. A higher one may be another tab's.
-live saved_best = saved.best(@current.mode)
+// The latest best that this climb has set, at a pause or at its end.
+var best: Best? = none
 
-pub live score_to_beat = if @saved_best > @current.tally.score {
-  @saved_best
-} else {
-  @earlier_best
-}
+// What the results show, or last showed.
+pub var report: Report? = none
 
 // The climb's time at the latest frame, and the browser's time when that was 0.
 pub var now = title_head_start
@@ -74,7 +71,7 @@ pub fn start(mode: Mode, is_watching: Bool = false) {
   @is_watching = is_watching
   @delay = if is_watching { 0 } else { saved.delay }
   @stair_delay = if saved.holds_stair_back { @delay } else { 0 }
-  @earlier_best = saved.best(mode)
+  @best = none
   @reached = -count_in
   @paused_at = none
   set_clock(-count_in)
@@ -90,7 +87,7 @@ pub fn pause() {
   if @current.ending is none { @phase = :paused }
 
   // The player may never come back to this climb.
-  keep_score()
+  keep_best()
 }
 
 pub fn resume() {
@@ -103,17 +100,38 @@ pub fn resume() {
 
 pub fn stop() {
   @recording.stop(@reached - @delay)
+  finish()
+}
+
+fn finish() {
+  keep_best()
+  source = if @is_watching { Source.ghost } else { Source.played }
+  show(Report { source, recording: @recording, delay: @delay, best: @best })
+}
+
+pub fn show_kept(mode: Mode) {
+  kept = saved.kept(mode) else return
+  show(Report { source: :kept, recording: kept.recording, delay: kept.delay })
+}
+
+fn show(report: Report) {
+  @report = report
   @phase = :results
 }
 
-fn keep_score() {
-  if not @is_watching { saved.offer_score(@current.mode, @current.tally.score) }
+// A climb that isn't over is kept as if the player had stepped off.
+fn keep_best() {
+  if @is_watching { return }
+  var finished = copy @recording
+  finished.stop(@reached - @delay)
+  @best = saved.offer(finished, @delay, @best) else @best
 }
 
-task keep_final_score {
-  run while @current.ending is not none
+// The player may leave before the results.
+task keep_final_climb {
+  run while @phase == :climbing and @current.ending is not none
 
-  keep_score()
+  keep_best()
 }
 
 // A tap is timed by when it happened, since its handler may run a frame later.
@@ -159,5 +177,5 @@ fn climb_on(time: Int) {
   @now = time
   @reached = max(@reached, time)
   if @is_watching { ghost.play(edit @recording, time) } else { @recording.advance(time - @delay) }
-  if @current.ending is some(ending) and time > ending.time + curtain_time { @phase = :results }
+  if @current.ending is some(ending) and time > ending.time + curtain_time { finish() }
 }

@@ -141,8 +141,7 @@ test "a pause calls off a move up, so tapping along doesn't finish one that a st
   player.wait_until(along + delay)
   player.tab.press("space")
   player.tap_on(every_nth(1, 37, 40), late: delay)
-  player.wait_until(16_200 + delay)
-  player.step_off()
+  player.step_off_at(16_200 + delay)
   expect player.read(".total") == "1,073 points" and player.read("dd") == "42 | 42 | 0 | 211"
   expect player.tab.count(css(".landing, .stumble")) == 0
 }

@@ -1,27 +1,39 @@
 // Helps a page test to play in time.
 import test_tabs { BrowserTab, css, open_blank_tab, wait }
 import ./beats { time_of_beat }
+import ./packing
+import ./recording { Recording }
 
 // `now` is the climb's time, as the test reckons it.
 pub data Player { tab: BrowserTab, now: Int = -2700 }
 
 // Opens the page and presses one of the title's buttons. Taps don't depend on frames, so a few will
 // do. `delay` is the timing allowance that has been saved, and `is_held` holds the stair back by
-// it.
+// it. `kept` is a best that has been saved with its climb.
 pub fn Player.starting(
   button: Str = "Sprint for 90 seconds",
   delay: Int = 0,
   is_held: Bool = false,
+  kept: Recording? = none,
 ) -> Player {
   tab = open_blank_tab()
   if delay != 0 {
     tab.store(:local, "stair.settings", "\{\"delay\": {delay}, \"holds_stair_back\": {is_held}}")
   }
 
+  if kept is some(recording) { save_best(tab, recording) }
   tab.visit("/")
   tab.set_frame_rate(4)
   tab.click(button)
   Player { tab }
+}
+
+// Saves it as another tab would.
+pub fn save_best(tab: BrowserTab, recording: Recording) {
+  (mode, score) = (recording.climb.mode.name, recording.climb.tally.score)
+  packed = packing.pack(recording) else panic("it's too long")
+  tab.store(:local, "stair.bests", "\{\"{mode}\": {score}}")
+  tab.store(:local, "stair.climb.{mode}", "\{\"climb\": \"{packed}\"}")
 }
 
 pub fn Player.wait_until(edit self, time: Int) {
@@ -54,6 +66,17 @@ pub fn Player.choose(self, button: Str) {
 pub fn Player.step_off(self) {
   @tab.press("escape")
   @choose("End the climb")
+}
+
+pub fn Player.step_off_at(edit self, time: Int) {
+  @wait_until(time)
+  @step_off()
+}
+
+// Opens the title afresh.
+pub fn Player.reload(self) {
+  @tab.reload()
+  @tab.set_frame_rate(4)
 }
 
 pub fn Player.start_again(edit self, button: Str = "Climb again") {

@@ -2,11 +2,13 @@
 import fields
 import extra/data_table
 import extra/zoomable { Zoomable }
-import ./climb { Cause, Climb, Ending }
+import ./climb { Cause, Climb }
 import ./coach
 import ./game
 import ./layers { Shift }
 import ./pulse { doubling_time }
+import ./report { Report, Source }
+import ./saved
 import ./settings { TimingOffer }
 import ./spiral { Spiral }
 import ./summary
@@ -38,8 +40,16 @@ const flight_columns = [
   data_table.column("points", "Points", sortable: false, width: 64, numeric: true),
 ]
 
-pub view Results(climb: Climb, ending: Ending) {
+table play_label(source: Source) -> Str {
+  :played => "Climb again"
+  :ghost  => "Your turn"
+  :kept   => "Race it"
+}
+
+pub view Results(report: Report) {
+  climb = report.recording.climb
   tally = climb.tally
+  ending = climb.ending else return
 
   <section class="results">
     <figure>
@@ -61,14 +71,12 @@ pub view Results(climb: Climb, ending: Ending) {
 
         // The focus goes here and not to a button, which a last tap on Space would press.
         <h1 tabindex="-1" autofocus>
-          if game.is_watching { "The ghost's climb" } else { {headline(ending.cause)} }
+          if report.source == :ghost { "The ghost's climb" } else { {headline(ending.cause)} }
         </h1>
       </div>
       <div class="scores">
         <p class="total"><b>{tally.score.with_commas()}</b> " points"</p>
-        if not game.is_watching {
-          <Record score={tally.score} to_beat={game.score_to_beat}/>
-        }
+        if report.source != :ghost { <Record report={report}/> }
       </div>
       <dl>
         <div><dt>"Steps"</dt><dd>{tally.steps.size.with_commas()}</dd></div>
@@ -78,7 +86,7 @@ pub view Results(climb: Climb, ending: Ending) {
       </dl>
       <div class="row">
         <button class="primary" on.click={game.start(climb.mode)}>
-          if game.is_watching { "Your turn" } else { "Climb again" }
+          {play_label(report.source)}
         </button>
         <button on.click={game.show_title()}>"Back to the title"</button>
       </div>
@@ -88,18 +96,24 @@ pub view Results(climb: Climb, ending: Ending) {
         </p>
       } else {
         <p class="aside">{summary.marvel(ending.time)}</p>
-        <TimingOffer steps={tally.steps.size} lateness={tally.lateness()} delay={game.delay}/>
+        <TimingOffer steps={tally.steps.size} lateness={tally.lateness()} delay={report.delay}/>
         <Flights climb={climb}/>
       }
     </div>
   </section>
 }
 
-view Record(score: Int, to_beat: Int) {
-  if score > to_beat {
+view Record(report: Report) {
+  live saved_best = saved.best(report.recording.climb.mode)
+
+  // Another tab may have beaten it since.
+  if report.best is some(best) and best.score >= @saved_best {
     <p class="record new">"A new best"</p>
-  } else if to_beat > 0 {
-    <p class="record">"Best: {to_beat.with_commas()}"</p>
+    if not best.has_climb {
+      <p class="unkept">"This climb couldn't be stored, so your best has no climb to race."</p>
+    }
+  } else if @saved_best > 0 {
+    <p class="record">"Best: {@saved_best.with_commas()}"</p>
   }
 }
 

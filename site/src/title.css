@@ -34,9 +34,10 @@ b.half { color: var(--half); }
 b.third { color: var(--third); }
 
 .modes { display: grid; grid-template-columns: 1fr 1fr; gap: 0.4rem 0.75rem; }
-.modes button { min-height: 3rem; font-size: 1rem; white-space: normal; }
+.modes > button { min-height: 3rem; font-size: 1rem; white-space: normal; }
 
 .best { color: var(--dim); text-align: center; }
+.best button { width: 100%; min-height: 1.75rem; text-decoration: underline; }
 
 .extras { gap: 0.25rem; margin-left: -0.75rem; }
 
@@ -52,12 +53,12 @@ b.third { color: var(--third); }
 
   h1 { font-size: 2.5rem; }
   .lead { font-size: 1.1rem; }
-  ol, .modes button { font-size: 0.92rem; }
+  ol, .modes > button { font-size: 0.92rem; }
 }
 
 @media (max-height: 480px) and (min-aspect-ratio: 1) {
   .title { gap: 0.6rem; width: 53vw; padding: 0.75rem 1.25rem; }
   .lead { display: none; }
   ol { gap: 0.1rem; font-size: 0.85rem; }
-  .modes button { min-height: 2.5rem; font-size: 0.9rem; }
+  .modes > button { min-height: 2.5rem; font-size: 0.9rem; }
 }

@@ -26,11 +26,7 @@ pub view Title() {
         "Sprint for 90 seconds"
       </button>
       <button on.click={game.start(:endless)}>"Climb endlessly"</button>
-      for mode in Mode.all {
-        <p class="best">
-          if saved.best(mode) > 0 { "Best: {saved.best(mode).with_commas()}" }
-        </p>
-      }
+      for mode in Mode.all { <Best mode={mode}/> }
     </div>
     <div class="row extras">
       <button class="ghost" on.click={game.start(:sprint, is_watching: true)}>
@@ -40,4 +36,16 @@ pub view Title() {
       <SoundButton/>
     </div>
   </section>
+}
+
+view Best(mode: Mode) {
+  live words = "Best: {saved.best(mode).with_commas()}"
+
+  <p class="best">
+    if saved.kept(mode) is not none {
+      <button class="link" title="See this climb" on.click={game.show_kept(mode)}>{@words}</button>
+    } else if saved.best(mode) > 0 {
+      {@words}
+    }
+  </p>
 }

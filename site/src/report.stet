@@ -1,0 +1,9 @@
+// What the results are about. It stays as it is while its climb is watched.
+import ./recording { Recording }
+import ./saved { Best }
+
+// A climb that has just been played, the ghost's, or a best that was opened from the title.
+pub type Source = played | ghost | kept
+
+// `delay` is the timing allowance that the climb was played with, and `best` is any that it set.
+pub data Report { source: Source, recording: Recording, delay: Int = 0, best: Best? = none }
