@@ -5,6 +5,7 @@ import ./game
 import ./ghost
 import ./hud { Hud }
 import ./pause { Pause }
+import ./playback { Playback }
 import ./recording { Recording }
 import ./results { Results }
 import ./scene { Scene }
@@ -14,7 +15,7 @@ import ./title { Title }
 with Speaker = WebSpeaker {}
 
 // No handler or task makes a tap of its own. Each is a person's, the ghost's or a recorded one.
-claim never uses Climb.tap except [game.tap, ghost.play, Recording.of]
+claim never uses Climb.tap except [game.tap, ghost.play, Recording.of, Playback.play]
 
 // Enter and Tab are left for the buttons, and keys with a modifier for the browser.
 fn press(event: KeyEvent) {

@@ -1,6 +1,7 @@
 import test_tabs
 import ./beats { every_nth, time_of_beat }
 import ./player { Player }
+import ./samples { stepped_off }
 
 type Listener { latency: F64 = 0.0 }
 
@@ -85,6 +86,19 @@ test "the title is silent, and so is a climb that has ended" with test_tabs, Spe
   test_tabs.wait(20s)
   expect Speaker.wake.calls.size == 1
   expect 8500 < (heard().map(note => note.time).max() else 0) < 10_500
+}
+
+test "a climb that's watched has its drums and its chime, and opening its results makes no sound"
+    with test_tabs, Speaker = Listener {} {
+  set_time_limit(120s)
+  kept = stepped_off(every_nth(1, 0, 9) + every_nth(2, 11, 21), 60_000)
+  var player = Player.starting("Best: {kept.climb.tally.score}", delay: 200, kept: kept)
+  expect heard().is_empty() and player.read("h1") == "You lost your footing"
+  player.start_again("Watch it")
+  player.wait_until(time_of_beat(21.0))
+  expect strikes(1.0) == every_nth(1, -4, 21).map(time_of_beat)
+  expect strikes(2.0) == (every_nth(2, -4, 14) + every_nth(2, 17, 21)).map(time_of_beat)
+  expect chime(71.0) == [6.0, 5.0, 4.0]
 }
 
 test "a pause stops the drums, and the run-up plays them again, whatever the allowance"

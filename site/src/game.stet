@@ -2,12 +2,16 @@
 import browser
 import ./climb { Climb, Mode }
 import ./ghost
+import ./playback { Playback }
 import ./recording { Recording, run_up }
-import ./report { Report, Source }
+import ./report { Report }
 import ./saved { Best, Delay }
 import ./speaker { Speaker }
 
 pub type Phase = title | climbing | paused | results
+
+// Who makes the taps. A replay is of the climb in the results.
+pub type Climber = player | ghost | replay
 
 // The title opens on a climb that's well under way, and starts another before that one grows large.
 const title_head_start = 24_000
@@ -22,8 +26,8 @@ pub var phase = Phase.title
 var recording = Recording(:endless)
 pub live current = @recording.climb
 
-// While the player is watching, the ghost makes the taps.
-pub var is_watching = true
+pub var climber = Climber.ghost
+var playback: Playback? = none
 
 // These are as they were when the climb began. Taps are judged by a clock that's `delay` behind,
 // and the stair is drawn by one that's `stair_delay` behind.
@@ -57,19 +61,20 @@ fn set_clock(time: Int) {
 pub fn time_at(time_stamp: F64) -> Int { (time_stamp - @origin).round().to_int_clamped() }
 
 pub fn show_title() {
-  @is_watching = true
+  @climber = :ghost
   @phase = :title
   @recording = Recording(:endless)
   @stair_delay = 0
   set_clock(title_head_start)
 }
 
-pub fn start(mode: Mode, is_watching: Bool = false) {
+pub fn start(mode: Mode, climber: Climber = :player) {
   Speaker.wake()
   @phase = :climbing
   @recording = Recording(mode)
-  @is_watching = is_watching
-  @delay = if is_watching { 0 } else { saved.delay }
+  @climber = climber
+  @playback = if climber == :replay { @report.map(shown => Playback(shown.recording)) } else { none }
+  @delay = if climber == :player { saved.delay } else { 0 }
   @stair_delay = if saved.holds_stair_back { @delay } else { 0 }
   @best = none
   @reached = -count_in
@@ -83,7 +88,7 @@ pub fn pause() {
   // The latest frame may be well behind the clock.
   @pause_began = window.performance.now()
   climb_on(time_at(@pause_began))
-  if not @is_watching { @recording.pause(@reached - @delay) }
+  if @climber == :player { @recording.pause(@reached - @delay) }
   if @current.ending is none { @phase = :paused }
 
   // The player may never come back to this climb.
@@ -95,7 +100,7 @@ pub fn resume() {
   Speaker.wake()
   @phase = :climbing
   @paused_at = @reached - @delay
-  set_clock(max(@reached - run_up, -count_in))
+  set_clock(if @climber == :replay { @reached } else { max(@reached - run_up, -count_in) })
 }
 
 pub fn stop() {
@@ -105,8 +110,11 @@ pub fn stop() {
 
 fn finish() {
   keep_best()
-  source = if @is_watching { Source.ghost } else { Source.played }
-  show(Report { source, recording: @recording, delay: @delay, best: @best })
+  match @climber {
+    :player => show(Report { source: :played, recording: @recording, delay: @delay, best: @best })
+    :ghost => show(Report { source: :ghost, recording: @recording })
+    :replay => @phase = :results
+  }
 }
 
 pub fn show_kept(mode: Mode) {
@@ -121,7 +129,7 @@ fn show(report: Report) {
 
 // A climb that isn't over is kept as if the player had stepped off.
 fn keep_best() {
-  if @is_watching { return }
+  if @climber != :player { return }
   var finished = copy @recording
   finished.stop(@reached - @delay)
   @best = saved.offer(finished, @delay, @best) else @best
@@ -139,7 +147,7 @@ pub fn tap(time_stamp: F64) {
   // A press is judged once at most.
   claim Climb.tap.calls.size <= 1
 
-  if @phase != :climbing or @is_watching { return }
+  if @phase != :climbing or @climber != :player { return }
   @recording.tap(time_at(time_stamp) - @delay, paused_at: @paused_at)
 }
 
@@ -176,6 +184,11 @@ fn haunt(time: Int) {
 fn climb_on(time: Int) {
   @now = time
   @reached = max(@reached, time)
-  if @is_watching { ghost.play(edit @recording, time) } else { @recording.advance(time - @delay) }
+  match @climber {
+    :player => @recording.advance(time - @delay)
+    :ghost => ghost.play(edit @recording, time)
+    :replay => if edit @playback is some(playback) { playback.play(edit @recording, time) }
+  }
+
   if @current.ending is some(ending) and time > ending.time + curtain_time { finish() }
 }

@@ -19,10 +19,14 @@ pub view Hud() {
         <Icon name={icons.pause}/>
       </button>
     </div>
-    if game.is_watching {
-      <p class="watching">
+    match game.climber {
+      :player => {}
+      :ghost => <p class="watching">
         "A ghost is climbing. "
         <button class="primary" on.click={game.start(:sprint)}>"Your turn"</button>
+      </p>
+      :replay => <p class="watching">
+        "A replay. " <button on.click={game.stop()}>"Back to the results"</button>
       </p>
     }
     <Mixer/>

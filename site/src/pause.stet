@@ -40,12 +40,12 @@ pub view Pause() {
   >
     <div class="stack">
       <h2>"Paused"</h2>
-      if not game.is_watching {
+      if game.climber == :player {
         <p class="muted">"You'll get a two-second run-up to find the beat again."</p>
       }
       <div class="row">
         <button class="primary" autofocus on.click={game.resume()}>"Resume"</button>
-        <button on.click={game.start(game.current.mode, is_watching: game.is_watching)}>
+        <button on.click={game.start(game.current.mode, climber: game.climber)}>
           "Start over"
         </button>
         <button on.click={game.stop()}>"End the climb"</button>

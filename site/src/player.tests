@@ -84,6 +84,25 @@ pub fn Player.start_again(edit self, button: Str = "Climb again") {
   @now = -2700
 }
 
+// The canvas at exactly `time`, as a pause keeps it. The climb then goes on from its run-up.
+pub fn Player.colors_at(edit self, time: Int, places: [(F64, F64)]) -> List<Int> {
+  @wait_until(time)
+  @tab.press("escape")
+  wait(500ms)
+  greens = places.map(((x, y)) => @tab.color_at(css("canvas"), x, y).g)
+  @tab.press("escape")
+  @now = time - 2000
+  greens
+}
+
+// Waits until `time`, with a frame shortly before it.
+pub fn Player.glance_at(edit self, time: Int) {
+  @wait_until(time - 20)
+  @tab.set_frame_rate(60)
+  @wait_until(time)
+  @tab.set_frame_rate(4)
+}
+
 pub fn Player.read(self, selector: Str) -> Text { @tab.texts(css(selector)).join(" | ") }
 
 pub fn Player.footing(self) -> Int { @tab.count(css(".footing i:not(.lost)")) }

@@ -90,6 +90,11 @@ pub view Results(report: Report) {
         </button>
         <button on.click={game.show_title()}>"Back to the title"</button>
       </div>
+      if report.source != :ghost {
+        <div class="row">
+          <button on.click={game.start(climb.mode, climber: :replay)}>"Watch it"</button>
+        </div>
+      }
       if tally.steps.is_empty() {
         <p class="aside">
           "You took no steps. Press Space, or tap the screen, as each step reaches the line."

@@ -1,30 +1,11 @@
 // "Hold the stair back too", and what it does and doesn't move.
-import test_tabs { css, open_blank_tab, open_tab, wait }
+import test_tabs { css, open_blank_tab, open_tab }
 import ./beats { every_nth, time_of_beat }
 import ./player { Player }
 
 with test_tabs
 
 const box = "Hold the stair back too"
-
-// The canvas at exactly `time`, as a pause keeps it. The climb then goes on from its run-up.
-fn Player.colors_at(edit self, time: Int, places: [(F64, F64)]) -> List<Int> {
-  @wait_until(time)
-  @tab.press("escape")
-  wait(500ms)
-  greens = places.map(((x, y)) => @tab.color_at(css("canvas"), x, y).g)
-  @tab.press("escape")
-  @now = time - 2000
-  greens
-}
-
-// Waits until `time`, with a frame shortly before it.
-fn Player.glance_at(edit self, time: Int) {
-  @wait_until(time - 20)
-  @tab.set_frame_rate(60)
-  @wait_until(time)
-  @tab.set_frame_rate(4)
-}
 
 // Whether the bright edge of a step that's still to be taken is on the line. It's 10 ms wide.
 fn Player.sees_step_on_line(edit self, time: Int) -> Bool {

@@ -29,7 +29,7 @@ pub view Title() {
       for mode in Mode.all { <Best mode={mode}/> }
     </div>
     <div class="row extras">
-      <button class="ghost" on.click={game.start(:sprint, is_watching: true)}>
+      <button class="ghost" on.click={game.start(:sprint, climber: :ghost)}>
         <Icon name={icons.ear}/>"Watch and listen"
       </button>
       <TimingButton/>
