@@ -20,7 +20,7 @@ test "the format, worked by hand" {
   recording.advance(3000)
   recording.stop(3100)
   expect packed(recording) == "AZ8B8BMU4qgBpganCv92"
-  expect packed(stepped_off([], -2000, mode: :sprint)) == "APl88b6MYw"
+  expect packed(stepped_off([], -2000, mode: :sprint)) == "AAbKt7qo"
   expect unpack("AZ8B8BMU4qgBpganCv92") == recording
 }
 

@@ -72,10 +72,11 @@ pub fn Recording.pause(edit self, time: Int) {
   if progress(@climb) != before { @moves.push(Move { kind: :pause, time }) }
 }
 
-// Nobody steps off before one of their moves, even if a tap's time stamp ran ahead of the clock.
+// Nobody steps off before the first beat, or before one of their moves, even if a tap's time stamp
+// ran ahead of the clock.
 pub fn Recording.stop(edit self, time: Int) {
   if @climb.ending is not none { return }
-  last = max(time, @moves.map(move => move.time).max() else time)
+  last = max(max(time, 0), @moves.map(move => move.time).max() else 0)
   @climb.stop(last)
   @moves.push(Move { kind: :stop, time: last })
 }
