@@ -10,6 +10,7 @@
   --hot: #ff6d8c;
   --half: #78c8ff;
   --third: #ce9cff;
+  --rival: #a6f04e;
   --line: rgb(179 175 214 / 0.24);
   --font-heading: "Iowan Old Style", "Palatino Linotype", Palatino, Georgia, "Liberation Serif", serif;
   background: var(--night);

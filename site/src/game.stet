@@ -34,6 +34,9 @@ var playback: Playback? = none
 var delay: Delay = 0
 pub var stair_delay = 0
 
+// What the player's climb races, which is settled as it starts.
+pub var rival: Climb? = none
+
 // The latest best that this climb has set, at a pause or at its end.
 var best: Best? = none
 
@@ -65,6 +68,7 @@ pub fn show_title() {
   @phase = :title
   @recording = Recording(:endless)
   @stair_delay = 0
+  @rival = none
   set_clock(title_head_start)
 }
 
@@ -76,10 +80,16 @@ pub fn start(mode: Mode, climber: Climber = :player) {
   @playback = if climber == :replay { @report.map(shown => Playback(shown.recording)) } else { none }
   @delay = if climber == :player { saved.delay } else { 0 }
   @stair_delay = if saved.holds_stair_back { @delay } else { 0 }
+  @rival = if climber == :player { rival_in(mode) } else { none }
   @best = none
   @reached = -count_in
   @paused_at = none
   set_clock(-count_in)
+}
+
+fn rival_in(mode: Mode) -> Climb? {
+  saved.read_again()
+  saved.kept(mode)?.recording.climb
 }
 
 pub fn pause() {
@@ -111,7 +121,13 @@ pub fn stop() {
 fn finish() {
   keep_best()
   match @climber {
-    :player => show(Report { source: :played, recording: @recording, delay: @delay, best: @best })
+    :player => show(Report {
+      source: :played,
+      recording: @recording,
+      delay: @delay,
+      best: @best,
+      rival_score: @rival?.tally.score,
+    })
     :ghost => show(Report { source: :ghost, recording: @recording })
     :replay => @phase = :results
   }

@@ -4,9 +4,10 @@ import ./coach
 import ./game
 import ./mixer { Mixer }
 import ./pulse { doubling_time }
+import ./race
 import ./settings { SoundButton }
 import ./spiral { Spiral }
-import ./tally { full_footing, multiplier }
+import ./tally { Scored, full_footing, multiplier }
 
 pub view Hud() {
   <div class="hud">
@@ -42,6 +43,7 @@ view Score() {
 
   <div class="tally">
     <p class="score" aria-label="Score">{@score.with_commas()}</p>
+    if game.rival is some(rival) { <Lead score={@score} rival={rival.tally.steps}/> }
     <p class="combo"><b key={multiplier(@combo)}>"×{multiplier(@combo)}"</b> " combo {@combo}"</p>
     <div class="footing" role="img" aria-label="{@footing} of {full_footing} footholds">
       for foothold in 0..full_footing {
@@ -50,6 +52,15 @@ view Score() {
       <span>"footing"</span>
     </div>
   </div>
+}
+
+view Lead(score: Int, rival: List<Scored>) {
+  live latest = game.current.tally.steps.last()?.step.time
+  live points = race.lead(score, @latest, rival)
+
+  <p class="lead" class.ahead={@points > 0} class.behind={@points < 0}>
+    <Icon name={icons.flag}/><span class="sr-only">"Your lead: "</span><b>{race.lead_text(@points)}</b>
+  </p>
 }
 
 view Timer() {

@@ -6,4 +6,10 @@ import ./saved { Best }
 pub type Source = played | ghost | kept
 
 // `delay` is the timing allowance that the climb was played with, and `best` is any that it set.
-pub data Report { source: Source, recording: Recording, delay: Int = 0, best: Best? = none }
+pub data Report {
+  source: Source,
+  recording: Recording,
+  delay: Int = 0,
+  best: Best? = none,
+  rival_score: Int? = none,
+}

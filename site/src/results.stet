@@ -1,5 +1,6 @@
 // The screen at the end of a climb.
 import fields
+import icons { Icon }
 import extra/data_table
 import extra/zoomable { Zoomable }
 import ./climb { Cause, Climb }
@@ -7,6 +8,7 @@ import ./coach
 import ./game
 import ./layers { Shift }
 import ./pulse { doubling_time }
+import ./race
 import ./report { Report, Source }
 import ./saved
 import ./settings { TimingOffer }
@@ -78,6 +80,9 @@ pub view Results(report: Report) {
         <p class="total"><b>{tally.score.with_commas()}</b> " points"</p>
         if report.source != :ghost { <Record report={report}/> }
       </div>
+      if report.rival_score is some(rival_score) {
+        <p class="verdict"><Icon name={icons.flag}/>{race.verdict(tally.score, rival_score)}</p>
+      }
       <dl>
         <div><dt>"Steps"</dt><dd>{tally.steps.size.with_commas()}</dd></div>
         <div><dt>"Best combo"</dt><dd>{tally.best_combo.with_commas()}</dd></div>
