@@ -20,11 +20,14 @@ fn strikes(slower: F64) -> List<Int> {
     .map(note => note.time)
 }
 
+// The rival drops on other beats, and its steps, shift and end make no sound.
 test "each layer's drum strikes once on each of its beats, right through a drop"
     with test_tabs, Speaker = Listener {} {
   set_time_limit(120s)
-  var player = Player.starting()
+  rival = stepped_off(every_nth(2, 1, 7), 5000, mode: :sprint)
+  var player = Player.starting(kept: each(none, some(rival)))
   player.tap_on(every_nth(1, 0, 10) + every_nth(2, 12, 20))
+  expect heard().count(note => note.snap == 0.0) == 15 + 3
   expect player.read(".combo") == "×1 combo 16"
   expect strikes(1.0) == every_nth(1, -4, 20).map(time_of_beat)
   expect strikes(2.0) == every_nth(2, -4, 20).map(time_of_beat)

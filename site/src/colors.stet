@@ -6,10 +6,11 @@ pub data Color { r: F64, g: F64, b: F64 }
 pub const night = Color { r: 13.0, g: 12.0, b: 36.0 }
 pub const white = Color { r: 255.0, g: 250.0, b: 240.0 }
 
-// These three match the colors of the same names in style.css.
+// These four match the colors of the same names in style.css.
 pub const hot = Color { r: 255.0, g: 109.0, b: 140.0 }
 pub const half = Color { r: 120.0, g: 200.0, b: 255.0 }
 pub const third = Color { r: 206.0, g: 156.0, b: 255.0 }
+pub const rival = Color { r: 166.0, g: 240.0, b: 78.0 }
 
 const heat_stops = [
   (100.0, Color { r: 58.0, g: 205.0, b: 180.0 }),

@@ -1,5 +1,10 @@
 // How a climb stands against its rival, which is another climb that's over.
+import ./climb { Climb }
+import ./layers { Shift }
 import ./tally { Scored }
+
+// The beat on which the rival made a shift, or with no shift, the time that it ended.
+pub data Mark { time: Int, shift: Shift? }
 
 // `latest` is the time of the beat of the player's latest step. Going by that, and not by the
 // clock, keeps the lead still between steps.
@@ -11,6 +16,23 @@ pub fn lead(score: Int, latest: Int?, rival: [Scored]) -> Int {
 pub fn lead_text(points: Int) -> Text {
   if points == 0 { return "Level" }
   "{if points > 0 { "+" } else { "−" }}{points.abs().with_commas()}"
+}
+
+// The rival's marks from `from` up to, but not including, `until`.
+pub fn marks(rival: Climb, from: Int, until: Int) -> List<Mark> {
+  steps = rival.tally.steps
+  var found = List<Mark>()
+  for scored in steps[steps.partition_point(earlier => earlier.step.time < from)..] {
+    (time, shift) = (scored.step.time, scored.step.shift)
+    if time >= until { break }
+    if shift is not none { found.push(Mark { time, shift }) }
+  }
+
+  if rival.ending is some(ending) and from <= ending.time < until {
+    found.push(Mark { time: ending.time, shift: none })
+  }
+
+  found
 }
 
 pub fn verdict(score: Int, rival_score: Int) -> Text {

@@ -25,5 +25,13 @@ test "a climb is level with itself at every step" (mode: Mode, seed: u64) {
   }
 }
 
+test "the marks are the rival's shifts and its end" {
+  rival = climb_a().climb
+  (drop, end) = (Mark { time: 24_534, shift: :half }, Mark { time: 31_800, shift: none })
+  expect marks(rival, -5000, 60_000) == [drop, end]
+  expect marks(rival, 24_534, 31_800) == [drop] and marks(rival, 24_535, 31_801) == [end]
+  expect marks(rival, 0, 24_534).is_empty() and marks(rival, 31_801, 60_000).is_empty()
+}
+
 expect [7354, 782, 5776].map(score => verdict(score, 5776))
   == ["Won by 1,578", "Lost by 4,994", "A tie"]

@@ -41,6 +41,28 @@ test "a missed beat falls behind, and loses by the whole of the rival's score" {
   expect player.read(".total, .verdict") == "782 points | Lost by 4,994"
 }
 
+// Whether a flag's pole is on the line, above the climber's head.
+fn Player.sees_flag_on_line(edit self, time: Int) -> Bool {
+  @colors_at(time, [(639.0, 345.0), (640.0, 345.0)]).all(green => green >= 240)
+}
+
+test "the flag for the rival's drop reaches the line on that beat" {
+  set_time_limit(120s)
+  var player = Player.starting("Climb endlessly", kept: climb_a())
+  player.tap_on(every_nth(2, 0, 74))
+  expect [24_524, 24_534, 24_544].map(time => player.sees_flag_on_line(time))
+    == [false, true, false]
+}
+
+test "the flag for the rival's end is held back with the stair" {
+  set_time_limit(120s)
+  (is_held, due) = each((true, 1700), (false, 1500))
+  rival = stepped_off([0.0], 1500)
+  var player = Player.starting("Climb endlessly", delay: 200, is_held: is_held, kept: rival)
+  expect [due - 10, due, due + 10].map(time => player.sees_flag_on_line(time))
+    == [false, true, false]
+}
+
 test "the lead goes by the beats, however early the taps and whatever the allowance" {
   set_time_limit(120s)
   var player = Player.starting("Climb endlessly", delay: 200, kept: climb_a())

@@ -4,12 +4,17 @@ import ./arcades
 import ./climb { Climb }
 import ./climber
 import ./colors { white }
+import ./flags
 import ./game
+import ./race
 import ./stair
-import ./tower { Camera }
+import ./tower { Camera, sight_ahead }
 
 const star_count = 110
 const glide_time = 160.0
+
+// A rival's flag is taken down once it has passed round the side of the tower.
+const flag_linger_time = 1800
 
 pub view Scene() {
   <canvas
@@ -33,7 +38,7 @@ fn animate(canvas: HTMLCanvasElement) {
     fit(canvas, pen, width, height)
     camera = Camera.fitting(width, height, aside, game.now - game.stair_delay)
     paint_stars(pen, width, height, camera.now)
-    paint_tower(pen, camera, height, game.current)
+    paint_tower(pen, camera, height, game.current, game.rival)
   }
 }
 
@@ -64,8 +69,10 @@ fn paint_stars(pen: CanvasRenderingContext2D, width: F64, height: F64, now: Int)
   }
 }
 
-fn paint_tower(pen: CanvasRenderingContext2D, camera: Camera, height: F64, climb: Climb) {
+fn paint_tower(pen: CanvasRenderingContext2D, camera: Camera, height: F64, climb: Climb, rival: Climb?) {
   slabs = tower.slabs(climb, camera.now)
+  (from, until) = (camera.now - flag_linger_time, camera.now + sight_ahead)
+  marks = rival.map(other => race.marks(other, from, until)) else []
   for is_front in [false, true] {
     if is_front {
       stair.paint_column(pen, camera, height)
@@ -76,6 +83,10 @@ fn paint_tower(pen: CanvasRenderingContext2D, camera: Camera, height: F64, climb
       if camera.is_in_front((slab.from + slab.until) / 2) == is_front {
         stair.paint_slab(pen, camera, slab)
       }
+    }
+
+    for mark in marks {
+      if camera.is_in_front(mark.time) == is_front { flags.paint(pen, camera, mark) }
     }
   }
 
