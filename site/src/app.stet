@@ -1,4 +1,5 @@
 // The page's screens, and the keys and touches that count as taps.
+import router
 import ./band
 import ./climb { Climb }
 import ./game
@@ -42,7 +43,10 @@ view Page() {
     match game.phase {
       :title => <Title/>
       :climbing | :paused => <Hud/>
-      :results => if game.report is some(report) { <Results report={report}/> }
+      :results => if game.report is some(report) {
+        // One link may be opened straight after another.
+        <Results key={router.fragment()} report={report}/>
+      }
     }
     if game.phase == :paused { <Pause/> }
   </main>

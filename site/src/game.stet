@@ -37,11 +37,17 @@ pub var stair_delay = 0
 // What the player's climb races, which is settled as it starts.
 pub var rival: Climb? = none
 
+// A shared climb that's the rival until the player goes back to the title.
+var challenge: Climb? = none
+
 // The latest best that this climb has set, at a pause or at its end.
 var best: Best? = none
 
 // What the results show, or last showed.
 pub var report: Report? = none
+
+pub live is_showing_shared =
+  @report?.source == :shared and (@phase == :results or @climber == :replay)
 
 // The climb's time at the latest frame, and the browser's time when that was 0.
 pub var now = title_head_start
@@ -68,7 +74,7 @@ pub fn show_title() {
   @phase = :title
   @recording = Recording(:endless)
   @stair_delay = 0
-  @rival = none
+  (@rival, @challenge) = (none, none)
   set_clock(title_head_start)
 }
 
@@ -87,7 +93,14 @@ pub fn start(mode: Mode, climber: Climber = :player) {
   set_clock(-count_in)
 }
 
+// Starts a climb from the results.
+pub fn follow(report: Report) {
+  if report.source == :shared { @challenge = report.recording.climb }
+  start(report.recording.climb.mode)
+}
+
 fn rival_in(mode: Mode) -> Climb? {
+  if @challenge is not none { return @challenge }
   saved.read_again()
   saved.kept(mode)?.recording.climb
 }
@@ -137,6 +150,8 @@ pub fn show_kept(mode: Mode) {
   kept = saved.kept(mode) else return
   show(Report { source: :kept, recording: kept.recording, delay: kept.delay })
 }
+
+pub fn show_shared(recording: Recording) { show(Report { source: :shared, recording }) }
 
 fn show(report: Report) {
   @report = report

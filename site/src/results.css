@@ -31,7 +31,7 @@ dl { display: flex; justify-content: space-between; gap: 0.75rem; margin: 0; }
 dt { color: var(--dim); font-size: 0.8rem; font-weight: 400; }
 dd { margin: 0; font-size: 1.5rem; }
 
-.row button { flex: 1; min-height: 2.8rem; font-size: 1rem; }
+.report :global(.row > button) { flex: 1; min-height: 2.8rem; font-size: 1rem; }
 .aside { color: var(--dim); }
 .flights { max-height: 15.5rem; margin: 0; padding: 0; border-radius: 0.5rem; }
 .flights :global(:is(col, th)) { width: 25% !important; }

@@ -12,17 +12,20 @@ import ./race
 import ./report { Report, Source }
 import ./saved
 import ./settings { TimingOffer }
+import ./sharing { CopyLink }
 import ./spiral { Spiral }
 import ./summary
 
 // A short climb is drawn on two turns of track, so that it still reads as a spiral.
 const least_shown = 2 * doubling_time
 
-table headline(cause: Cause) -> Str {
-  :summit  => "You reached the summit"
-  :fell    => "You lost your footing"
-  :faded   => "Your layer faded away"
-  :stopped => "You stepped off"
+table headline(source: Source, cause: Cause) -> Str {
+  :ghost  | _ => "The ghost's climb"
+  :shared | _ => "A shared climb"
+  _ | :summit  => "You reached the summit"
+  _ | :fell    => "You lost your footing"
+  _ | :faded   => "Your layer faded away"
+  _ | :stopped => "You stepped off"
 }
 
 table flight_name(began: Shift?) -> Str {
@@ -45,17 +48,18 @@ const flight_columns = [
 table play_label(source: Source) -> Str {
   :played => "Climb again"
   :ghost  => "Your turn"
-  :kept   => "Race it"
+  :kept or :shared => "Race it"
 }
 
 pub view Results(report: Report) {
   climb = report.recording.climb
   tally = climb.tally
+  is_own = report.source is :played | :kept
   ending = climb.ending else return
 
   <section class="results">
     <figure>
-      <Zoomable label="Your climb">
+      <Zoomable label={if report.source == :shared { "The shared climb" } else { "Your climb" }}>
         <Spiral
           steps={tally.steps}
           stumbles={tally.stumbles}
@@ -73,12 +77,12 @@ pub view Results(report: Report) {
 
         // The focus goes here and not to a button, which a last tap on Space would press.
         <h1 tabindex="-1" autofocus>
-          if report.source == :ghost { "The ghost's climb" } else { {headline(ending.cause)} }
+          {headline(report.source, ending.cause)}
         </h1>
       </div>
       <div class="scores">
         <p class="total"><b>{tally.score.with_commas()}</b> " points"</p>
-        if report.source != :ghost { <Record report={report}/> }
+        if is_own { <Record report={report}/> }
       </div>
       if report.rival_score is some(rival_score) {
         <p class="verdict"><Icon name={icons.flag}/>{race.verdict(tally.score, rival_score)}</p>
@@ -90,15 +94,15 @@ pub view Results(report: Report) {
         <div><dt>"Top pace"</dt><dd>{summary.top_pace(tally.steps)}</dd></div>
       </dl>
       <div class="row">
-        <button class="primary" on.click={game.start(climb.mode)}>
+        <button class="primary" on.click={game.follow(report)}>
           {play_label(report.source)}
         </button>
         <button on.click={game.show_title()}>"Back to the title"</button>
       </div>
       if report.source != :ghost {
-        <div class="row">
+        <CopyLink recording={report.recording}>
           <button on.click={game.start(climb.mode, climber: :replay)}>"Watch it"</button>
-        </div>
+        </CopyLink>
       }
       if tally.steps.is_empty() {
         <p class="aside">
@@ -106,7 +110,9 @@ pub view Results(report: Report) {
         </p>
       } else {
         <p class="aside">{summary.marvel(ending.time)}</p>
-        <TimingOffer steps={tally.steps.size} lateness={tally.lateness()} delay={report.delay}/>
+        if is_own {
+          <TimingOffer steps={tally.steps.size} lateness={tally.lateness()} delay={report.delay}/>
+        }
         <Flights climb={climb}/>
       }
     </div>
