@@ -11,9 +11,9 @@ const least_font_size = 12.0
 pub fn paint(pen: CanvasRenderingContext2D, camera: Camera, mark: Mark) {
   // The end's flag flies higher, since it may come straight after a shift.
   (label, height) = match mark.shift {
-    some(:up) => ("Rival moves up", 0.38)
-    some(:half) => ("Rival drops ÷2", 0.38)
-    some(:third) => ("Rival drops ÷3", 0.38)
+    some(:up) => ("Rival: up a layer", 0.38)
+    some(:half) => ("Rival: every 2nd", 0.38)
+    some(:third) => ("Rival: every 3rd", 0.38)
     none => ("Rival ends", 0.52)
   }
 

@@ -1,6 +1,7 @@
 .hud { position: absolute; inset: 0; --edge: clamp(0.9rem, 2.6vw, 2.2rem); }
 
 .tally { position: absolute; top: var(--edge); left: var(--edge); display: grid; gap: 0.5rem; }
+.standing { display: flex; flex-direction: column; gap: 0.5rem; }
 .score { font: clamp(2.2rem, min(5vw, 9vh), 4rem) / 1 var(--font-heading); font-variant-numeric: lining-nums tabular-nums; }
 .lead { display: flex; align-items: center; gap: 0.4rem; color: var(--rival); font-size: 1.3rem; line-height: 1; }
 .lead b { color: var(--ink); }
@@ -47,6 +48,11 @@
 @media (max-aspect-ratio: 1) {
   .progress { top: 4rem; bottom: auto; width: 24vw; }
   .watching { top: max(10rem, 24vw + 4.5rem); }
+}
+
+/* A phone on its side has no room for another line above the list of layers. */
+@media (max-height: 480px) and (min-aspect-ratio: 1) {
+  .standing { flex-direction: row; gap: 0.8rem; }
 }
 
 .advice {

@@ -42,8 +42,10 @@ view Score() {
   live footing = game.current.tally.footing
 
   <div class="tally">
-    <p class="score" aria-label="Score">{@score.with_commas()}</p>
-    if game.rival is some(rival) { <Lead score={@score} rival={rival.tally.steps}/> }
+    <div class="standing">
+      <p class="score" aria-label="Score">{@score.with_commas()}</p>
+      if game.rival is some(rival) { <Lead score={@score} rival={rival.tally.steps}/> }
+    </div>
     <p class="combo"><b key={multiplier(@combo)}>"×{multiplier(@combo)}"</b> " combo {@combo}"</p>
     <div class="footing" role="img" aria-label="{@footing} of {full_footing} footholds">
       for foothold in 0..full_footing {

@@ -23,7 +23,7 @@ li { display: grid; grid-template-columns: 2.1rem 1fr 2.4rem; align-items: cente
 
 @media (max-aspect-ratio: 1) {
   .mixer {
-    bottom: calc(max(var(--edge), 5vh) + 3.4rem);
+    bottom: calc(max(var(--edge), 5vh) + 4.2rem);
     width: 12rem;
     padding: 0.4rem 0.7rem;
     border-radius: 0.6rem;

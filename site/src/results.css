@@ -49,3 +49,8 @@ dd { margin: 0; font-size: 1.5rem; }
 @media (max-height: 480px) {
   .results { align-items: start; }
 }
+
+/* On a phone the zoom buttons go below the spiral, since they'd hide part of it. */
+@media (max-aspect-ratio: 1), (max-width: 600px), (max-height: 480px) {
+  figure :global(.zoomable-buttons) { position: static; justify-content: center; margin-top: 0.25rem; }
+}

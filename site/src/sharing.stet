@@ -42,16 +42,18 @@ pub view CopyLink(recording: Recording, children: view()) {
   action copy_link() {
     skip if running
 
-    packed = packing.pack(recording) else {
+    if packing.pack(recording) is some(packed) {
+      address = "{window.origin}/#{packed}"
+      @copying = if await Clipboard.write(address) { :copied } else { :refused(address) }
+    } else {
       @copying = :too_long
-      return
     }
 
-    address = "{window.origin}/#{packed}"
-    @copying = if await Clipboard.write(address) { :copied } else { :refused(address) }
+    // On a phone, the button may be at the very foot of the screen.
+    Window.scroll_into_view("sharing")
   }
 
-  <div class="sharing">
+  <div class="sharing" id="sharing">
     <div class="row">
       children()
       <button on.click={copy_link()}>"Copy link"</button>
