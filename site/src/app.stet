@@ -9,6 +9,7 @@ import ./pause { Pause }
 import ./playback { Playback }
 import ./recording { Recording }
 import ./results { Results }
+import ./saved
 import ./scene { Scene }
 import ./speaker { Speaker, WebSpeaker }
 import ./title { Title }
@@ -17,6 +18,9 @@ with Speaker = WebSpeaker {}
 
 // No handler or task makes a tap of its own. Each is a person's, the ghost's or a recorded one.
 claim never uses Climb.tap except [game.tap, ghost.play, Recording.of, Playback.play]
+
+// Only a climb that the player is playing can change a best.
+claim before saved.offer(_, _, _) { game.climber == :player }
 
 // Enter and Tab are left for the buttons, and keys with a modifier for the browser.
 fn press(event: KeyEvent) {

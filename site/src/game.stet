@@ -83,7 +83,12 @@ pub fn start(mode: Mode, climber: Climber = :player) {
   @phase = :climbing
   @recording = Recording(mode)
   @climber = climber
-  @playback = if climber == :replay { @report.map(shown => Playback(shown.recording)) } else { none }
+  @playback = if climber == :replay {
+    @report.map(shown => Playback(shown.recording))
+  } else {
+    none
+  }
+
   @delay = if climber == :player { saved.delay } else { 0 }
   @stair_delay = if saved.holds_stair_back { @delay } else { 0 }
   @rival = if climber == :player { rival_in(mode) } else { none }
@@ -94,7 +99,7 @@ pub fn start(mode: Mode, climber: Climber = :player) {
 }
 
 // Starts a climb from the results.
-pub fn follow(report: Report) {
+pub fn climb_from(report: Report) {
   if report.source == :shared { @challenge = report.recording.climb }
   start(report.recording.climb.mode)
 }

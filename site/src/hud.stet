@@ -61,7 +61,9 @@ view Lead(score: Int, rival: List<Scored>) {
   live points = race.lead(score, @latest, rival)
 
   <p class="lead" class.ahead={@points > 0} class.behind={@points < 0}>
-    <Icon name={icons.flag}/><span class="sr-only">"Your lead: "</span><b>{race.lead_text(@points)}</b>
+    <Icon name={icons.flag}/>
+    <span class="sr-only">"Your lead: "</span>
+    <b>{race.lead_text(@points)}</b>
   </p>
 }
 

@@ -129,6 +129,25 @@ test "a best that an older page saved has no climb, and stays until it's beaten"
   }
 }
 
+test "an old best of 1,000 outlasts 782 points, and its replacement outlasts another tab's 62" {
+  set_time_limit(300s)
+  open_blank_tab().store(:local, "stair.bests", `{"sprint":0,"endless":1000}`)
+  waiting = paused_with_62_points()
+  var player = Player.starting("Climb endlessly")
+  for one in [waiting, player] { one.tab.set_frame_rate(1) }
+  player.tap_on(every_nth(1, 0, 29) + every_nth(1, 31, 40))
+  expect player.tab.count(css(".lead")) == 0
+  player.step_off_at(16_200)
+  expect player.read(".total, .record, .verdict") == "782 points | Best: 1,000"
+
+  player.start_again()
+  player.tap_on(beats_of_a())
+  player.step_off_at(31_800)
+  waiting.choose("End the climb")
+  expect waiting.read(".total, .record") == "62 points | Best: 5,776"
+  expect waiting.reopened("5,776") == "Endless · 0:31 | You stepped off"
+}
+
 test "a stored climb that's damaged, or is the other mode's, leaves its best with none" {
   tab = open_blank_tab()
   save_best(tab, stepped_off([0.0], 300, mode: :sprint))
@@ -158,6 +177,12 @@ test "the results say when a best's climb couldn't be stored" {
   player.start_again("Climb endlessly")
   player.step_off()
   expect player.read(".record") == "Best: 10" and not player.tab.is_visible(unkept)
+
+  player.tab.set_storage_full(false)
+  player.start_again()
+  player.tap_on([0.0, 1.0])
+  player.step_off_at(1000)
+  expect player.reopened("20") == "Endless · 0:01 | You stepped off"
 }
 
 test "what was kept at a pause doesn't pass for a climb whose end couldn't be stored" {

@@ -1,6 +1,6 @@
 import ./beats { every_nth }
 import ./ghost
-import ./samples { climb_a, ragged, stepped_off }
+import ./samples { beats_of_a, climb_a, ragged, stepped_off }
 
 const alphabet = "ABCDEFGHIJKLMNOPQRSTUVWXYZabcdefghijklmnopqrstuvwxyz0123456789-_"
 
@@ -24,9 +24,10 @@ test "the format, worked by hand" {
   expect unpack("AZ8B8BMU4qgBpganCv92") == recording
 }
 
+// The three lengths end their base64 in each of the ways that it can end.
 test "a climb that's cut short anywhere, or has any one character changed, is refused" {
   set_time_limit(120s)
-  text = packed(stepped_off(every_nth(1, 0, each(20, 21, 22)), 11_000))
+  text = packed(stepped_off(beats_of_a()[..each(94, 95, 96)], 31_800))
   expect unpack(text) is not none and unpack("{text}A") is none
   for at in 0..text.size {
     expect unpack(text[..at]) is none and unpack("{text[..at]}{text[at + 1..]}") is none

@@ -12,8 +12,9 @@ fn Player.lead_after(edit self, beats: [F64]) -> Text {
 }
 
 test "staying longer than the kept climb builds a lead, and wins" {
-  set_time_limit(180s)
+  set_time_limit(300s)
   var player = Player.starting("Climb endlessly", kept: climb_a())
+  player.tab.set_frame_rate(1)
   expect player.lead_after([]) == "Level" and player.lead_after(every_nth(1, 0, 70)) == "Level"
   expect player.lead_after([71.0]) == "+116" and player.lead_after([72.0]) == "+116"
   expect player.lead_after(every_nth(1, 73, 90)) == "+2,148"

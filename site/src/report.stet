@@ -2,7 +2,8 @@
 import ./recording { Recording }
 import ./saved { Best }
 
-// A climb that has just been played, the ghost's, a best that was opened from the title, or a link's.
+// A climb that has just been played, the ghost's, a best that was opened from the title, or a
+// link's.
 pub type Source = played | ghost | kept | shared
 
 // `delay` is the timing allowance that the climb was played with, and `best` is any that it set.

@@ -20,12 +20,12 @@ import ./summary
 const least_shown = 2 * doubling_time
 
 table headline(source: Source, cause: Cause) -> Str {
-  :ghost  | _ => "The ghost's climb"
-  :shared | _ => "A shared climb"
-  _ | :summit  => "You reached the summit"
-  _ | :fell    => "You lost your footing"
-  _ | :faded   => "Your layer faded away"
-  _ | :stopped => "You stepped off"
+  :ghost  | _        => "The ghost's climb"
+  :shared | _        => "A shared climb"
+  _       | :summit  => "You reached the summit"
+  _       | :fell    => "You lost your footing"
+  _       | :faded   => "Your layer faded away"
+  _       | :stopped => "You stepped off"
 }
 
 table flight_name(began: Shift?) -> Str {
@@ -46,8 +46,8 @@ const flight_columns = [
 ]
 
 table play_label(source: Source) -> Str {
-  :played => "Climb again"
-  :ghost  => "Your turn"
+  :played          => "Climb again"
+  :ghost           => "Your turn"
   :kept or :shared => "Race it"
 }
 
@@ -76,9 +76,7 @@ pub view Results(report: Report) {
         <p class="kicker">"{climb.mode.title} · {coach.clock_text(ending.time)}"</p>
 
         // The focus goes here and not to a button, which a last tap on Space would press.
-        <h1 tabindex="-1" autofocus>
-          {headline(report.source, ending.cause)}
-        </h1>
+        <h1 tabindex="-1" autofocus>{headline(report.source, ending.cause)}</h1>
       </div>
       <div class="scores">
         <p class="total"><b>{tally.score.with_commas()}</b> " points"</p>
@@ -94,9 +92,7 @@ pub view Results(report: Report) {
         <div><dt>"Top pace"</dt><dd>{summary.top_pace(tally.steps)}</dd></div>
       </dl>
       <div class="row">
-        <button class="primary" on.click={game.follow(report)}>
-          {play_label(report.source)}
-        </button>
+        <button class="primary" on.click={game.climb_from(report)}>{play_label(report.source)}</button>
         <button on.click={game.show_title()}>"Back to the title"</button>
       </div>
       if report.source != :ghost {

@@ -38,6 +38,8 @@ test "of two climbs at once in two tabs, the better is kept, whichever ends last
   expect better.read(".record") == "A new best" and worse.read(".record") == "Best: 20"
   worse.tab.reload()
   expect worse.read(".best:nth-of-type(1)") == "Best: 20"
+  worse.tab.click("Best: 20")
+  expect worse.read(".total") == "20 points"
 }
 
 // This climb scores 20, and another tab saves its own best partway through.

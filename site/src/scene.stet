@@ -69,7 +69,13 @@ fn paint_stars(pen: CanvasRenderingContext2D, width: F64, height: F64, now: Int)
   }
 }
 
-fn paint_tower(pen: CanvasRenderingContext2D, camera: Camera, height: F64, climb: Climb, rival: Climb?) {
+fn paint_tower(
+  pen: CanvasRenderingContext2D,
+  camera: Camera,
+  height: F64,
+  climb: Climb,
+  rival: Climb?,
+) {
   slabs = tower.slabs(climb, camera.now)
   (from, until) = (camera.now - flag_linger_time, camera.now + sight_ahead)
   marks = rival.map(other => race.marks(other, from, until)) else []

@@ -8,7 +8,9 @@ import ./sharing
 
 pub view Title() {
   <section class="title">
-    if sharing.is_link_damaged { <p class="alert danger" role="alert">"That link is damaged."</p> }
+    if sharing.is_link_damaged {
+      <p class="alert danger" role="alert">"That link is damaged."</p>
+    }
     <h1>"The Endless " <em>"Accelerating"</em> " Stair"</h1>
     <p class="lead">"The beat never gives out. Your finger will."</p>
     <ol>

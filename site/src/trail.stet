@@ -13,7 +13,7 @@ pub type Reading = held | slipped | shifted(Shift)
 pub data Attempt { shift: Shift, taps: Int, last_tick: Int }
 
 // The ticks of the latest taps. It has one while the player is steady, more during an attempt, and
-// none after a stray tap or a silence.
+// none after a stray tap, a silence or a move up that's called off.
 pub type Trail { pub readonly taps: List<Int> }
   claim @taps.size < taps_to_shift
   claim if @taps.size == 3 { @taps[2] - @taps[1] == @taps[1] - @taps[0] }
@@ -34,7 +34,7 @@ pub fn Trail.attempt(self, ladder: Ladder) -> Attempt? {
 }
 
 // This holds from a step on a beat that only the faster layer has, until the move is made, broken
-// off or ended by a stumble.
+// off, called off or ended by a stumble.
 pub fn Trail.is_moving_up(self, ladder: Ladder) -> Bool {
   claim result == (@taps.size > 1 and @taps[1] - @taps[0] == ladder.stride(:one_up))
 
