@@ -9,7 +9,7 @@ Chromium.
 
     stet run --watch    # serves it at http://127.0.0.1:8080
     stet test           # needs Node 22.15 or later, and Chromium
-    stet test --scripts # hears the sound too, and needs Python 3.10 or later
+    stet test --scripts # tries the sound and the limits too, and needs Python 3.10 or later
     stet prove
     stet release        # writes the site to site/dist
 
@@ -35,7 +35,8 @@ no climb until it's beaten. Nor has one whose climb can't be stored, and its res
 
 **The limit is 100,000 moves,** for keeping and for sharing. A move is a tap that's a step or a
 stumble, a silence, a pause that calls off a move up, or the end. That's an hour at 27 taps a
-second, and a link of about 270,000 characters at most.
+second. A clean step takes under 3 characters of a link, so the longest has about 270,000, and a
+sprint of 600 steps has about 1,600. A longer climb can still be watched, and can still set a best.
 
 **"Watch it"** plays a climb as it went, without its pauses and with no timing allowance. Taps do
 nothing. Finishing it, or ending it early, returns to the results that it was opened from.
@@ -66,12 +67,12 @@ and otherwise the move breaks off. Every other shift takes four taps.
 It's proved that such a tap makes no shift, and that the layer changes only when a tap and the three
 latest steps are on the new layer's beats in a row, with no stray tap or silence among them. So if
 all but one of those four keep a steady stride, of any length, the player is moved to no layer but
-the one with that stride. It's also proved that, while a layer is open, four such steps make the
-shift but for that one exception, and five always do, and that a shift leaves the player on the
-layer that was tapped, adds to the combo and costs no footing. All that goes by the beats that the
-taps were taken for. Going by their real times, it's only tested that one stray never shifts, and
-that four taps exactly on the faster layer's beats always move up. (trail.stet, climb.stet,
-ratios.stet, windows.tests)
+the one with that stride. It's also proved that, while a layer is open and no pause calls the move
+off, four such steps make the shift but for that one exception, and five always do, and that a shift
+leaves the player on the layer that was tapped, adds to the combo and costs no footing. All that
+goes by the beats that the taps were taken for. Going by their real times, it's only tested that one
+stray never shifts, and that four taps exactly on the faster layer's beats always move up.
+(trail.stet, climb.stet, ratios.stet, windows.tests)
 
 **Layer speeds stay in exact whole-number ratios.** Every layer is a whole number of ticks of one
 pulse. It's proved that each faster layer is exactly two or three times as fast as the one below it,
@@ -94,14 +95,15 @@ makes just one tap is only tested. (game.stet, climb.stet, tally.stet)
 your latest step is ignored, and doesn't extend the 30 ms. The one exception is that, with no move
 up under way, a tap inside the window of your layer's unscored beat is still a step. It's proved
 that those presses change nothing, and that the only other taps that a climb ignores are on scored
-beats. After a pause, the 30 ms go by the wound-back clock. (climb.stet)
+beats, or go on with a move up that was called off. After a pause, the 30 ms go by the wound-back
+clock. (climb.stet)
 
 **A tap inside the window of an unscored beat of your layer is a step on that beat,** early or late.
 It scores, counts toward a drop and goes into your average lateness like any other. The one
 exception is while a move up is under way: from a step on a beat that only the faster layer has,
-until that move is made, broken off or ended by a stumble. Then a tap that's inside both layers'
-windows goes to the beat that it misses by the smaller share of the window, and a second key is
-ignored.
+until that move is made, broken off, called off or ended by a stumble. Then a tap that's inside both
+layers' windows goes to the beat that it misses by the smaller share of the window, and a second key
+is ignored.
 
 It's proved that, with no move up under way, such a tap during a climb is a step on that beat, with
 its own lateness, and counts toward a drop. That holds even if it shows a broken stride that ends
@@ -136,7 +138,28 @@ windows.tests, pause.tests)
 
 **A pause calls off a move up that's under way.** Its steps keep their points. Until your next step
 on your own layer, taps that would be taken for the faster layer's other beats are ignored. That
-step starts afresh, and breaks no stride.
+step starts afresh, and breaks no stride. All that is proved, and so is that calling a move off
+costs nothing and doesn't move the next silence. That each pause of the page does it is only tested.
+(climb.stet, pause.tests)
+
+**A kept, watched or shared climb is exactly the one that was played.** The page records each move
+by the clock that taps are judged by, and keeps no figures. It's proved that those moves alone give
+the very same climb, whatever the taps, frames and pauses and in whatever order they came, and that
+a list of moves opens as that climb or not at all. It's only tested that a played climb is never
+refused, that its moves come back from a link or from storage unchanged, that a damaged link is
+refused, and that watching gives the same climb at any frame rate and with any settings.
+(recording.stet, packing.tests, playback.tests, sharing.tests, test/limits.py)
+
+**Only a climb that you play changes your best.** It's proved that no best is offered while the
+ghost or a replay is on, that an offer never lowers the best that it finds, and that it leaves the
+other mode's alone. That a link saves nothing, and that a rival never changes your climb, are only
+tested, as are the lead, the flags and the verdict. (app.stet, saved.stet, race.tests, racing.tests)
+
+**A kept climb's score is the best that's shown, even with two tabs open.** That's checked whenever
+either is read: a stored climb is played through, and counts only if it has its mode's best score.
+That the right climb is stored, in a tie, after a pause or from two tabs, is only tested. A browser
+has no lock on its storage, so if two tabs set bests within a few milliseconds, one may be lost, or
+be left with no climb. (saved.stet, keeping.tests)
 
 **One last tap doesn't end a pause.** A press of Space, a click or a touch that begins less than 500
 ms into a pause, or before it, does nothing, wherever it lands and whenever it's let go. Escape,
@@ -180,21 +203,32 @@ each kind of shift.
   climb of anyone who's still on it.
 - Stumbles within 700 ms of one that cost a foothold don't cost another.
 - Until a shift is made, its steps earn at the pace of the layer that's being left.
+- A move up stays called off through stray taps and silences, which cost what they always do.
+- A replay has no rival, and goes on from a pause with no run-up. "Start over" watches it again.
+- "Start over" races the climb that it abandons, if that became the best at its pause.
+- A climb that ties another tab's best isn't "A new best", since the other is the one that's kept.
+- A kept climb's timing offer goes by the allowance that it was played with.
+- A damaged link steps you off too. The address keeps a link until you leave what it led to.
+- A link is impossible if its climb never ends, if a move in it changes nothing, if it steps off
+  before its last move, or if a tap or a pause comes over two seconds before an earlier one. A link
+  doesn't show that a person made the taps.
 
 ## The code
 
-It's all in site/src, but for the test of the sound in test/.
+It's all in site/src, but for the tests of the built page in test/.
 
 | Part | Files |
 |-|-|
 | The rules | layers, pulse, rhythm, trail, tally, climb |
 | Proofs alone | ratios |
+| Whole climbs | recording, packing, playback, race, report |
 | Built on the rules, with no state | ghost, coach, summary, notes, tower, coil, colors |
-| State | game, saved |
+| State | game, saved, sharing |
 | Sound | band, speaker |
-| The canvas | scene, stair, arcades, climber |
+| The canvas | scene, stair, arcades, flags, climber |
 | Views | app, title, hud, mixer, pause, settings, results, spiral |
 
 The page uses Stet's look, icons, dialog, data_table and zoomable. It leaves out widgets/shortcuts,
 since nearly every key is a drum and the only command is Escape, and widgets/toasts, since its
-notices last a second or two and have to replace each other in one place.
+notices last a second or two and have to replace each other in one place. What "Copy link" says
+stays beside its button, with the address if that has to be copied by hand.

@@ -92,7 +92,9 @@ pub view Results(report: Report) {
         <div><dt>"Top pace"</dt><dd>{summary.top_pace(tally.steps)}</dd></div>
       </dl>
       <div class="row">
-        <button class="primary" on.click={game.climb_from(report)}>{play_label(report.source)}</button>
+        <button class="primary" on.click={game.climb_from(report)}>
+          {play_label(report.source)}
+        </button>
         <button on.click={game.show_title()}>"Back to the title"</button>
       </div>
       if report.source != :ghost {
