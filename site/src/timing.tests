@@ -36,6 +36,9 @@ test "the arches and the climber are held back with the stair" {
     player.tap_on([0.0, 1.0], late: allowed)
     pictures.push(player.colors_at(700 + allowed, across_climber + across_arches))
     player.tab.close()
+
+    // Otherwise the next climb would race this one, whose flag would be in the picture.
+    open_blank_tab().store(:local, "stair.bests", none)
   }
 
   expect pictures[1] == pictures[0]
