@@ -25,7 +25,8 @@ Chromium.
   footholds. Every 20 steps in a row win one back.
 
 A sprint lasts 90 seconds, and an endless climb lasts until you fall. Escape pauses. "Watch and
-listen" has a ghost play, and "Timing" allows for slow headphones. The browser keeps your best climbs.
+listen" has a ghost play, and "Timing" allows for slow headphones. The browser keeps your best
+climbs.
 
 ## Keeping, watching, racing and sharing
 
@@ -41,10 +42,10 @@ sprint of 600 steps has about 1,600. A longer climb can still be watched, and ca
 **"Watch it"** plays a climb as it went, without its pauses and with no timing allowance. Taps do
 nothing. Finishing it, or ending it early, returns to the results that it was opened from.
 
-**Each climb races the mode's kept climb,** if there is one as it starts. "Race it" on a shared climb
-makes that the rival until you go back to the title. Your lead is your score, less the rival's points
-from beats that fall no later than your latest step's beat. Flags on the stair mark the rival's
-shifts and its end, and are held back with the stair. The results compare the final scores.
+**Each climb races the mode's kept climb,** if there is one as it starts. "Race it" on a shared
+climb makes that the rival until you go back to the title. Your lead is your score, less the rival's
+points from beats that fall no later than your latest step's beat. Flags on the stair mark the
+rival's shifts and its end, and are held back with the stair. The results compare the final scores.
 
 **"Copy link"** copies an address that has the whole climb after its `#`, or shows it if the browser
 refuses. Opening one steps you off any climb, keeping its best, and works the figures out from the
