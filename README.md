@@ -25,8 +25,20 @@ Chromium.
   footholds. Every 20 steps in a row win one back.
 
 A sprint lasts 90 seconds, and an endless climb lasts until you fall. Escape pauses. "Watch and
-listen" has a ghost play, and "Timing" allows for slow headphones. The browser keeps your best
-climbs.
+listen" has a ghost play. "Timing", on the title or in a pause, allows for slow headphones. The
+browser keeps your best climbs.
+
+## Changing Timing in a pause
+
+**Whatever Timing shows as you resume applies to that climb,** from the start of its run-up: both
+the allowance and "Hold the stair back too". It's the title's own saved setting, so it applies to
+"Start over" and to later climbs too. It can change at every pause, either way, and the climb can
+still set a best. "Done" and Escape go back to the pause. A ghost's climb and a replay have no
+allowance, and no "Timing" in their pauses.
+
+**The results' timing offer** goes by the steps that you took since you last resumed with a
+different allowance, and by that allowance. It needs 12 of them. A kept climb has the same offer,
+and one that was kept before Timing was in the pause goes by all its steps.
 
 ## Keeping, watching, racing and sharing
 
@@ -45,7 +57,8 @@ nothing. Finishing it, or ending it early, returns to the results that it was op
 **Each climb races the mode's kept climb,** if there is one as it starts. "Race it" on a shared
 climb makes that the rival until you go back to the title. Your lead is your score, less the rival's
 points from beats that fall no later than your latest step's beat. Flags on the stair mark the
-rival's shifts and its end, and are held back with the stair. The results compare the final scores.
+rival's shifts and its end, and are held back with the stair. The results compare the final scores,
+in the color that the lead has for ahead, behind or level.
 
 **"Copy link"** copies an address that has the whole climb after its `#`, or shows it if the browser
 refuses. Opening one steps you off any climb, keeping its best, and works the figures out from the
@@ -171,8 +184,8 @@ touch screen. For headphones, Timing has a checkbox, "Hold the stair back too". 
 stair, its arches, the climber and the count-in run behind by the allowance, or ahead by a negative
 one, in a pause's run-up too. The drums and the judging don't change, so nor does any score, stumble
 or shift, and the ghost's climbs have no allowance. It's saved with the allowance, and like that
-applies from the next climb. It's off at first and in settings that were saved before it, and
-"Reset" turns it off. That's only tested. (game.stet, timing.tests)
+applies as you start or resume a climb. It's off at first and in settings that were saved before it,
+and "Reset" turns it off. That's only tested. (game.stet, timing.tests)
 
 **The page synthesizes its drums, and they strike on the beats.** That's only tested. test/sound.py
 plays the built page in Chromium, and records what its own synthesizer sends to the output. In a
@@ -208,7 +221,11 @@ each kind of shift.
 - A replay has no rival, and goes on from a pause with no run-up. "Start over" watches it again.
 - "Start over" races the climb that it abandons, if that became the best at its pause.
 - A climb that ties another tab's best isn't "A new best", since the other is the one that's kept.
-- A kept climb's timing offer goes by the allowance that it was played with.
+- A new allowance doesn't move the drums, which are wound back two seconds as ever. With a lower
+  one, beats that you hadn't yet had to tap fall in the run-up's last moments. They can be steps,
+  and no tap there is a stumble. With a higher one, taps stay free for that much longer.
+- A change to Timing in another tab applies as you resume, since it's what Timing would show. If you
+  end a climb from its pause, a change that you made there doesn't touch it or its timing offer.
 - A damaged link steps you off too. The address keeps a link until you leave what it led to.
 - A link is impossible if its climb never ends, if a move in it changes nothing, if it steps off
   before its last move, or if a tap or a pause comes over two seconds before an earlier one. A link
