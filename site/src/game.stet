@@ -1,6 +1,7 @@
 // The page's state: the climb that's on show, its clock, and what the player is doing.
 import browser
 import ./climb { Climb, Mode }
+import ./clocks { Clocks }
 import ./ghost
 import ./playback { Playback }
 import ./recording { Recording, run_up }
@@ -29,9 +30,9 @@ pub live current = @recording.climb
 pub var climber = Climber.ghost
 var playback: Playback? = none
 
-// These are as they were when the climb began. Taps are judged by a clock that's `delay` behind,
-// and the stair is drawn by one that's `stair_delay` behind.
-var delay: Delay = 0
+// These follow Timing as the climb starts or resumes. Taps are judged by a clock that's behind by
+// the allowance, and the stair is drawn by one that's `stair_delay` behind.
+var clocks = Clocks(0, 0)
 pub var stair_delay = 0
 
 // What the player's climb races, which is settled as it starts.
@@ -54,10 +55,7 @@ pub var now = title_head_start
 pub var origin = window.performance.now() - F64(title_head_start)
 
 // The furthest that the climb has got. After a pause the clock is wound back, and runs up to this.
-pub var reached = 0
-
-// The time of the latest pause, by the clock that taps are judged by.
-var paused_at: Int? = none
+pub live reached = @clocks.reached
 
 // The browser's time when the latest pause began.
 pub var pause_began = 0.0
@@ -73,6 +71,7 @@ pub fn show_title() {
   @climber = :ghost
   @phase = :title
   @recording = Recording(:endless)
+  @clocks = Clocks(0, 0)
   @stair_delay = 0
   (@rival, @challenge) = (none, none)
   set_clock(title_head_start)
@@ -89,14 +88,16 @@ pub fn start(mode: Mode, climber: Climber = :player) {
     none
   }
 
-  @delay = if climber == :player { saved.delay } else { 0 }
-  @stair_delay = if saved.holds_stair_back { @delay } else { 0 }
+  @clocks = Clocks(-count_in, wanted_delay())
+  @stair_delay = wanted_stair_delay()
   @rival = if climber == :player { rival_in(mode) } else { none }
   @best = none
-  @reached = -count_in
-  @paused_at = none
   set_clock(-count_in)
 }
+
+fn wanted_delay() -> Delay { if @climber == :player { saved.delay } else { 0 } }
+
+fn wanted_stair_delay() -> Int { if saved.holds_stair_back { wanted_delay() } else { 0 } }
 
 // Starts a climb from the results.
 pub fn climb_from(report: Report) {
@@ -116,7 +117,7 @@ pub fn pause() {
   // The latest frame may be well behind the clock.
   @pause_began = window.performance.now()
   climb_on(time_at(@pause_began))
-  if @climber == :player { @recording.pause(@reached - @delay) }
+  if @climber == :player { @recording.pause(@clocks.judged) }
   if @current.ending is none { @phase = :paused }
 
   // The player may never come back to this climb.
@@ -127,12 +128,13 @@ pub fn resume() {
   if @phase != :paused { return }
   Speaker.wake()
   @phase = :climbing
-  @paused_at = @reached - @delay
+  @clocks.resume(wanted_delay())
+  @stair_delay = wanted_stair_delay()
   set_clock(if @climber == :replay { @reached } else { max(@reached - run_up, -count_in) })
 }
 
 pub fn stop() {
-  @recording.stop(@reached - @delay)
+  @recording.stop(@clocks.judged)
   finish()
 }
 
@@ -142,7 +144,7 @@ fn finish() {
     :player => show(Report {
       source: :played,
       recording: @recording,
-      delay: @delay,
+      delay: @clocks.delay,
       best: @best,
       rival_score: @rival?.tally.score,
     })
@@ -167,8 +169,8 @@ fn show(report: Report) {
 fn keep_best() {
   if @climber != :player { return }
   var finished = copy @recording
-  finished.stop(@reached - @delay)
-  @best = saved.offer(finished, @delay, @best) else @best
+  finished.stop(@clocks.judged)
+  @best = saved.offer(finished, @clocks.delay, @best) else @best
 }
 
 // The player may leave before the results.
@@ -184,7 +186,8 @@ pub fn tap(time_stamp: F64) {
   claim Climb.tap.calls.size <= 1
 
   if @phase != :climbing or @climber != :player { return }
-  @recording.tap(time_at(time_stamp) - @delay, paused_at: @paused_at)
+  time = time_at(time_stamp) - @clocks.delay
+  @recording.tap(time, paused_at: @clocks.paused_at, overrun: @clocks.overrun)
 }
 
 // Keys can't reach a page that's hidden or has lost the focus, so the climb waits.
@@ -219,9 +222,9 @@ fn haunt(time: Int) {
 
 fn climb_on(time: Int) {
   @now = time
-  @reached = max(@reached, time)
+  @clocks.advance(time)
   match @climber {
-    :player => @recording.advance(time - @delay)
+    :player => @recording.advance(time - @clocks.delay)
     :ghost => ghost.play(edit @recording, time)
     :replay => if edit @playback is some(playback) { playback.play(edit @recording, time) }
   }

@@ -106,7 +106,7 @@ test "the box is clear at first and in older settings, is saved, and is cleared 
   expect not tab.is_checked(box) and tab.value("Delay") == "0" and tab.is_disabled("Reset")
 }
 
-test "ticking the box in another tab applies from the next climb" {
+test "ticking the box in another tab applies as the climb resumes, and to the next one" {
   set_time_limit(120s)
   var player = Player.starting(delay: 200)
   other = open_tab("/")
@@ -115,6 +115,9 @@ test "ticking the box in another tab applies from the next climb" {
   other.click(box)
   other.close()
   expect player.sees_step_on_line(1729)
+
+  // That look was a pause.
+  expect player.sees_step_on_line(1929)
   player.step_off()
   player.start_again()
   expect player.sees_step_on_line(1929)

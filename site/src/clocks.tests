@@ -1,0 +1,61 @@
+import random
+import ./beats { every_nth, time_of_beat }
+import ./recording { Recording }
+import ./samples { beats_of_a }
+
+// This makes the calls that the page makes. Its times are by the drums.
+data Session { clocks: Clocks, recording: Recording = Recording(:endless) }
+
+fn Session.wait_until(edit self, time: Int) {
+  @clocks.advance(time)
+  @recording.advance(time - @clocks.delay)
+}
+
+fn Session.tap(edit self, time: Int) {
+  @wait_until(time)
+  @recording.tap(time - @clocks.delay, paused_at: @clocks.paused_at, overrun: @clocks.overrun)
+}
+
+fn Session.pause_and_allow(edit self, time: Int, delay: Delay) {
+  @wait_until(time)
+  @recording.pause(@clocks.judged)
+  @clocks.resume(delay)
+}
+
+fn any_delay(edit dice: random.Rng) -> Delay { [-100, 300, dice.below(401) - 100][dice.below(3)] }
+
+// Half of the pauses come in a run-up, and the taps miss by up to 50 ms.
+test "a player who taps along loses nothing, however often the allowance changes" (seed: u64) {
+  var dice = random.new(seed)
+  var session = Session { clocks: Clocks(-2700, any_delay(edit dice)) }
+  var now = -2700, furthest = -2700
+  due = beats_of_a().map(number => time_of_beat(number) + dice.below(101) - 50)
+  while now < 32_200 {
+    until = min(now + dice.below(4000), 32_200)
+    for time in due.map(time => time + session.clocks.delay) {
+      if now <= time <= until { session.tap(time) }
+    }
+
+    session.pause_and_allow(until, any_delay(edit dice))
+    furthest = max(furthest, until)
+    now = if until == 32_200 { until } else { max(furthest - 2000, -2700) }
+  }
+
+  session.recording.stop(session.clocks.judged)
+  tally = session.recording.climb.tally
+  expect tally.score == 5776 and tally.stumbles.is_empty()
+  expect tally.steps.map(scored => scored.step.time + scored.step.late) == due
+  expect Recording.of(:endless, session.recording.moves) == session.recording
+}
+
+// Beat 6 falls at 3,330, and no layer has a beat near 3,470.
+test "a stray tap is free until both clocks are back where they were, and no longer" {
+  (before, after, first_to_count) = each((300, -100, 3370), (-100, 300, 3770), (-100, -100, 3370))
+  for time in 1370..=first_to_count {
+    var session = Session { clocks: Clocks(-2700, before) }
+    for number in every_nth(1, 0, 5) { session.tap(time_of_beat(number) + before) }
+    session.pause_and_allow(3370, after)
+    session.tap(time)
+    expect session.recording.climb.tally.stumbles.size == if time < first_to_count { 0 } else { 1 }
+  }
+}
