@@ -2,8 +2,11 @@
 // which is behind by the timing allowance. A pause winds both back, and may change the gap.
 import ./saved { Delay }
 
+// `earlier_steps` is how many of a climb's steps came before it last resumed with a new `delay`.
+pub data Allowance { delay: Delay = 0, earlier_steps: Size = 0 }
+
 pub type Clocks {
-  pub readonly delay: Delay,
+  pub readonly allowance: Allowance,
   // The furthest that the drums have got.
   pub readonly reached: Int,
   // The furthest that the judging has got, and where it had got to at the latest pause.
@@ -14,21 +17,27 @@ pub type Clocks {
 }
 
 pub fn Clocks.new(time: Int, delay: Delay) -> Clocks {
-  claim result.delay == delay
+  claim result.allowance == Allowance { delay }
 
-  Clocks { delay, reached: time, judged: time - delay }
+  Clocks { allowance: Allowance { delay }, reached: time, judged: time - delay }
 }
+
+// What taps are judged by when the drums are at `time`.
+pub fn Clocks.judging(self, time: Int) -> Int { time - @allowance.delay }
 
 // `time` is by the drums.
 pub fn Clocks.advance(edit self, time: Int) {
-  claim @delay == old @delay
+  claim @allowance == old @allowance
 
   @reached = max(@reached, time)
-  @judged = max(@judged, time - @delay)
+  @judged = max(@judged, @judging(time))
 }
 
-pub fn Clocks.resume(edit self, delay: Delay) {
-  claim @delay == delay
+// `steps` is how many the climb has so far.
+pub fn Clocks.resume(edit self, delay: Delay, steps: Size) {
+  claim @allowance.delay == delay
+  claim @allowance.earlier_steps
+    == if delay == old @allowance.delay { old @allowance.earlier_steps } else { steps }
 
   // A new allowance neither skips any of the climb nor has any of it judged twice.
   claim @judged == old @judged and @paused_at == old @judged
@@ -36,7 +45,7 @@ pub fn Clocks.resume(edit self, delay: Delay) {
   // Nor does it cut the run-up short, by either clock.
   claim @reached == old @reached and @judged + @overrun == max(@judged, @reached - delay)
 
-  @delay = delay
+  if delay != @allowance.delay { @allowance = Allowance { delay, earlier_steps: steps } }
   @paused_at = @judged
   @overrun = max(@reached - delay - @judged, 0)
 }

@@ -8,18 +8,18 @@ data Session { clocks: Clocks, recording: Recording = Recording(:endless) }
 
 fn Session.wait_until(edit self, time: Int) {
   @clocks.advance(time)
-  @recording.advance(time - @clocks.delay)
+  @recording.advance(@clocks.judging(time))
 }
 
 fn Session.tap(edit self, time: Int) {
   @wait_until(time)
-  @recording.tap(time - @clocks.delay, paused_at: @clocks.paused_at, overrun: @clocks.overrun)
+  @recording.tap(@clocks.judging(time), paused_at: @clocks.paused_at, overrun: @clocks.overrun)
 }
 
 fn Session.pause_and_allow(edit self, time: Int, delay: Delay) {
   @wait_until(time)
   @recording.pause(@clocks.judged)
-  @clocks.resume(delay)
+  @clocks.resume(delay, @recording.climb.tally.steps.size)
 }
 
 fn any_delay(edit dice: random.Rng) -> Delay { [-100, 300, dice.below(401) - 100][dice.below(3)] }
@@ -32,7 +32,7 @@ test "a player who taps along loses nothing, however often the allowance changes
   due = beats_of_a().map(number => time_of_beat(number) + dice.below(101) - 50)
   while now < 32_200 {
     until = min(now + dice.below(4000), 32_200)
-    for time in due.map(time => time + session.clocks.delay) {
+    for time in due.map(time => time + session.clocks.allowance.delay) {
       if now <= time <= until { session.tap(time) }
     }
 

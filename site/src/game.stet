@@ -95,9 +95,13 @@ pub fn start(mode: Mode, climber: Climber = :player) {
   set_clock(-count_in)
 }
 
-fn wanted_delay() -> Delay { if @climber == :player { saved.delay } else { 0 } }
+fn wanted_delay() -> Delay {
+  if @climber == :player { saved.delay } else { 0 }
+}
 
-fn wanted_stair_delay() -> Int { if saved.holds_stair_back { wanted_delay() } else { 0 } }
+fn wanted_stair_delay() -> Int {
+  if saved.holds_stair_back { wanted_delay() } else { 0 }
+}
 
 // Starts a climb from the results.
 pub fn climb_from(report: Report) {
@@ -128,7 +132,7 @@ pub fn resume() {
   if @phase != :paused { return }
   Speaker.wake()
   @phase = :climbing
-  @clocks.resume(wanted_delay())
+  @clocks.resume(wanted_delay(), @current.tally.steps.size)
   @stair_delay = wanted_stair_delay()
   set_clock(if @climber == :replay { @reached } else { max(@reached - run_up, -count_in) })
 }
@@ -144,7 +148,7 @@ fn finish() {
     :player => show(Report {
       source: :played,
       recording: @recording,
-      delay: @clocks.delay,
+      allowance: @clocks.allowance,
       best: @best,
       rival_score: @rival?.tally.score,
     })
@@ -155,7 +159,7 @@ fn finish() {
 
 pub fn show_kept(mode: Mode) {
   kept = saved.kept(mode) else return
-  show(Report { source: :kept, recording: kept.recording, delay: kept.delay })
+  show(Report { source: :kept, recording: kept.recording, allowance: kept.allowance })
 }
 
 pub fn show_shared(recording: Recording) { show(Report { source: :shared, recording }) }
@@ -170,7 +174,7 @@ fn keep_best() {
   if @climber != :player { return }
   var finished = copy @recording
   finished.stop(@clocks.judged)
-  @best = saved.offer(finished, @clocks.delay, @best) else @best
+  @best = saved.offer(finished, @clocks.allowance, @best) else @best
 }
 
 // The player may leave before the results.
@@ -186,7 +190,7 @@ pub fn tap(time_stamp: F64) {
   claim Climb.tap.calls.size <= 1
 
   if @phase != :climbing or @climber != :player { return }
-  time = time_at(time_stamp) - @clocks.delay
+  time = @clocks.judging(time_at(time_stamp))
   @recording.tap(time, paused_at: @clocks.paused_at, overrun: @clocks.overrun)
 }
 
@@ -224,7 +228,7 @@ fn climb_on(time: Int) {
   @now = time
   @clocks.advance(time)
   match @climber {
-    :player => @recording.advance(time - @clocks.delay)
+    :player => @recording.advance(@clocks.judging(time))
     :ghost => ghost.play(edit @recording, time)
     :replay => if edit @playback is some(playback) { playback.play(edit @recording, time) }
   }

@@ -1,7 +1,9 @@
 // A best's whole climb, and how it's opened from the title.
 import test_tabs { css, open_blank_tab, open_tab, wait }
-import ./beats { every_nth }
+import ./beats { every_nth, time_of_beat }
+import ./packing
 import ./player { Player, save_best }
+import ./recording { Recording }
 import ./samples { beats_of_a, climb_a, stepped_off }
 
 with test_tabs
@@ -214,4 +216,32 @@ test "a kept climb's timing offer goes by the allowance that it was played with"
   player.tab.click("Back to the title")
   player.tab.click("Timing")
   expect player.tab.value("Delay") == "180"
+}
+
+// The first stored form is the one that older pages wrote.
+test "a kept climb's timing offer leaves out its earlier steps, if it has that many" {
+  set_time_limit(120s)
+  var recording = Recording(:endless)
+  for i, number in every_nth(1, 0, 19) {
+    recording.tap(time_of_beat(number) + if i < 8 { 80 } else { 30 })
+  }
+
+  recording.stop(9400)
+  (more, offer) = each(
+    ("", some("Your taps ran 50 ms late. Allow for that")),
+    (`, "earlier_steps": 8`, some("Your taps ran 30 ms late. Allow for that")),
+    (`, "earlier_steps": 9`, some("")),
+    (`, "earlier_steps": 20`, some("")),
+    (`, "earlier_steps": 21`, none),
+  )
+  tab = open_blank_tab()
+  save_best(tab, recording)
+  packed = packing.pack(recording) else panic("it's short")
+  tab.store(:local, "stair.climb.endless", "\{\"climb\": \"{packed}\", \"delay\": 100{more}}")
+  tab.visit("/")
+  expect tab.count(css(".best button")) == if offer is none { 0 } else { 1 }
+  if offer is some(words) {
+    tab.click(css(".best button"))
+    expect tab.is_visible("You stepped off") and tab.texts(css(".offer")).join("") == words
+  }
 }

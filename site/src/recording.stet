@@ -48,8 +48,8 @@ pub fn Recording.make(edit self, move: Move) {
   }
 }
 
-// `paused_at` is the time of the climb's latest pause, if it has had one, and its run-up goes on for
-// `overrun` past that.
+// `paused_at` is the time of the climb's latest pause, if it has had one, and its run-up goes on
+// for `overrun` past that.
 pub fn Recording.tap(edit self, time: Int, paused_at: Int? = none, overrun: Size = 0) {
   before = progress(@climb)
   if paused_at is some(paused) {

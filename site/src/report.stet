@@ -1,4 +1,5 @@
 // What the results are about. It stays as it is while its climb is watched.
+import ./clocks { Allowance }
 import ./recording { Recording }
 import ./saved { Best }
 
@@ -6,11 +7,11 @@ import ./saved { Best }
 // link's.
 pub type Source = played | ghost | kept | shared
 
-// `delay` is the timing allowance that the climb was played with, and `best` is any that it set.
+// `allowance` is the one that the climb ended with, and `best` is any that it set.
 pub data Report {
   source: Source,
   recording: Recording,
-  delay: Int = 0,
+  allowance: Allowance = Allowance {},
   best: Best? = none,
   rival_score: Int? = none,
 }

@@ -109,7 +109,7 @@ pub view Results(report: Report) {
       } else {
         <p class="aside">{summary.marvel(ending.time)}</p>
         if is_own {
-          <TimingOffer steps={tally.steps.size} lateness={tally.lateness()} delay={report.delay}/>
+          <TimingOffer tally={tally} allowance={report.allowance}/>
         }
         <Flights climb={climb}/>
       }

@@ -2,6 +2,7 @@
 import json { Json }
 import storage
 import ./climb { Mode }
+import ./clocks { Allowance }
 import ./packing
 import ./recording { Recording }
 
@@ -17,11 +18,11 @@ Settings is Json
 data Bests { sprint: Int = 0, endless: Int = 0 }
 Bests is Json
 
-// `delay` is the timing allowance that the climb was played with.
-data Packed { climb: Text, delay: Delay = 0 }
+// `delay` and `earlier_steps` are those of the Allowance that the climb ended with.
+data Packed { climb: Text, delay: Delay = 0, earlier_steps: Size = 0 }
 Packed is Json { is_saved = true }
 
-pub data Kept { recording: Recording, delay: Int }
+pub data Kept { recording: Recording, allowance: Allowance }
 
 // A best that a climb has set. `has_climb` is false if only its score could be stored.
 pub data Best { score: Int, has_climb: Bool }
@@ -59,9 +60,11 @@ pub fn kept(mode: Mode) -> Kept? { @kept_climbs[Int(mode)] }
 
 // Makes a finished climb its mode's best if it's good enough, or else returns none. `earlier` is
 // the best that the same climb set at a pause.
-pub fn offer(recording: Recording, delay: Delay, earlier: Best?) -> Best? {
+pub fn offer(recording: Recording, allowance: Allowance, earlier: Best?) -> Best? {
   (mode, score, own) = (recording.climb.mode, recording.climb.tally.score, earlier?.score)
-  packed = packing.pack(recording).map(climb => json.encode(Packed { climb, delay }))
+  packed = packing.pack(recording).map(climb => {
+    json.encode(Packed { climb, delay: allowance.delay, earlier_steps: allowance.earlier_steps })
+  })
 
   // Another tab may just have saved a higher one.
   read_again()
@@ -101,7 +104,11 @@ fn opened(stored: Packed?, mode: Mode, best_score: Int) -> Kept? {
   packed = try stored
   recording = try packing.unpack(packed.climb)
   if recording.climb.mode != mode or recording.climb.tally.score != best_score { return none }
-  Kept { recording, delay: packed.delay }
+  if packed.earlier_steps > recording.climb.tally.steps.size { return none }
+  Kept {
+    recording,
+    allowance: Allowance { delay: packed.delay, earlier_steps: packed.earlier_steps },
+  }
 }
 
 // A tie keeps the earlier climb. But any other climb has to beat a best to replace it, so one that

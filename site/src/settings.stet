@@ -1,7 +1,9 @@
 // The controls for sound and timing.
 import icons { Icon }
 import widgets/dialog
+import ./clocks { Allowance }
 import ./saved { least_delay, most_delay }
+import ./tally { Tally }
 
 // With fewer steps, or a smaller error, the average says little.
 const steps_to_judge = 12
@@ -66,8 +68,11 @@ pub view TimingButton() {
   }
 }
 
-// Offers to correct a habit of tapping late or early. `delay` is what that climb already allowed.
-pub view TimingOffer(steps: Int, lateness: Int, delay: Int) {
+// Offers to correct a habit of tapping late or early. Only the steps that were taken with the
+// climb's last allowance can show that.
+pub view TimingOffer(tally: Tally, allowance: Allowance) {
+  (delay, steps) = (allowance.delay, tally.steps.size - allowance.earlier_steps)
+  lateness = tally.lateness(after: allowance.earlier_steps)
   wanted = (delay + lateness).clamp(least_delay, most_delay)
 
   if steps >= steps_to_judge and lateness.abs() >= noticeable and wanted != delay {

@@ -94,7 +94,8 @@ pub fn Tally.add_stumble(edit self, stumble: Stumble) {
   @grace_until = stumble.time + stumble_grace
 }
 
-// How late the taps were on average, in milliseconds.
-pub fn Tally.lateness(self) -> Int {
-  if @steps.is_empty() { 0 } else { @steps.sum(scored => scored.step.late) / @steps.size }
+// How late the taps were on average, in milliseconds, leaving out the first `after` steps.
+pub fn Tally.lateness(self, after: Size = 0) -> Int {
+  steps = @steps[after..]
+  if steps.is_empty() { 0 } else { steps.sum(scored => scored.step.late) / steps.size }
 }

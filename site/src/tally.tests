@@ -50,4 +50,5 @@ test "lateness is the mean over the steps" {
   }
 
   expect tally.lateness() == 20
+  expect tally.lateness(after: tally.steps.size) == 0
 }
