@@ -58,6 +58,27 @@ test "a race, its results and its replay fit a phone, and the zoom buttons leave
   expect tab.bounding_box(role(:alert)).y >= 0.0
 }
 
+test "the pause and its Timing fit a phone, with no scrolling" {
+  set_time_limit(120s)
+  (width, height) = each((360, 640), (320, 568), (740, 360), (568, 290))
+  tab = Player.starting().tab
+  tab.resize(width, height)
+  tab.click("Pause")
+  for (name, button) in [("Paused", "Timing"), ("Timing", "Done")] {
+    wait(500ms)
+    selector = "dialog[aria-label={name}]"
+    box = tab.bounding_box(css(selector))
+    expect box.x >= 0.0 and box.x + box.width <= F64(width)
+    expect box.y >= 0.0 and box.y + box.height <= F64(height)
+    expect not tab.overflows_horizontally(css(selector))
+    for control in tab.bounding_boxes(css("{selector} :is(button, input)")) {
+      expect control.y >= box.y and control.y + control.height <= box.y + box.height
+    }
+
+    tab.tap(button)
+  }
+}
+
 test "the title holds still for someone who has asked for less motion" {
   is_reduced = each(true, false)
   tab = open_tab("/")

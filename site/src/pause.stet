@@ -1,7 +1,9 @@
 // The dialog that shows while a climb is paused.
 import browser
+import icons { Icon }
 import widgets/dialog
 import ./game
+import ./settings { TimingDialog }
 
 // A press that begins less than this many milliseconds into a pause is the player's last tap.
 const settling_time = 500.0
@@ -23,6 +25,7 @@ fn swallow(event: browser.Event) {
 pub view Pause() {
   // Whether the latest click or touch counts. One that began before the dialog opened doesn't.
   var is_meant = false
+  var is_timing_open = false
 
   // These capture, so that they come before the buttons' handlers and the dialog's own. It's the
   // mousedown that would move the focus, and a click that's made by a key has a `detail` of 0.
@@ -49,7 +52,13 @@ pub view Pause() {
           "Start over"
         </button>
         <button on.click={game.stop()}>"End the climb"</button>
+        if game.climber == :player {
+          <button on.click={@is_timing_open = true}><Icon name={icons.timer}/>"Timing"</button>
+        }
       </div>
     </div>
   </dialog.Dialog>
+
+  // This is outside the pause's dialog, which would stop a held key from moving the slider.
+  if @is_timing_open { <TimingDialog on.close={@is_timing_open = false}/> }
 }

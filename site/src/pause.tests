@@ -254,7 +254,7 @@ test "a press in a pause's first half second does nothing, wherever and however 
   presser = each(Presser.space, :mouse, :finger)
   tab = Player.starting().tab
   tab.set_frame_rate(1)
-  for (target, inset) in exits + [(css("dialog h2"), 5.0)] {
+  for (target, inset) in exits + [("Timing", 10.0), (css("dialog h2"), 5.0)] {
     for (begins, lasts) in [(0ms, 50ms), (499ms, 0ms), (499ms, 300ms)] {
       tab.press("escape")
       wait(begins)

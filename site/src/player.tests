@@ -95,6 +95,11 @@ pub fn Player.colors_at(edit self, time: Int, places: [(F64, F64)]) -> List<Int>
   greens
 }
 
+// Whether the bright edge of a step that's still to be taken is on the line. It's 10 ms wide.
+pub fn Player.sees_step_on_line(edit self, time: Int) -> Bool {
+  @colors_at(time, [(639.0, 430.0), (640.0, 430.0)]).all(green => green > 190)
+}
+
 // Waits until `time`, with a frame shortly before it.
 pub fn Player.glance_at(edit self, time: Int) {
   @wait_until(time - 20)

@@ -23,49 +23,51 @@ pub view TimingButton() {
   var is_open = false
 
   <button class="ghost" on.click={@is_open = true}><Icon name={icons.timer}/>"Timing"</button>
-  if @is_open {
-    <dialog.Dialog aria-label="Timing" on.close={@is_open = false}>
-      <div class="stack">
-        <h2>"Timing"</h2>
-        <p class="muted">
-          "If taps that feel right keep missing, raise this. "
-          "Wireless headphones can need 100 to 200 ms."
-        </p>
-        <label>
-          "Allow for a delay of {saved.delay} ms"
-          <input
-            type="range"
-            aria-label="Delay"
-            min={least_delay}
-            max={most_delay}
-            value={Int(saved.delay)}
-            on.input={saved.set_delay(value)}
-          />
-        </label>
-        <label>
-          <input
-            type="checkbox"
-            checked={saved.holds_stair_back}
-            on.change={saved.hold_stair_back(checked)}
-            aria-describedby="hold-hint"
-          />
-          "Hold the stair back too"
-        </label>
-        <small id="hold-hint" class="muted">
-          "For headphones, so that the stair keeps time with what you hear."
-        </small>
-        <div class="row">
-          <button class="primary" on.click={@is_open = false}>"Done"</button>
-          <button
-            disabled={saved.delay == 0 and not saved.holds_stair_back}
-            on.click={saved.reset_timing()}
-          >
-            "Reset"
-          </button>
-        </div>
+  if @is_open { <TimingDialog on.close={@is_open = false}/> }
+}
+
+pub view TimingDialog(on.close) {
+  <dialog.Dialog class="timing" aria-label="Timing" on.close={on.close()}>
+    <div class="stack">
+      <h2>"Timing"</h2>
+      <p class="muted">
+        "If taps that feel right keep missing, raise this. "
+        "Wireless headphones can need 100 to 200 ms."
+      </p>
+      <label>
+        "Allow for a delay of {saved.delay} ms"
+        <input
+          type="range"
+          aria-label="Delay"
+          min={least_delay}
+          max={most_delay}
+          value={Int(saved.delay)}
+          on.input={saved.set_delay(value)}
+        />
+      </label>
+      <label>
+        <input
+          type="checkbox"
+          checked={saved.holds_stair_back}
+          on.change={saved.hold_stair_back(checked)}
+          aria-describedby="hold-hint"
+        />
+        "Hold the stair back too"
+      </label>
+      <small id="hold-hint" class="muted">
+        "For headphones, so that the stair keeps time with what you hear."
+      </small>
+      <div class="row">
+        <button class="primary" on.click={on.close()}>"Done"</button>
+        <button
+          disabled={saved.delay == 0 and not saved.holds_stair_back}
+          on.click={saved.reset_timing()}
+        >
+          "Reset"
+        </button>
       </div>
-    </dialog.Dialog>
-  }
+    </div>
+  </dialog.Dialog>
 }
 
 // Offers to correct a habit of tapping late or early. Only the steps that were taken with the

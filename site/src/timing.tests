@@ -7,11 +7,6 @@ with test_tabs
 
 const box = "Hold the stair back too"
 
-// Whether the bright edge of a step that's still to be taken is on the line. It's 10 ms wide.
-fn Player.sees_step_on_line(edit self, time: Int) -> Bool {
-  @colors_at(time, [(639.0, 430.0), (640.0, 430.0)]).all(green => green > 190)
-}
-
 // Beat 3 falls at 1,729.
 test "a step reaches the line later by the allowance, but only if the stair is held back" {
   set_time_limit(120s)

@@ -1,0 +1,227 @@
+// Changing Timing in a pause.
+import test_tabs { css, wait }
+import ./beats { every_nth }
+import ./player { Player }
+
+with test_tabs
+
+fn Player.open_timing_at(edit self, time: Int) {
+  @wait_until(time)
+  @tab.press("escape")
+  @choose("Timing")
+}
+
+// Closes Timing, and resumes at the start of the run-up.
+fn Player.go_on(edit self) {
+  @tab.click("Done")
+  @tab.click("Resume")
+  @now = max(@now - 2000, -2700)
+}
+
+fn Player.allow_at(edit self, time: Int, delay: Int) {
+  @open_timing_at(time)
+  @tab.type("Delay", "{delay}")
+  @go_on()
+}
+
+fn Player.expect_41_clean_steps(self) {
+  expect @read(".total, .record, .offer") == "1,015 points | A new best"
+  expect @read("dd") == "41 | 41 | 0 | 211" and @tab.count(css(".stumble")) == 0
+}
+
+test "an allowance that's set in a pause applies to that climb, and is saved" {
+  set_time_limit(120s)
+  var player = Player.starting("Climb endlessly")
+  player.tap_on(every_nth(1, 0, 5))
+  player.open_timing_at(3000)
+  expect player.tab.is_visible("Allow for a delay of 0 ms") and player.tab.value("Delay") == "0"
+  player.tab.type("Delay", "200")
+  player.go_on()
+  player.tap_on(every_nth(1, 6, 40), late: 200)
+  player.step_off_at(16_400)
+  player.expect_41_clean_steps()
+
+  player.reload()
+  player.tab.click("Timing")
+  expect player.tab.value("Delay") == "200"
+}
+
+test "Reset in a pause takes away the allowance, and lets the stair catch up" {
+  set_time_limit(120s)
+  var player = Player.starting("Climb endlessly", delay: 200, is_held: true)
+  player.tap_on(every_nth(1, 0, 5), late: 200)
+  player.open_timing_at(3100)
+  player.tab.click("Reset")
+  player.go_on()
+  expect [3320, 3330, 3340].map(time => player.sees_step_on_line(time)) == [false, true, false]
+  player.tap_on(every_nth(1, 6, 40))
+  player.step_off_at(16_200)
+  player.expect_41_clean_steps()
+}
+
+// Beat 3 falls at 1,729.
+test "the stair is held back from the start of the run-up" {
+  set_time_limit(120s)
+  var player = Player.starting("Climb endlessly", delay: 200)
+  player.tap_on([0.0], late: 200)
+  player.open_timing_at(2400)
+  player.tab.click("Hold the stair back too")
+  player.go_on()
+  expect player.sees_step_on_line(1929)
+}
+
+// Beat 6 falls at 3,330, so with 300 allowed it isn't due by the pause. Beat 6.27 is on no layer's
+// beat.
+test "a lower allowance loses no beat, and doesn't cut the run-up short" {
+  set_time_limit(120s)
+  var player = Player.starting("Climb endlessly", delay: 300)
+  player.tap_on(every_nth(1, 0, 5), late: 300)
+  player.allow_at(3450, -100)
+  player.tap_on([4.0, 5.0, 6.0, 6.27, 7.0], late: -100)
+  expect player.read(".combo") == "×1 combo 8" and player.footing() == 6
+}
+
+// After beat 1, the wait becomes a silence at 2,809, which is 3,109 with 300 allowed.
+test "a lower allowance brings no silence forward to a pause in the run-up" {
+  set_time_limit(120s)
+  var player = Player.starting("Climb endlessly", delay: 300)
+  player.tap_on([0.0, 1.0], late: 300)
+  player.allow_at(3050, -100)
+  player.step_off_at(1500)
+  expect player.read(".total") == "20 points" and player.tab.count(css(".stumble")) == 0
+}
+
+test "however long Timing is open, each way out of it goes back to the pause" {
+  set_time_limit(120s)
+  var player = Player.starting("Climb endlessly")
+  tab = player.tab
+  player.tap_on(every_nth(1, 0, 5))
+  player.open_timing_at(3000)
+  wait(10s)
+  for way in ["escape", "done", "click outside", "touch outside", "held escape", "escape"] {
+    if not tab.is_visible("Done") { tab.click("Timing") }
+    match way {
+      "escape" => tab.press("escape")
+      "done" => tab.click("Done")
+      "click outside" => {
+        tab.point_at(css("dialog.timing"), -50.0, -50.0)
+        tab.pointer_down()
+        tab.pointer_up()
+      }
+      "touch outside" => {
+        tab.finger_down(css("dialog.timing"), -50.0, -50.0)
+        tab.finger_up()
+      }
+      else => {
+        tab.key_down("escape")
+        for _ in 0..3 { tab.key_repeat("escape") }
+        tab.key_up("escape")
+      }
+    }
+
+    wait(100ms)
+    expect tab.is_visible("Paused") and not tab.is_visible("Done") and tab.is_focused("Timing")
+    expect player.read(".score") == "62" and player.footing() == 6
+  }
+
+  tab.press("escape")
+  expect not tab.is_visible("Paused")
+  player.now = 1000
+  player.tap_on([6.0])
+  expect player.read(".combo") == "×1 combo 7"
+}
+
+test "the keys work in a pause's Timing, even held down, and take no step" {
+  set_time_limit(120s)
+  var player = Player.starting("Climb endlessly")
+  tab = player.tab
+  player.wait_until(0)
+  tab.press("escape")
+  for key in ["tab", "tab", "tab", "enter"] { tab.press(key) }
+  tab.key_down("right")
+  for _ in 0..4 { tab.key_repeat("right") }
+  tab.key_up("right")
+  expect tab.value("Delay") == "5" and player.read(".score") == "0"
+}
+
+test "Start over has the new allowance, and neither a replay nor the ghost has any Timing" {
+  set_time_limit(120s)
+  var player = Player.starting("Climb endlessly")
+  tab = player.tab
+  player.open_timing_at(-2000)
+  tab.type("Delay", "200")
+  tab.click("Hold the stair back too")
+  tab.click("Done")
+  expect player.read("dialog button") == "Resume | Start over | End the climb | Timing"
+  player.start_again("Start over")
+  player.tap_on(every_nth(1, 0, 5), late: 200)
+  expect player.read(".score") == "62" and player.footing() == 6
+  player.step_off()
+  expect tab.count(css(".stumble")) == 0
+
+  // Resuming gives them no allowance either.
+  for (button, wound_back, due) in [("Watch it", 0, 1729), ("Watch and listen", 2000, 1728)] {
+    player.start_again(button)
+    player.wait_until(0)
+    tab.press("escape")
+    expect player.read("dialog button") == "Resume | Start over | End the climb"
+    tab.press("escape")
+    player.now = -wound_back
+    expect player.sees_step_on_line(due)
+    player.step_off()
+    tab.click("Back to the title")
+  }
+}
+
+test "the timing offer goes by the steps since the allowance changed, and needs 12 of them" {
+  set_time_limit(120s)
+  (last, end, score, offer) =
+    each((40, 16_400, "1,015", "Your taps ran 40 ms late. Allow for that"), (30, 13_300, "606", ""))
+  var player = Player.starting("Climb endlessly")
+  player.tap_on(every_nth(1, 0, 19), late: 60)
+  player.allow_at(9400, 100)
+  player.tap_on(every_nth(1, 20, last), late: 140)
+  player.step_off_at(end)
+  expect player.read(".total b") == score and player.read(".offer") == offer
+
+  player.reload()
+  player.tab.click("Best: {score}")
+  expect player.read(".offer") == offer
+  if offer.is_empty() { return }
+  player.tab.click("Allow for that")
+  player.tab.click("Back to the title")
+  player.tab.click("Timing")
+  expect player.tab.value("Delay") == "140"
+}
+
+test "only resuming with a different allowance starts the timing offer afresh" {
+  set_time_limit(120s)
+  var player = Player.starting("Climb endlessly")
+  tab = player.tab
+  player.tap_on([0.0, 1.0], late: -90)
+  player.allow_at(800, 100)
+  player.tap_on(every_nth(1, 2, 7), late: 160)
+  player.open_timing_at(4100)
+  tab.type("Delay", "250")
+  tab.click("Hold the stair back too")
+  tab.type("Delay", "100")
+  player.go_on()
+  player.tap_on(every_nth(1, 8, 13), late: 160)
+  player.open_timing_at(7000)
+  tab.type("Delay", "0")
+  tab.click("Done")
+
+  // The climb is either ended there, or left paused.
+  if each(true, false) {
+    tab.click("End the climb")
+  } else {
+    player.reload()
+    tab.click(css(".best button"))
+  }
+
+  expect player.read(".offer") == "Your taps ran 60 ms late. Allow for that"
+  tab.click("Allow for that")
+  tab.click("Back to the title")
+  tab.click("Timing")
+  expect tab.value("Delay") == "160"
+}
