@@ -100,6 +100,11 @@ pub fn Player.sees_step_on_line(edit self, time: Int) -> Bool {
   @colors_at(time, [(639.0, 430.0), (640.0, 430.0)]).all(green => green > 190)
 }
 
+// Whether a flag's pole is on the line, above the climber's head.
+pub fn Player.sees_flag_on_line(edit self, time: Int) -> Bool {
+  @colors_at(time, [(639.0, 345.0), (640.0, 345.0)]).all(green => green >= 240)
+}
+
 // Waits until `time`, with a frame shortly before it.
 pub fn Player.glance_at(edit self, time: Int) {
   @wait_until(time - 20)

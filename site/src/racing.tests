@@ -42,11 +42,6 @@ test "a missed beat falls behind, and loses by the whole of the rival's score" {
   expect player.read(".total, .verdict") == "782 points | Lost by 4,994"
 }
 
-// Whether a flag's pole is on the line, above the climber's head.
-fn Player.sees_flag_on_line(edit self, time: Int) -> Bool {
-  @colors_at(time, [(639.0, 345.0), (640.0, 345.0)]).all(green => green >= 240)
-}
-
 test "the flag for the rival's drop reaches the line on that beat" {
   set_time_limit(120s)
   var player = Player.starting("Climb endlessly", kept: climb_a())

@@ -1,7 +1,9 @@
 // Changing Timing in a pause.
-import test_tabs { css, wait }
+import test_tabs { css, open_tab, wait }
 import ./beats { every_nth }
+import ./packing
 import ./player { Player }
+import ./samples { beats_of_a, climb_a }
 
 with test_tabs
 
@@ -224,4 +226,31 @@ test "only resuming with a different allowance starts the timing offer afresh" {
   tab.click("Back to the title")
   tab.click("Timing")
   expect tab.value("Delay") == "160"
+}
+
+// The drop's beat falls at 24,534.
+test "a link's rival is kept through a change of Timing, and its flags are held back" {
+  set_time_limit(300s)
+  var player = Player { tab: open_tab("/#{packing.pack(climb_a()) else panic("it's short")}") }
+  player.tab.set_frame_rate(4)
+  player.start_again("Race it")
+  player.open_timing_at(-2000)
+  player.tab.type("Delay", "150")
+  player.tab.click("Hold the stair back too")
+  player.go_on()
+  player.tab.set_frame_rate(1)
+  for number in beats_of_a() {
+    if number == 76.0 {
+      player.tab.set_frame_rate(4)
+      expect [24_674, 24_684, 24_694].map(time => player.sees_flag_on_line(time))
+        == [false, true, false]
+      player.tab.set_frame_rate(1)
+    }
+
+    player.tap_on([number], late: 150)
+    expect player.read(".lead b") == "Level"
+  }
+
+  player.step_off_at(31_950)
+  expect player.read(".total, .verdict") == "5,776 points | A tie"
 }
