@@ -10,6 +10,7 @@ import zlib
 
 sys.dont_write_bytecode = True
 from support.built_page import browser
+from support.climbing import Page, expect
 
 MOST_MOVES = 100_000
 ENDLESS, TAP, STOP = 1, 0, 3
@@ -41,35 +42,6 @@ def packed(taps):
 
     data += zlib.crc32(data).to_bytes(4, "little")
     return base64.urlsafe_b64encode(data).decode().rstrip("=")
-
-
-def expect(found, wanted):
-    if found != wanted:
-        sys.exit(f"Wanted {str(wanted)[:200]}, but found {str(found)[:200]}.")
-
-
-class Page:
-    def __init__(self, chromium, address):
-        self.chromium = chromium
-        self.tab = chromium.open(address, "climber.js")
-        self.read("h1")
-
-    def run(self, expression):
-        return self.chromium.evaluate(self.tab, expression)
-
-    def read(self, selector):
-        return self.run(f"read({selector!r})")
-
-    def click(self, label):
-        self.run(f"click({label!r})")
-
-    def step_off_after(self, taps):
-        self.run(f"press(' ', {taps}); press('Escape', [{taps[-1]}]); read('dialog')")
-        self.click("End the climb")
-
-    def link(self):
-        self.click("Copy link")
-        return self.read("textarea")[0]
 
 
 def the_longest_link_opens_and_can_be_raced(chromium, site):

@@ -83,7 +83,13 @@ pub view Results(report: Report) {
         if is_own { <Record report={report}/> }
       </div>
       if report.rival_score is some(rival_score) {
-        <p class="verdict"><Icon name={icons.flag}/>{race.verdict(tally.score, rival_score)}</p>
+        <p
+          class="verdict"
+          class.ahead={tally.score > rival_score}
+          class.behind={tally.score < rival_score}
+        >
+          <Icon name={icons.flag}/>{race.verdict(tally.score, rival_score)}
+        </p>
       }
       <dl>
         <div><dt>"Steps"</dt><dd>{tally.steps.size.with_commas()}</dd></div>
