@@ -1,25 +1,40 @@
 // How far a climb has got by its two clocks. The drums keep one, and taps are judged by the other,
 // which is behind by the timing allowance. A pause winds both back, and may change the gap.
+import ./climb { Climb }
+import ./recording { Recording }
 import ./saved { Delay }
+
+// What the Timing controls show.
+pub data Timing { delay: Delay = 0, holds_stair_back: Bool = false }
 
 // `earlier_steps` is how many of a climb's steps came before it last resumed with a new `delay`.
 pub data Allowance { delay: Delay = 0, earlier_steps: Size = 0 }
 
 pub type Clocks {
-  pub readonly allowance: Allowance,
+  is_player: Bool,
+  pub readonly allowance: Allowance = Allowance {},
+  // How far the stair is drawn behind the drums.
+  pub readonly stair_delay: Int = 0,
   // The furthest that the drums have got.
   pub readonly reached: Int,
   // The furthest that the judging has got, and where it had got to at the latest pause.
   pub readonly judged: Int,
-  pub readonly paused_at: Int? = none,
+  paused_at: Int? = none,
   // How far past `paused_at` the run-up goes on, as it does if the allowance was lowered.
-  pub readonly overrun: Size = 0,
+  overrun: Size = 0,
 }
+  // A ghost's climb and a replay never have an allowance.
+  claim @is_player or @allowance.delay == 0 and @stair_delay == 0
+  claim every method { @is_player == old @is_player }
 
-pub fn Clocks.new(time: Int, delay: Delay) -> Clocks {
-  claim result.allowance == Allowance { delay }
+pub fn Clocks.new(time: Int, timing: Timing, is_player: Bool = false) -> Clocks {
+  claim result.is_player == is_player and result.allowance.earlier_steps == 0
+  claim if is_player { result.goes_by(timing) }
 
-  Clocks { allowance: Allowance { delay }, reached: time, judged: time - delay }
+  var clocks = Clocks { is_player, reached: time, judged: time }
+  clocks.take_up(timing, 0)
+  clocks.judged = clocks.judging(time)
+  clocks
 }
 
 // What taps are judged by when the drums are at `time`.
@@ -27,25 +42,46 @@ pub fn Clocks.judging(self, time: Int) -> Int { time - @allowance.delay }
 
 // `time` is by the drums.
 pub fn Clocks.advance(edit self, time: Int) {
-  claim @allowance == old @allowance
+  claim @allowance == old @allowance and @stair_delay == old @stair_delay
 
   @reached = max(@reached, time)
   @judged = max(@judged, @judging(time))
 }
 
+// `time` is by the drums.
+pub fn Clocks.tap(self, edit recording: Recording, time: Int) {
+  claim before Climb.tap(_, judged) { judged == time - @allowance.delay }
+
+  recording.tap(@judging(time), paused_at: @paused_at, overrun: @overrun)
+}
+
 // `steps` is how many the climb has so far.
-pub fn Clocks.resume(edit self, delay: Delay, steps: Size) {
-  claim @allowance.delay == delay
+pub fn Clocks.resume(edit self, timing: Timing, steps: Size) {
+  claim if @is_player { @goes_by(timing) }
   claim @allowance.earlier_steps
-    == if delay == old @allowance.delay { old @allowance.earlier_steps } else { steps }
+    == if @allowance.delay == old @allowance.delay { old @allowance.earlier_steps } else { steps }
 
   // A new allowance neither skips any of the climb nor has any of it judged twice.
   claim @judged == old @judged and @paused_at == old @judged
 
   // Nor does it cut the run-up short, by either clock.
-  claim @reached == old @reached and @judged + @overrun == max(@judged, @reached - delay)
+  claim @reached == old @reached and @judged + @overrun == max(@judged, @reached - @allowance.delay)
 
-  if delay != @allowance.delay { @allowance = Allowance { delay, earlier_steps: steps } }
+  @take_up(timing, steps)
   @paused_at = @judged
-  @overrun = max(@reached - delay - @judged, 0)
+  @overrun = max(@judging(@reached) - @judged, 0)
+}
+
+fn Clocks.take_up(edit self, timing: Timing, steps: Size) {
+  if not @is_player { return }
+  if timing.delay != @allowance.delay {
+    @allowance = Allowance { delay: timing.delay, earlier_steps: steps }
+  }
+
+  @stair_delay = if timing.holds_stair_back { timing.delay } else { 0 }
+}
+
+spec fn Clocks.goes_by(self, timing: Timing) -> Bool {
+  @allowance.delay == timing.delay
+    and @stair_delay == if timing.holds_stair_back { timing.delay } else { 0 }
 }

@@ -6,6 +6,10 @@ import ./samples { beats_of_a }
 // This makes the calls that the page makes. Its times are by the drums.
 data Session { clocks: Clocks, recording: Recording = Recording(:endless) }
 
+fn Session.new(delay: Delay) -> Session {
+  Session { clocks: Clocks(-2700, Timing { delay }, is_player: true) }
+}
+
 fn Session.wait_until(edit self, time: Int) {
   @clocks.advance(time)
   @recording.advance(@clocks.judging(time))
@@ -13,13 +17,13 @@ fn Session.wait_until(edit self, time: Int) {
 
 fn Session.tap(edit self, time: Int) {
   @wait_until(time)
-  @recording.tap(@clocks.judging(time), paused_at: @clocks.paused_at, overrun: @clocks.overrun)
+  @clocks.tap(edit @recording, time)
 }
 
 fn Session.pause_and_allow(edit self, time: Int, delay: Delay) {
   @wait_until(time)
   @recording.pause(@clocks.judged)
-  @clocks.resume(delay, @recording.climb.tally.steps.size)
+  @clocks.resume(Timing { delay }, @recording.climb.tally.steps.size)
 }
 
 fn any_delay(edit dice: random.Rng) -> Delay { [-100, 300, dice.below(401) - 100][dice.below(3)] }
@@ -27,7 +31,7 @@ fn any_delay(edit dice: random.Rng) -> Delay { [-100, 300, dice.below(401) - 100
 // Half of the pauses come in a run-up, and the taps miss by up to 50 ms.
 test "a player who taps along loses nothing, however often the allowance changes" (seed: u64) {
   var dice = random.new(seed)
-  var session = Session { clocks: Clocks(-2700, any_delay(edit dice)) }
+  var session = Session(any_delay(edit dice))
   var now = -2700, furthest = -2700
   due = beats_of_a().map(number => time_of_beat(number) + dice.below(101) - 50)
   while now < 32_200 {
@@ -52,7 +56,7 @@ test "a player who taps along loses nothing, however often the allowance changes
 test "a stray tap is free until both clocks are back where they were, and no longer" {
   (before, after, first_to_count) = each((300, -100, 3370), (-100, 300, 3770), (-100, -100, 3370))
   for time in 1370..=first_to_count {
-    var session = Session { clocks: Clocks(-2700, before) }
+    var session = Session(before)
     for number in every_nth(1, 0, 5) { session.tap(time_of_beat(number) + before) }
     session.pause_and_allow(3370, after)
     session.tap(time)

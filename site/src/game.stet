@@ -1,12 +1,12 @@
 // The page's state: the climb that's on show, its clock, and what the player is doing.
 import browser
 import ./climb { Climb, Mode }
-import ./clocks { Clocks }
+import ./clocks { Clocks, Timing }
 import ./ghost
 import ./playback { Playback }
 import ./recording { Recording, run_up }
 import ./report { Report }
-import ./saved { Best, Delay }
+import ./saved { Best }
 import ./speaker { Speaker }
 
 pub type Phase = title | climbing | paused | results
@@ -30,10 +30,10 @@ pub live current = @recording.climb
 pub var climber = Climber.ghost
 var playback: Playback? = none
 
-// These follow Timing as the climb starts or resumes. Taps are judged by a clock that's behind by
-// the allowance, and the stair is drawn by one that's `stair_delay` behind.
-var clocks = Clocks(0, 0)
-pub var stair_delay = 0
+// The clocks take up Timing as the climb starts or resumes.
+live timing = Timing { delay: saved.delay, holds_stair_back: saved.holds_stair_back }
+var clocks = Clocks(0, Timing {})
+pub live stair_delay = @clocks.stair_delay
 
 // What the player's climb races, which is settled as it starts.
 pub var rival: Climb? = none
@@ -71,8 +71,7 @@ pub fn show_title() {
   @climber = :ghost
   @phase = :title
   @recording = Recording(:endless)
-  @clocks = Clocks(0, 0)
-  @stair_delay = 0
+  @clocks = Clocks(0, Timing {})
   (@rival, @challenge) = (none, none)
   set_clock(title_head_start)
 }
@@ -88,19 +87,10 @@ pub fn start(mode: Mode, climber: Climber = :player) {
     none
   }
 
-  @clocks = Clocks(-count_in, wanted_delay())
-  @stair_delay = wanted_stair_delay()
+  @clocks = Clocks(-count_in, @timing, is_player: climber == :player)
   @rival = if climber == :player { rival_in(mode) } else { none }
   @best = none
   set_clock(-count_in)
-}
-
-fn wanted_delay() -> Delay {
-  if @climber == :player { saved.delay } else { 0 }
-}
-
-fn wanted_stair_delay() -> Int {
-  if saved.holds_stair_back { wanted_delay() } else { 0 }
 }
 
 // Starts a climb from the results.
@@ -132,8 +122,7 @@ pub fn resume() {
   if @phase != :paused { return }
   Speaker.wake()
   @phase = :climbing
-  @clocks.resume(wanted_delay(), @current.tally.steps.size)
-  @stair_delay = wanted_stair_delay()
+  @clocks.resume(@timing, @current.tally.steps.size)
   set_clock(if @climber == :replay { @reached } else { max(@reached - run_up, -count_in) })
 }
 
@@ -190,8 +179,7 @@ pub fn tap(time_stamp: F64) {
   claim Climb.tap.calls.size <= 1
 
   if @phase != :climbing or @climber != :player { return }
-  time = @clocks.judging(time_at(time_stamp))
-  @recording.tap(time, paused_at: @clocks.paused_at, overrun: @clocks.overrun)
+  @clocks.tap(edit @recording, time_at(time_stamp))
 }
 
 // Keys can't reach a page that's hidden or has lost the focus, so the climb waits.
