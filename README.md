@@ -9,7 +9,7 @@ Chromium.
 
     stet run --watch    # serves it at http://127.0.0.1:8080
     stet test           # needs Node 22.15 or later, and Chromium
-    stet test --scripts # tries the sound and the limits too, and needs Python 3.10 or later
+    stet test --scripts # tries the built page too, and needs Python 3.10 or later
     stet prove
     stet release        # writes the site to site/dist
 
@@ -143,12 +143,20 @@ and at no other time. A tap ends it only by a stumble of its own on the last foo
 changes a climb that's over. (climb.stet)
 
 **A pause costs nothing.** The clock is wound back two seconds, and taps in that run-up don't count,
-except that one can be a step if it or its beat is within 130 ms of the pause. A tap on a beat that
-was scored before the pause is part of the run-up, even if it comes just after it. Such taps are
-checked on every call, and dropped if they would be a stumble or begin a move up. It's proved that
-every other tap after the run-up is judged as usual. That a player who taps along keeps every beat
-is only tested, as is the rest of pausing, with and without a timing allowance. (climb.stet,
-windows.tests, pause.tests)
+except that one can be a step if it or its beat is within 130 ms of the pause, or past it by a
+lowered allowance. A tap on a beat that was scored before the pause is part of the run-up, even if
+it comes just after it. Such taps are checked on every call, and dropped if they would be a stumble
+or begin a move up. It's proved that every other tap after the run-up is judged as usual. That a
+player who taps along keeps every beat is only tested, as is the rest of pausing, with and without a
+timing allowance. (climb.stet, windows.tests, pause.tests)
+
+**Once you resume, taps are judged with the allowance that Timing showed.** It's proved that a
+player's climb takes up the settings that it's started or resumed with, for its taps and its stair,
+and that a ghost's or a replay's never has an allowance. It's also proved that resuming leaves the
+judging where it had got to, keeps the whole run-up, and starts the timing offer's count afresh just
+when the allowance differs. That the page passes on what Timing shows, and who is climbing, is only
+tested. So are the offer's figures, and that a player who taps along loses nothing however often the
+allowance changes. (clocks.stet, clocks.tests, retiming.tests)
 
 **A pause calls off a move up that's under way.** Its steps keep their points. Until your next step
 on your own layer, taps that would be taken for the faster layer's other beats are ignored. That
@@ -167,7 +175,8 @@ refused, and that watching gives the same climb at any frame rate and with any s
 **Only a climb that you play changes your best.** It's proved that no best is offered while the
 ghost or a replay is on, that an offer never lowers the best that it finds, and that it leaves the
 other mode's alone. That a link saves nothing, and that a rival never changes your climb, are only
-tested, as are the lead, the flags and the verdict. (app.stet, saved.stet, race.tests, racing.tests)
+tested, as are the lead, the flags and the verdict. (app.stet, saved.stet, race.tests, racing.tests,
+test/verdict.py)
 
 **A kept climb's score is the best that's shown, even with two tabs open.** That's checked whenever
 either is read: a stored climb is played through, and counts only if it has its mode's best score.
@@ -237,7 +246,7 @@ It's all in site/src, but for the tests of the built page in test/.
 
 | Part | Files |
 |-|-|
-| The rules | layers, pulse, rhythm, trail, tally, climb |
+| The rules | layers, pulse, rhythm, trail, tally, climb, clocks |
 | Proofs alone | ratios |
 | Whole climbs | recording, packing, playback, race, report |
 | Built on the rules, with no state | ghost, coach, summary, notes, tower, coil, colors |
