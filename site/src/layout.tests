@@ -71,8 +71,10 @@ test "the pause and its Timing fit a phone, with no scrolling" {
     expect box.x >= 0.0 and box.x + box.width <= F64(width)
     expect box.y >= 0.0 and box.y + box.height <= F64(height)
     expect not tab.overflows_horizontally(css(selector))
-    for control in tab.bounding_boxes(css("{selector} :is(button, input)")) {
-      expect control.y >= box.y and control.y + control.height <= box.y + box.height
+    parts = tab.bounding_boxes(css("{selector} :is(h2, p, label, small, button)"))
+    for i, part in parts {
+      expect part.y >= box.y and part.y + part.height <= box.y + box.height
+      expect not parts[..i].any(other => other.overlaps(part))
     }
 
     tab.tap(button)

@@ -2,4 +2,5 @@
 @media (max-height: 480px) {
   .timing { padding-block: 0.9rem; }
   .timing .stack { gap: 0.5rem; }
+  .timing small { margin-top: -0.25rem; }
 }
