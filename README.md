@@ -232,7 +232,8 @@ each kind of shift.
 - A climb that ties another tab's best isn't "A new best", since the other is the one that's kept.
 - A new allowance doesn't move the drums, which are wound back two seconds as ever. With a lower
   one, beats that you hadn't yet had to tap fall in the run-up's last moments. They can be steps,
-  and no tap there is a stumble. With a higher one, taps stay free for that much longer.
+  and no tap there is a stumble, but missing them costs what it always does. With a higher one, taps
+  stay free for that much longer.
 - A change to Timing in another tab applies as you resume, since it's what Timing would show. If you
   end a climb from its pause, a change that you made there doesn't touch it or its timing offer.
 - A damaged link steps you off too. The address keeps a link until you leave what it led to.
