@@ -70,22 +70,31 @@ The proofs are about the code that judges each real tap, for any taps at any tim
 given when each beat falls, where its window lies and what the pace is at a given moment, since
 those come from logarithms. The tests check those against their own account of the beats.
 
+What's proved about steps, shifts and stumbles leaves out the taps that a pause's run-up discards.
+To those proofs, such a tap never happened.
+
 **One stray tap never switches the layer.** If your other taps keep to your layer's beats in a row,
 each inside its window, that holds wherever the stray falls, at any pace and after any shifts.
 
-So a tap that's taken for a beat that only the faster layer has, but is also inside the window of an
-unscored beat of your layer, never makes a move up. It's still a step, and the move stays under way.
-Your next step makes the move if it's on the faster layer's next beat and that layer is still open,
-and otherwise the move breaks off. Every other shift takes four taps.
+**There's a known bug just after a pause:** at a fast pace, a player who misses a beat and then taps
+every one can be dropped to a slower layer. REVIEWS.md has the cases.
 
-It's proved that such a tap makes no shift, and that the layer changes only when a tap and the three
-latest steps are on the new layer's beats in a row, with no stray tap or silence among them. So if
-all but one of those four keep a steady stride, of any length, the player is moved to no layer but
-the one with that stride. It's also proved that, while a layer is open and no pause calls the move
-off, four such steps make the shift but for that one exception, and five always do, and that a shift
-leaves the player on the layer that was tapped, adds to the combo and costs no footing. All that
-goes by the beats that the taps were taken for. Going by their real times, it's only tested that one
-stray never shifts, and that four taps exactly on the faster layer's beats always move up.
+A shift takes four taps. A move up takes five if the fourth is also inside the window of an unscored
+beat of your own layer, since it may have been meant for that. The fourth is still a step. The fifth
+makes the move if it's on the faster layer's next beat and that layer is still open, and otherwise
+the move breaks off.
+
+It's proved that:
+
+- The layer changes only when a tap and the three latest steps are on the new layer's beats in a
+  row, with no stray tap or silence among them. So if three of those four keep a steady stride, the
+  odd one can't move you to a layer with any other stride.
+- Those four taps, or five, always make the shift, if the layer is open and no pause calls it off. A
+  fourth that may have been meant for your own beat never does.
+- A shift leaves you on the layer that you tapped, adds to the combo and costs no footing.
+
+All that goes by the beats that the taps were taken for. Going by their real times, it's only tested
+that one stray never shifts, and that four taps exactly on the faster layer's beats always move up.
 (trail.stet, climb.stet, ratios.stet, windows.tests)
 
 **Layer speeds stay in exact whole-number ratios.** Every layer is a whole number of ticks of one
@@ -142,20 +151,23 @@ the layer reaches 720 beats a minute, when a sprint reaches 90 seconds or when t
 and at no other time. A tap ends it only by a stumble of its own on the last foothold, and nothing
 changes a climb that's over. (climb.stet)
 
-**A pause costs nothing.** The clock is wound back two seconds, and taps in that run-up don't count,
-except that one can be a step if it or its beat is within 130 ms of the pause, or past it by a
-lowered allowance. A tap on a beat that was scored before the pause is part of the run-up, even if
-it comes just after it. Such taps are checked on every call, and dropped if they would be a stumble
-or begin a move up. It's proved that every other tap after the run-up is judged as usual. That a
-player who taps along keeps every beat is only tested, as is the rest of pausing, with and without a
-timing allowance. (climb.stet, windows.tests, pause.tests)
+**A pause costs nothing, if you tap along.** The clock is wound back two seconds, and taps in that
+run-up are discarded until its last moments. From 130 ms before the pause, going by a tap or by its
+beat, a tap can be a step. Lowering the allowance brings up to 400 ms more of the climb into the
+run-up, and missing those beats costs what it always does. A tap on a beat that was scored before
+the pause is part of the run-up, even if it comes just after it.
+
+A tap in the run-up is checked as it comes, and always discarded if it would be a stumble or begin a
+move up. It's proved that taps after the run-up are judged as usual. That the page gives the run-up
+its right length, and that a player who taps along keeps every beat, are only tested, as is the rest
+of pausing. (climb.stet, windows.tests, pause.tests)
 
 **Once you resume, taps are judged with the allowance that Timing showed.** It's proved that a
 player's climb takes up the settings that it's started or resumed with, for its taps and its stair,
-and that a ghost's or a replay's never has an allowance. It's also proved that resuming leaves the
-judging where it had got to, keeps the whole run-up, and starts the timing offer's count afresh just
-when the allowance differs. That the page passes on what Timing shows, and who is climbing, is only
-tested. So are the offer's figures, and that a player who taps along loses nothing however often the
+and that a ghost's or a replay's never has an allowance. It's also proved that resuming neither
+skips nor repeats any of the climb, and starts the timing offer's count afresh just when the
+allowance differs. That the page passes on what Timing shows, and who is climbing, is only tested.
+So are the offer's figures, and that a player who taps along loses nothing however often the
 allowance changes. (clocks.stet, clocks.tests, retiming.tests)
 
 **A pause calls off a move up that's under way.** Its steps keep their points. Until your next step
@@ -172,10 +184,10 @@ refused, that its moves come back from a link or from storage unchanged, that a 
 refused, and that watching gives the same climb at any frame rate and with any settings.
 (recording.stet, packing.tests, playback.tests, sharing.tests, test/limits.py)
 
-**Only a climb that you play changes your best.** It's proved that no best is offered while the
-ghost or a replay is on, that an offer never lowers the best that it finds, and that it leaves the
-other mode's alone. That a link saves nothing, and that a rival never changes your climb, are only
-tested, as are the lead, the flags and the verdict. (app.stet, saved.stet, race.tests, racing.tests,
+**Only a climb that you play changes your best.** It's proved that no score is put forward as a best
+while the ghost or a replay is on, and that a new score never lowers its mode's best or changes the
+other mode's. That a link saves nothing, and that a rival never changes your climb, are only tested,
+as are the lead, the flags and the verdict. (app.stet, saved.stet, race.tests, racing.tests,
 test/verdict.py)
 
 **A kept climb's score is the best that's shown, even with two tabs open.** That's checked whenever
