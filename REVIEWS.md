@@ -61,3 +61,69 @@ README.md names both of these, and I saw both.
   same count of notes. The usual frame went from 17 to 26 ms, with no GPU.
 
 I didn't try another browser, a real phone or loudspeaker, or two tabs saving in the same instant.
+
+## 2027-01-09, a second review, of 37b5270
+
+The code hasn't changed since the review above, so its bug still stands. I looked where it didn't:
+at the sound, and at whole climbs on the real clock with Chromium's own input. I found one more bug.
+Beats and times are as above.
+
+### Bug: the drums drop out while the player taps with a finger
+
+**Input.** Open the built page in Chromium 156 as a phone of 390 × 844, on the real clock, with its
+real audio and no slowing. Choose "Climb endlessly", and touch the screen on beats 0 to 130, on
+time, with the finger down for 100 ms each time. I sent the touches by `Input.dispatchTouchEvent`,
+without waiting for its replies. I logged each oscillator that the page started, and measured its
+output. A stand-in clock, or an event that a script makes, isn't the same input.
+
+**Right answer.** The player's drum strikes on all 131 beats. SPEC.md has them climb to that beat,
+and README.md offers a finger as a way to tap and says that the drums "strike on the beats". With a
+key or the mouse, held 90 or 100 ms, none was lost in six runs.
+
+**What it did.** In four runs, 6, 12, 13 and 13 of those strikes never sounded, most of them between
+290 and 380 beats a minute. In the last, beats 71 to 76 were all silent, so the player's drum
+stopped for 1.4 seconds. The output peaked at 0.01 of full scale on those beats, where a key's run
+has about 0.3 to 0.6. The other layers lose strikes too, and the faster one does so within the first
+ten seconds. The page isn't busy: 99 frames in 100 took 17 ms. Every tap scored, and nothing warned
+of it.
+
+Which beats go varies from run to run. Shorter touches lose fewer, and a slower device loses more:
+
+| Touches | The player's strikes that were lost |
+|-|-|
+| 100 ms long and 30 ms late | 10 to 16 of 131, once with seven in a row |
+| 80 or 90 ms long | 5 to 7 of 131 |
+| 40 or 60 ms long | 1 of 131, and none in a gentler climb |
+| 90 ms long, in a sprint's first 30 seconds, with the CPU slowed 2 times | 12 of 91, where keys lost none |
+| The same, slowed 4 times | 43 of 91, where keys lost 2 |
+
+### For the owner to decide
+
+- **A pause in the middle of a drop can cost the combo of a player who taps along.** Tap beats 0 to
+  71, then 73 and 75, and pause at 24,400. Resume, and tap along with every beat, or with the slower
+  drum, which is on the even ones. Beat 76 is "You broke your stride.", and a combo of 74 and a
+  foothold go. Only the odd beats are free, and the run-up says just "Find the beat, and tap
+  along…". Should a pause call off a drop, as it does a move up?
+- **The page can ask for a tap, and then punish it.** Tap beats 0 to 49, and then every half beat,
+  on time. After beat 50 it says "Hold the faster layer for 1 more…", and that tap, at 18,947, is
+  "Off the beat." and costs a combo of 52 and a foothold. The faster layer has just passed 480,
+  where README.md says that it closes. Should a move that has begun be allowed to finish?
+
+### Tried, with nothing wrong
+
+- A whole sprint with keys on the real clock, through four drops. All 383 taps were steps, and each
+  of their drums was set within 2 ms of its beat. After the audio was suspended for three seconds,
+  it came back in time. With the CPU slowed 6 times, a minute's touches were still all steps.
+- A whole sprint's sound, rendered offline, and a burst of stumbles. Neither passed 0.8 of full
+  scale.
+- The summit with allowances of −100, 0 and 300, staying on a layer until it fades, and a ghost's
+  sprint with a pause in it.
+- Storage that's blocked, fills up after a best, is cleared by another tab, or has damaged bests,
+  settings or climbs. Leaving the page in mid-climb and coming back finds it paused, its best kept.
+- Keys after "Your turn", "Start over", "Race it", a click outside the pause and a click on the
+  sound button, and the keyboard alone. At twelve sizes, no button of the results lies under a
+  second click on "End the climb".
+- A ten-minute climb's results and replay, at five sizes. An hour's has a tile for every step, and
+  its 186 flights add up to its steps and its score.
+
+I didn't try another browser, a real phone or loudspeaker, or two tabs saving in the same instant.
