@@ -36,6 +36,7 @@ class Chromium:
             ["sh", "-c", 'exec "$@" 3<&0 4>&1 </dev/null >/dev/null 2>&1', "sh", program, *flags],
             stdin=subprocess.PIPE, stdout=subprocess.PIPE, start_new_session=True,
             env={**os.environ, "TMPDIR": profile})
+        self.last_id = 0
 
     def next_byte(self):
         return self.process.stdout.read(1) or sys.exit("Chromium quit.")
@@ -46,22 +47,27 @@ class Chromium:
             if is_wanted(message):
                 return message
 
-    def call(self, session, method, **params):
-        request = {"id": 1, "method": method, "params": params}
+    def send(self, session, method, **params):
+        """Doesn't wait for the reply."""
+        self.last_id += 1
+        request = {"id": self.last_id, "method": method, "params": params}
         if session:
             request["sessionId"] = session
         self.process.stdin.write(json.dumps(request).encode() + b"\0")
         self.process.stdin.flush()
-        reply = self.receive(lambda message: "id" in message)
+
+    def call(self, session, method, **params):
+        self.send(session, method, **params)
+        reply = self.receive(lambda message: message.get("id") == self.last_id)
         if "error" in reply or "exceptionDetails" in reply["result"]:
             sys.exit(f"{method} failed: {reply}")
         return reply["result"]
 
-    def open(self, address, script):
-        """Loads a page in a new tab, running this folder's file `script` before its own."""
+    def open(self, address, *scripts):
+        """Loads a page in a new tab, running this folder's files `scripts` before its own."""
         target = self.call(None, "Target.createTarget", url="about:blank")
         tab = self.call(None, "Target.attachToTarget", flatten=True, **target)["sessionId"]
-        source = (pathlib.Path(__file__).parent / script).read_text()
+        source = "".join((pathlib.Path(__file__).parent / name).read_text() for name in scripts)
         self.call(tab, "Page.enable")
         self.call(tab, "Page.addScriptToEvaluateOnNewDocument", source=source)
         self.call(tab, "Page.navigate", url=address)
@@ -70,7 +76,7 @@ class Chromium:
 
     def evaluate(self, tab, expression):
         return self.call(tab, "Runtime.evaluate", awaitPromise=True, returnByValue=True,
-                         expression=expression)["result"].get("value")
+                         userGesture=True, expression=expression)["result"].get("value")
 
     def close_tab(self, tab):
         self.call(tab, "Page.close")

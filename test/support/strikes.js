@@ -1,0 +1,26 @@
+// Runs before the page's own script. It lists the notes that the page starts, each with the pitch
+// that it settles to and the browser's time when it's heard.
+(() => {
+  window.notes = [];
+
+  let pitch;
+  const { exponentialRampToValueAtTime } = AudioParam.prototype;
+  AudioParam.prototype.exponentialRampToValueAtTime = function (value, time) {
+    pitch = value;
+    return exponentialRampToValueAtTime.call(this, value, time);
+  };
+
+  const { start } = OscillatorNode.prototype;
+  OscillatorNode.prototype.start = function (time) {
+    const { contextTime, performanceTime } = this.context.getOutputTimestamp();
+    notes.push({ pitch, heard: performanceTime + 1000 * (time - contextTime) });
+    return start.call(this, time);
+  };
+
+  // Gives the browser's time of the first beat.
+  window.startClimb = () => {
+    const buttons = [...document.querySelectorAll("button")];
+    buttons.find(button => button.textContent == "Climb endlessly").click();
+    return performance.now() + 2700;
+  };
+})();
