@@ -19,12 +19,20 @@ PLACE = {"x": 195, "y": 500}
 # The command for each way to tap, and what it's given to press and to let go.
 FINGER = ("Input.dispatchTouchEvent",
           {"type": "touchStart", "touchPoints": [PLACE]}, {"type": "touchEnd", "touchPoints": []})
+MOUSE = ("Input.dispatchMouseEvent",
+         {"type": "mousePressed", "button": "left", "clickCount": 1, **PLACE},
+         {"type": "mouseReleased", "button": "left", "clickCount": 1, **PLACE})
+KEY = ("Input.dispatchKeyEvent", {"type": "keyDown", "key": "j"}, {"type": "keyUp", "key": "j"})
 
 # How the player taps, for how many milliseconds and on which beats, how many times the processor is
 # slowed, and the score.
 CLIMBS = {
     "touches of 100 ms": (FINGER, 100, range(131), 1, "14,514"),
     "touches on a slow phone": (FINGER, 90, range(91), 2, "6,479"),
+    "touches of 200 ms": (FINGER, 200, range(61), 1, "2,454"),
+    "a finger that stays down": (FINGER, 5000, range(1), 1, "10"),
+    "the mouse": (MOUSE, 100, range(131), 1, "14,514"),
+    "a key": (KEY, 100, range(131), 1, "14,514"),
 }
 
 
@@ -48,7 +56,9 @@ def climb(chromium, site, tapper, length, beats, slowing, score):
     time.sleep(0.1)
     shown, notes = chromium.evaluate(tab, "[document.querySelector('.score').textContent, notes]")
     chromium.close_tab(tab)
-    return [*faults(notes, first_beat, beats[-1]), *([f"it scores {shown}"] * (shown != score))]
+    yield from faults(notes, first_beat, time_of(beats[-1]) + length)
+    if shown != score:
+        yield f"it scores {shown}"
 
 
 def main():

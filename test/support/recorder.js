@@ -8,13 +8,21 @@
 
   let now = 1000;
   let lastId = 0;
+  let frameTime = 250;
   const timers = new Map();
-  performance.now = () => now;
-  window.setTimeout = (run, delay = 0) => {
-    timers.set(++lastId, { run, due: now + delay });
+
+  // Each of these keeps one kind of callback, "timers" or "frames", waiting for a while.
+  let holdUps = [];
+
+  function schedule(kind, run, due) {
+    const holdUp = holdUps.find(one => one.kind == kind && one.from <= due && due < one.until);
+    timers.set(++lastId, { run, due: holdUp?.until ?? due });
     return lastId;
-  };
-  window.requestAnimationFrame = run => setTimeout(() => run(now), 250);
+  }
+
+  performance.now = () => now;
+  window.setTimeout = (run, delay = 0) => schedule("timers", run, now + delay);
+  window.requestAnimationFrame = run => schedule("frames", () => run(now), now + frameTime);
   window.clearTimeout = window.cancelAnimationFrame = id => timers.delete(id);
 
   async function waitUntil(time) {
@@ -30,10 +38,11 @@
     now = time;
   }
 
-  // Plays the first `length` ms of an endless climb, on a loudspeaker that's `latency` ms behind.
-  // The answer has the peak of each millisecond, as it reaches the ear, from the count-in's start.
-  window.recordClimb = async (length, latency, tapAt) => {
-    let context;
+  let context;
+
+  // Plays the first `length` ms of an endless climb, on a loudspeaker that's `latency` ms behind,
+  // and gives the browser's time of its first beat. All the other times are counted from that.
+  async function playClimb(length, latency, taps, held = []) {
     window.AudioContext = class extends OfflineAudioContext {
       constructor() {
         super(2, (countIn + length) * sampleRate / 1000, sampleRate);
@@ -51,14 +60,30 @@
 
     await waitUntil(now + 1000);
     const firstBeat = now + countIn;
+    holdUps = held.map(([kind, from, until]) => (
+      { kind, from: firstBeat + from, until: firstBeat + until }));
     const buttons = [...document.querySelectorAll("button")];
     buttons.find(button => button.textContent == "Climb endlessly").click();
-    await waitUntil(firstBeat + tapAt);
-    const tap = new KeyboardEvent("keydown", { key: " ", bubbles: true });
-    Object.defineProperty(tap, "timeStamp", { value: now });
-    document.querySelector("main").dispatchEvent(tap);
-    await waitUntil(firstBeat + length);
+    for (const time of taps) {
+      await waitUntil(firstBeat + time);
+      const tap = new KeyboardEvent("keydown", { key: " ", bubbles: true });
+      Object.defineProperty(tap, "timeStamp", { value: now });
+      document.querySelector("main").dispatchEvent(tap);
+    }
 
+    await waitUntil(firstBeat + length);
+    return firstBeat;
+  }
+
+  // The page has 20 frames a second, when they aren't held up.
+  window.playHeldUp = (length, latency, taps, held) => {
+    frameTime = 50;
+    return playClimb(length, latency, taps, held);
+  };
+
+  // The answer has the peak of each millisecond, as it reaches the ear, from the count-in's start.
+  window.recordClimb = async (length, latency, tapAt) => {
+    const firstBeat = await playClimb(length, latency, [tapAt]);
     const sound = await context.startRendering();
     const heardFrom = context.made + latency - (firstBeat - countIn);
     const peaks = new Array(countIn + length).fill(0);

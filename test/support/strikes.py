@@ -1,4 +1,5 @@
 """Says which strikes a climb on the opening layer should have, and looks for them in its notes."""
+import itertools
 import math
 from fractions import Fraction
 
@@ -10,12 +11,15 @@ def time_of(beat):
     return round(15_000 * math.log2(1 + beat * math.log(2) / 25))
 
 
-def faults(notes, first_beat, last):
+def faults(notes, first_beat, until):
     """Every layer that can be heard has to strike once on each of its beats, within 20 ms."""
     for speed in SPEEDS:
-        for count in range(math.floor(last * speed) + 1):
+        for count in itertools.count():
             beat = count / Fraction(speed)
             due = time_of(beat)
+            if due > until:
+                break
+
             pace = 100 * speed * 2 ** (due / 15_000)
             if not 37 < pace < 715:
                 continue
