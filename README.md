@@ -12,6 +12,7 @@ Chromium.
     stet test --scripts # tries the built page too, and needs Python 3.10 or later
     stet prove
     stet release        # writes the site to site/dist
+    stet build && SITE=site/tmp/site slow/tapping.py # taps it for three minutes, on the real clock
 
 ## How to play
 
@@ -213,11 +214,18 @@ plays the built page in Chromium, and records what its own synthesizer sends to 
 climb's first three seconds, a strike has to begin within 20 ms of each beat, and the sound may
 never reach full scale. It does that with no output latency, and with 150 ms.
 
-The page's clock and its audio clock are stand-ins there, and the sound is rendered offline. So
-nothing checks that a browser lets the sound start, that it reports its latency truly, that the two
-real clocks are followed as they drift or jump, or that a busy page keeps up. Nor does anything
-check the device's volume, its loudspeaker or a wireless link. The faster and slower drums, the
-other sounds and the rest of a climb are checked only as the notes that the synthesizer is given.
+**Every strike sounds once and on time, however you tap.** That's only tested too. A strike is
+handed over 130 ms ahead at most, by a timer or a frame, whichever comes first, since a browser
+holds back its timers during a touch. test/held_up.py holds up one or the other at random, and
+counts every layer's strikes. slow/tapping.py counts them on the real clock, with Chromium's own
+touches, mouse and keys. A page that gets neither for 130 ms leaves out the strikes that it's too
+late for.
+
+In test/, the page's clock and its audio clock are stand-ins, and the sound is rendered offline.
+Nothing checks that a browser reports its latency truly, or that the two real clocks are followed if
+they jump. Nor does anything check the device's volume, its loudspeaker or a wireless link. The
+faster and slower drums, the other sounds and the rest of a climb are checked only as the notes that
+the synthesizer is given or starts.
 
 **The rest is only tested.** That includes the time that the page gives each tap, the fades, saving,
 and what's drawn and played. model.tests plays random climbs against a plain model of the rules for
@@ -255,7 +263,7 @@ each kind of shift.
 
 ## The code
 
-It's all in site/src, but for the tests of the built page in test/.
+It's all in site/src, but for the tests of the built page in test/ and slow/.
 
 | Part | Files |
 |-|-|

@@ -32,7 +32,9 @@ task drum {
     until = min(clock(latency + look_ahead), game.current.limit().time)
     play(notes.drums(game.current.rhythm, from, until))
     played_until = max(from, until)
-    await sleep(40ms)
+
+    // A browser holds back timers while a finger is down, and frames while it's slow to draw.
+    await race(() => await sleep(40ms), () => { _ = await Window.next_frame() })
   }
 }
 
