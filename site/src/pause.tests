@@ -146,6 +146,34 @@ test "a pause calls off a move up, so tapping along doesn't finish one that a st
   expect player.tab.count(css(".landing, .stumble")) == 0
 }
 
+test "a player who missed a beat before a pause, and then taps every one, stays on their layer" {
+  set_time_limit(300s)
+  var player = Player.starting("Climb endlessly")
+  player.tab.set_frame_rate(1)
+  player.tap_on(every_nth(1, 0, 158) + [160.0])
+  player.pause_at(36_977)
+  player.tap_along(every_nth(1, 0, 184))
+  player.step_off()
+  expect player.figures() == ("28,344", "183", 0, 0)
+}
+
+test "a pause calls off a drop, and any beats can be tapped along with after it" {
+  set_time_limit(300s)
+  (beats, figures, advice) = each(
+    (every_nth(1, 0, 84), ("5,160", "83", 0, 0), "Tiring? Tap every 2nd or 3rd beat to drop."),
+    (every_nth(2, 0, 84), ("4,422", "79", 1, 0), "Now on every 2nd beat. Your combo carries over."),
+    (every_nth(2, 1, 83), ("4,358", "78", 1, 0), "Now on every 2nd beat. Your combo carries over."),
+  )
+  var player = Player.starting("Climb endlessly")
+  player.tab.set_frame_rate(1)
+  player.tap_on(every_nth(1, 0, 71) + [73.0, 75.0])
+  player.pause_at(24_400)
+  player.tap_along(beats)
+  expect player.read(".advice") == advice
+  player.step_off()
+  expect player.figures() == figures
+}
+
 test "a beat that a pause came just after can still be tapped early" {
   set_time_limit(120s)
   var player = Player.starting()

@@ -48,6 +48,12 @@ pub fn Player.tap_on(edit self, beats: [F64], late: Int = 0) {
   }
 }
 
+// Taps those of the beats that are still to come.
+pub fn Player.tap_along(edit self, beats: [F64], late: Int = 0) {
+  now = @now
+  @tap_on(beats.filter(number => time_of_beat(number) + late >= now), late: late)
+}
+
 // Pauses at `time` for longer than a silence takes, and resumes at the start of the run-up.
 pub fn Player.pause_at(edit self, time: Int) {
   @wait_until(time)
@@ -114,5 +120,11 @@ pub fn Player.glance_at(edit self, time: Int) {
 }
 
 pub fn Player.read(self, selector: Str) -> Text { @tab.texts(css(selector)).join(" | ") }
+
+// What the results say: the total, the steps, and how many shifts and stumbles the spiral has.
+pub fn Player.figures(self) -> (Text, Text, Int, Int) {
+  (shifts, stumbles) = (@tab.count(css(".landing")), @tab.count(css(".stumble")))
+  (@read(".total b"), @tab.texts(css("dd"))[0], shifts, stumbles)
+}
 
 pub fn Player.footing(self) -> Int { @tab.count(css(".footing i:not(.lost)")) }

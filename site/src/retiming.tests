@@ -93,6 +93,32 @@ test "a lower allowance brings no silence forward to a pause in the run-up" {
   expect player.read(".total") == "20 points" and player.tab.count(css(".stumble")) == 0
 }
 
+test "a player who taps every beat after lowering the allowance stays on their layer" {
+  set_time_limit(300s)
+  var player = Player.starting("Climb endlessly", delay: 300)
+  tab = player.tab
+  tab.set_frame_rate(1)
+  player.tap_on(every_nth(1, 0, 130), late: 300)
+  player.allow_at(33_714, 0)
+  player.tap_along(every_nth(1, 0, 149))
+  player.step_off()
+  figures = ("18,879", "149", 0, 0)
+  expect player.figures() == figures
+
+  // So do the kept climb, its link and its replay.
+  player.reload()
+  tab.click("Best: 18,879")
+  expect player.figures() == figures
+  tab.click("Copy link")
+  tab.visit("/#{(tab.copied() else "").cut('#').1 else ""}")
+  expect player.read("h1") == "A shared climb" and player.figures() == figures
+  tab.set_frame_rate(1)
+  player.start_again("Watch it")
+  player.glance_at(35_600)
+  expect player.read(".score, .combo") == "18,879 | ×5 combo 149"
+  expect tab.count(css(".landing, .stumble")) == 0
+}
+
 test "however long Timing is open, each way out of it goes back to the pause" {
   set_time_limit(120s)
   var player = Player.starting("Climb endlessly")
