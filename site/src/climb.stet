@@ -161,11 +161,11 @@ pub fn Climb.pause(edit self, time: Int) {
   // It costs no more than waiting does, and changes nothing else.
   spec found = (old self).advanced(time)
   claim identical(@tally, found.tally) and @ending == found.ending
-  claim if found.ending is none and found.is_moving_up() {
-    @is_called_off and not @is_moving_up() and @silence_time() == found.silence_time()
-  } else {
-    identical(self, found)
-  }
+  claim @silence_time() == found.silence_time() and identical(@rhythm, found.rhythm)
+  claim found.ending is none or identical(self, found)
+
+  // No step from before it is left to count toward a shift, or to set a stride.
+  claim if @ending is none { @is_called_off and @trail.taps.is_empty() }
 
   @advance(time)
   if @ending is none and @is_moving_up() { (@trail, @is_called_off) = (Trail(), true) }

@@ -104,7 +104,7 @@ fn Model.wait_until(edit self, time: Int) {
 
 fn Model.pause(edit self, time: Int) {
   @wait_until(time)
-  if @is_moving_up() { (@run, @is_called_off) = ([], true) }
+  (@run, @is_called_off) = ([], true)
 }
 
 fn Model.tap(edit self, time: Int) -> Outcome {

@@ -3,6 +3,7 @@
 import random
 import ./beats { opening_pace_at, time_of_beat }
 import ./climb { Climb, Outcome }
+import ./layers { Shift }
 
 // `at` is the player's latest beat, and `stride` the distance to their next, both in the opening
 // layer's beats. `splits` has a 2 or a 3 for each drop that they haven't gone back up from.
@@ -175,6 +176,46 @@ fn Walker.wander(edit self) {
     @drop(2 + @dice.below(2))
   } else if @can_go_up() and @dice.below(4) == 0 {
     @go_up()
+  }
+}
+
+// Before the pause, the player may stray, miss beats, or begin any shift. After it they keep to
+// their own layer's beats or to a slower drum's, anywhere in their windows.
+test "whatever came before a pause, only the taps after it make a shift or break a stride" (
+  seed: u64,
+) {
+  var walker = Walker { dice: random.new(seed) }
+  while walker.time_of(0.0) < 60_000 {
+    walker.wander()
+    for _ in 0..10 {
+      var climb = copy walker.climb, ahead = 0.0
+      for _ in 0..walker.dice.below(3) {
+        ahead += [0.27, 1.0 / walker.split(), 1.0, 2.0, 3.0][walker.dice.below(5)]
+        _ = climb.tap(walker.time_of(ahead))
+      }
+
+      from = walker.time_of(ahead)
+      paused_at = from + walker.dice.below(walker.time_of(ahead + 5.0) - from)
+      climb.pause(paused_at)
+      before = copy climb.tally
+      stride = if walker.pace_at(from) < 135.0 { 1 } else { 1 + walker.dice.below(3) }
+      var count = walker.dice.below(stride)
+      while walker.time_of(F64(count - stride)) > paused_at - 2000 { count -= stride }
+      while climb.tally.steps.size < before.steps.size + 4 and climb.ending is none {
+        due = walker.time_of(F64(count))
+        climb.tap_after_pause(due + walker.miss(due), paused_at)
+        count += stride
+      }
+
+      // A pause doesn't put off a silence, which may come before the first of those steps.
+      steps = climb.tally.steps[before.steps.size..].map(scored => scored.step)
+      shift = [none, some(Shift.half), some(Shift.third)][stride - 1]
+      expect steps.map(step => step.shift) == [none, none, none, shift]
+      for stumble in climb.tally.stumbles[before.stumbles.size..] {
+        expect stumble.fault == :silence
+        expect paused_at < stumble.time <= steps[0].time + steps[0].late
+      }
+    }
   }
 }
 
