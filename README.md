@@ -48,9 +48,10 @@ climb. One that's left paused counts as stepped off there. A best from before cl
 no climb until it's beaten. Nor has one whose climb can't be stored, and its results say so.
 
 **The limit is 100,000 moves,** for keeping and for sharing. A move is a tap that's a step or a
-stumble, a silence, a pause that calls off a move up, or the end. That's an hour at 27 taps a
-second. A clean step takes under 3 characters of a link, so the longest has about 270,000, and a
-sprint of 600 steps has about 1,600. A longer climb can still be watched, and can still set a best.
+stumble, a silence, the first pause that you resume from before a step, or the end. That's an hour
+at 27 taps a second. A clean step takes under 3 characters of a link, so the longest has about
+270,000, and a sprint of 600 steps has about 1,600. A longer climb can still be watched, and can
+still set a best.
 
 **"Watch it"** plays a climb as it went, without its pauses and with no timing allowance. Taps do
 nothing. Finishing it, or ending it early, returns to the results that it was opened from.
@@ -77,9 +78,6 @@ To those proofs, such a tap never happened.
 **One stray tap never switches the layer.** If your other taps keep to your layer's beats in a row,
 each inside its window, that holds wherever the stray falls, at any pace and after any shifts.
 
-**There's a known bug just after a pause:** at a fast pace, a player who misses a beat and then taps
-every one can be dropped to a slower layer. REVIEWS.md has the cases.
-
 A shift takes four taps. A move up takes five if the fourth is also inside the window of an unscored
 beat of your own layer, since it may have been meant for that. The fourth is still a step. The fifth
 makes the move if it's on the faster layer's next beat and that layer is still open, and otherwise
@@ -88,8 +86,8 @@ the move breaks off.
 It's proved that:
 
 - The layer changes only when a tap and the three latest steps are on the new layer's beats in a
-  row, with no stray tap or silence among them. So if three of those four keep a steady stride, the
-  odd one can't move you to a layer with any other stride.
+  row, with no stray tap, silence or pause among them. So if three of those four keep a steady
+  stride, the odd one can't move you to a layer with any other stride.
 - Those four taps, or five, always make the shift, if the layer is open and no pause calls it off. A
   fourth that may have been meant for your own beat never does.
 - A shift leaves you on the layer that you tapped, adds to the combo and costs no footing.
@@ -119,8 +117,8 @@ makes just one tap is only tested. (game.stet, climb.stet, tally.stet)
 your latest step is ignored, and doesn't extend the 30 ms. The one exception is that, with no move
 up under way, a tap inside the window of your layer's unscored beat is still a step. It's proved
 that those presses change nothing, and that the only other taps that a climb ignores are on scored
-beats, or go on with a move up that was called off. After a pause, the 30 ms go by the wound-back
-clock. (climb.stet)
+beats, or on the faster layer's other beats between a pause and the next step. After a pause, the
+30 ms go by the wound-back clock. (climb.stet)
 
 **A tap inside the window of an unscored beat of your layer is a step on that beat,** early or late.
 It scores, counts toward a drop and goes into your average lateness like any other. The one
@@ -171,11 +169,16 @@ allowance differs. That the page passes on what Timing shows, and who is climbin
 So are the offer's figures, and that a player who taps along loses nothing however often the
 allowance changes. (clocks.stet, clocks.tests, retiming.tests)
 
-**A pause calls off a move up that's under way.** Its steps keep their points. Until your next step
-on your own layer, taps that would be taken for the faster layer's other beats are ignored. That
-step starts afresh, and breaks no stride. All that is proved, and so is that calling a move off
-costs nothing and doesn't move the next silence. That each pause of the page does it is only tested.
-(climb.stet, pause.tests)
+**Every pause of your own climb calls off any shift that's under way,** a drop too. Those steps keep
+their points. Until your next step, taps that would be taken for the faster layer's other beats are
+ignored. That step starts afresh, even in the run-up's last moments. It breaks no stride, whatever
+beats you skipped, and no shift is made of taps from both sides of the pause. A pause doesn't move
+the next silence or undo a stumble, and stray taps after the run-up cost what they always do.
+
+All that is proved, and so is that resuming a player's climb always does it, and leaves a ghost's or
+a replay alone. It's only tested that a pause never shifts a player who then taps their layer's
+every beat, since that goes by the taps' real times. (climb.stet, clocks.stet, windows.tests,
+pause.tests)
 
 **A kept, watched or shared climb is exactly the one that was played.** The page records each move
 by the clock that taps are judged by, and keeps no figures. It's proved that those moves alone give
@@ -246,7 +249,8 @@ each kind of shift.
   climb of anyone who's still on it.
 - Stumbles within 700 ms of one that cost a foothold don't cost another.
 - Until a shift is made, its steps earn at the pace of the layer that's being left.
-- A move up stays called off through stray taps and silences, which cost what they always do.
+- After a pause, the faster layer stays ignored through stray taps and silences, until a step. That
+  goes for a pause in the count-in too.
 - A replay has no rival, and goes on from a pause with no run-up. "Start over" watches it again.
 - "Start over" races the climb that it abandons, if that became the best at its pause.
 - A climb that ties another tab's best isn't "A new best", since the other is the one that's kept.
@@ -258,8 +262,8 @@ each kind of shift.
   end a climb from its pause, a change that you made there doesn't touch it or its timing offer.
 - A damaged link steps you off too. The address keeps a link until you leave what it led to.
 - A link is impossible if its climb never ends, if a move in it changes nothing, if it steps off
-  before its last move, or if a tap or a pause comes over two seconds before an earlier one. A link
-  doesn't show that a person made the taps.
+  before its last move, or if a tap or a pause comes over two seconds before an earlier one or the
+  count-in. A link doesn't show that a person made the taps.
 
 ## The code
 

@@ -13,7 +13,7 @@ pub type Cause = summit | fell | faded | stopped
 pub data Ending { time: Int, cause: Cause }
 
 // `ignored` is for a tap outside the climb, a second one on a beat that has been scored, a second
-// key that was pressed with a step's, or one that goes on with a move up that was called off.
+// key that was pressed with a step's, or one on the faster layer's other beats after a pause.
 pub type Outcome = stepped | shifted(Shift) | stumbled | ignored
 
 // The slowest layer skips two beats, so a silence is a wait that has gone past the third.
@@ -32,8 +32,8 @@ pub type Climb {
   scored_tick: Int? = none,
   // The tick of the latest step, or the end of the latest silence.
   quiet_since: Int = -beat,
-  // Whether a pause has called off a move up since the latest step.
-  pub readonly is_called_off: Bool = false,
+  // Whether there has been a pause since the latest step.
+  pub readonly is_after_pause: Bool = false,
 }
   // The player has fallen just when no foothold is left.
   claim (@tally.footing == 0) == (@ending?.cause == :fell)
@@ -61,7 +61,7 @@ pub type Climb {
   } else {
     every tick in @trail.taps { tick % beat == 0 }
   }
-  claim if @is_called_off { @trail.taps.is_empty() }
+  claim if @is_after_pause { @trail.taps.is_empty() }
   // No method, even one that's added later, changes a climb that's over, takes a step back, or
   // changes the layer without a step that makes a shift.
   claim every method {
@@ -92,7 +92,7 @@ pub fn Climb.advance(edit self, time: Int) {
   claim @tally.steps == old @tally.steps and identical(@rhythm, old @rhythm)
   claim @trail.taps.is_empty() or identical(@trail, old @trail) and identical(@tally, old @tally)
   claim if old @ending is not none { identical(self, old self) }
-  claim @is_called_off == old @is_called_off
+  claim @is_after_pause == old @is_after_pause
   claim if @tally.stumbles.size == old @tally.stumbles.size and @ending is none {
     identical(self, old self)
   }
@@ -155,20 +155,20 @@ pub fn Climb.stop(edit self, time: Int) {
   if @ending is none { @ending = Ending { time: max(time, 0), cause: :stopped } }
 }
 
-// A pause calls off a move up that's under way. Otherwise a tap along with the run-up could finish
-// one that a stray tap began.
+// A pause calls off any shift that's under way, and the next step starts afresh. Otherwise taps
+// along with the run-up could finish a shift that a slip began, or break its stride.
 pub fn Climb.pause(edit self, time: Int) {
-  // It costs no more than waiting does, and changes nothing else.
+  // It costs no more than waiting does, and doesn't move the next silence.
   spec found = (old self).advanced(time)
   claim identical(@tally, found.tally) and @ending == found.ending
   claim @silence_time() == found.silence_time() and identical(@rhythm, found.rhythm)
   claim found.ending is none or identical(self, found)
 
   // No step from before it is left to count toward a shift, or to set a stride.
-  claim if @ending is none { @is_called_off and @trail.taps.is_empty() }
+  claim if @ending is none { @is_after_pause and @trail.taps.is_empty() }
 
   @advance(time)
-  if @ending is none and @is_moving_up() { (@trail, @is_called_off) = (Trail(), true) }
+  if @ending is none { (@trail, @is_after_pause) = (Trail(), true) }
 }
 
 pub fn Climb.tap(edit self, time: Int) -> Outcome {
@@ -224,18 +224,18 @@ pub fn Climb.tap(edit self, time: Int) -> Outcome {
   }
 
   // Only such a key is ignored, or a tap outside the climb, on a scored beat, or on one that only
-  // the faster layer has once a move up has been called off. It changes nothing.
+  // the faster layer has after a pause. It changes nothing.
   claim (result == :ignored)
     == (not is_in_climb
       or is_second_key
       or meant is some(landed)
-        and (not found.is_unscored(landed) or old @is_called_off and landed.tick % beat != 0))
+        and (not found.is_unscored(landed) or old @is_after_pause and landed.tick % beat != 0))
   claim if result == :ignored { identical(self, found) }
 
   // That lasts until the next step, which is on the player's own layer. It starts afresh, so no
   // shift is made of taps from both sides of the pause, and it breaks no stride.
-  claim @is_called_off == (old @is_called_off and @tally.steps.size == before.size)
-  claim if old @is_called_off and result is :stepped | :shifted(_) {
+  claim @is_after_pause == (old @is_after_pause and @tally.steps.size == before.size)
+  claim if old @is_after_pause and result is :stepped | :shifted(_) {
     result == :stepped
       and meant is some(landed)
       and landed.tick % beat == 0
@@ -370,7 +370,7 @@ pub fn Climb.tap(edit self, time: Int) -> Outcome {
   @advance(time)
   if @ending is not none or time < -widest_window or @is_second_key(time) { return :ignored }
   landing = @beat_meant(time) else return @stray(time)
-  if not @is_unscored(landing) or @is_called_off and landing.tick % beat != 0 { return :ignored }
+  if not @is_unscored(landing) or @is_after_pause and landing.tick % beat != 0 { return :ignored }
   if not @trail.admits(landing.tick, @rhythm.ladder) { return @stray(time) }
   @step_on(landing, time)
 }
@@ -496,7 +496,7 @@ fn Climb.step_on(edit self, landing: Beat, time: Int) -> Outcome {
   // The fault was in the taps before this one, so it's still a step, even if the player falls.
   if reading == :slipped { @stumble(Stumble { time, fault: :broken_stride }) }
 
-  (@trail, @quiet_since, @is_called_off) = (trail, landing.tick, false)
+  (@trail, @quiet_since, @is_after_pause) = (trail, landing.tick, false)
   shift = if reading is :shifted(made) { some(made) } else { none }
   if shift is some(made) {
     (@rhythm, @quiet_since) = rhythm.after(made, landing.tick)

@@ -321,6 +321,16 @@ test "the step after a move up was called off breaks no stride, and can begin an
   expect climb.tap(time_of_beat(beats[3])) == :shifted(shift) and climb.faults().is_empty()
 }
 
+// Beats 4.27 and 6.27 are on no layer's beat, and 5.5 and 6.5 are on the faster layer's.
+test "any pause ignores the faster layer until a step, and forgives no stumble or stray tap" {
+  var climb = climb_by(every_nth(1, 0, 4) + [4.27, 5.0])
+  climb.pause(time_of_beat(5.2))
+  expect climb.figures() == (62, 1, 5)
+  expect climb.tap(time_of_beat(5.5)) == :ignored and climb.tap(time_of_beat(6.27)) == :stumbled
+  expect climb.tap(time_of_beat(6.5)) == :ignored and climb.tap(time_of_beat(8.0)) == :stepped
+  expect climb.tap(time_of_beat(8.5)) == :stepped and climb.faults() == [:off_beat, :off_beat]
+}
+
 // Beat 5.27 is on no layer's beat.
 test "a move up stays called off through a stray tap, a silence and another pause" {
   var climb = climb_by(every_nth(1, 0, 4) + [4.5])

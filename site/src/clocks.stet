@@ -55,8 +55,16 @@ pub fn Clocks.tap(self, edit recording: Recording, time: Int) {
   recording.tap(@judging(time), paused_at: @paused_at, overrun: @overrun)
 }
 
-// `steps` is how many the climb has so far.
-pub fn Clocks.resume(edit self, timing: Timing, steps: Size) {
+// A pause becomes a move only here, so a climb that's ended from one is kept and shared without it.
+pub fn Clocks.resume(edit self, edit recording: Recording, timing: Timing) {
+  // Every pause of a player's climb calls off any shift. A ghost and a replay just go on.
+  claim if @is_player {
+    recording.climb.is_after_pause or recording.climb.ending is not none
+  } else {
+    identical(recording, old recording)
+  }
+
+  spec steps = (old recording).climb.tally.steps.size
   claim if @is_player { @goes_by(timing) }
   claim @allowance.earlier_steps
     == if @allowance.delay == old @allowance.delay { old @allowance.earlier_steps } else { steps }
@@ -67,7 +75,8 @@ pub fn Clocks.resume(edit self, timing: Timing, steps: Size) {
   // Nor does it cut the run-up short, by either clock.
   claim @reached == old @reached and @judged + @overrun == max(@judged, @reached - @allowance.delay)
 
-  @take_up(timing, steps)
+  if @is_player { recording.pause(@judged) }
+  @take_up(timing, recording.climb.tally.steps.size)
   @paused_at = @judged
   @overrun = max(@judging(@reached) - @judged, 0)
 }

@@ -22,8 +22,7 @@ fn Session.tap(edit self, time: Int) {
 
 fn Session.pause_and_allow(edit self, time: Int, delay: Delay) {
   @wait_until(time)
-  @recording.pause(@clocks.judged)
-  @clocks.resume(Timing { delay }, @recording.climb.tally.steps.size)
+  @clocks.resume(edit @recording, Timing { delay })
 }
 
 fn any_delay(edit dice: random.Rng) -> Delay { [-100, 300, dice.below(401) - 100][dice.below(3)] }
@@ -32,7 +31,7 @@ fn any_delay(edit dice: random.Rng) -> Delay { [-100, 300, dice.below(401) - 100
 test "a player who taps along loses nothing, however often the allowance changes" (seed: u64) {
   var dice = random.new(seed)
   var session = Session(any_delay(edit dice))
-  var now = -2700, furthest = -2700
+  var now = -2700, furthest = -2700, paused_after = Set<Int>()
   due = beats_of_a().map(number => time_of_beat(number) + dice.below(101) - 50)
   while now < 32_200 {
     until = min(now + dice.below(4000), 32_200)
@@ -41,13 +40,20 @@ test "a player who taps along loses nothing, however often the allowance changes
     }
 
     session.pause_and_allow(until, any_delay(edit dice))
+    _ = paused_after.add(session.recording.climb.tally.steps.size)
     furthest = max(furthest, until)
     now = if until == 32_200 { until } else { max(furthest - 2000, -2700) }
   }
 
   session.recording.stop(session.clocks.judged)
   tally = session.recording.climb.tally
-  expect tally.score == 5776 and tally.stumbles.is_empty()
+  expect tally.stumbles.is_empty()
+
+  // The drop begins with the 71st step, and is made by the first four that no pause comes among.
+  var first = 71
+  while [0, 1, 2].any(more => paused_after.has(first + more)) { first += 1 }
+  expect tally.steps.find_where(scored => scored.step.shift == :half) == some(first + 2)
+  expect first > 71 or tally.score == 5776
   expect tally.steps.map(scored => scored.step.time + scored.step.late) == due
   expect Recording.of(:endless, session.recording.moves) == session.recording
 }

@@ -4,7 +4,7 @@ import ./climb { Climb, Mode }
 import ./clocks { Clocks, Timing }
 import ./ghost
 import ./playback { Playback }
-import ./recording { Recording, run_up }
+import ./recording { Recording, count_in, run_up }
 import ./report { Report }
 import ./saved { Best }
 import ./speaker { Speaker }
@@ -17,8 +17,6 @@ pub type Climber = player | ghost | replay
 // The title opens on a climb that's well under way, and starts another before that one grows large.
 const title_head_start = 24_000
 const title_length = 600_000
-
-const count_in = 2700
 
 // The pause between a climb's end and its results, which also soaks up the last few taps.
 const curtain_time = 1500
@@ -111,7 +109,6 @@ pub fn pause() {
   // The latest frame may be well behind the clock.
   @pause_began = window.performance.now()
   climb_on(time_at(@pause_began))
-  if @climber == :player { @recording.pause(@clocks.judged) }
   if @current.ending is none { @phase = :paused }
 
   // The player may never come back to this climb.
@@ -122,7 +119,7 @@ pub fn resume() {
   if @phase != :paused { return }
   Speaker.wake()
   @phase = :climbing
-  @clocks.resume(@timing, @current.tally.steps.size)
+  @clocks.resume(edit @recording, @timing)
   set_clock(if @climber == :replay { @reached } else { max(@reached - run_up, -count_in) })
 }
 

@@ -24,6 +24,17 @@ test "the format, worked by hand" {
   expect unpack("AZ8B8BMU4qgBpganCv92") == recording
 }
 
+// This was packed when only a pause in a move up was a move. It was paused in one, then in a drop
+// that it went on to finish, then before a broken stride, and last in a move up that it ended from.
+test "a climb from before every pause called off a shift opens as it was played" {
+  text = "AQCAJYAk0BGUA6gOmCLwQeg-iDy4OfhRmBrgGfwIBipddXc"
+  recording = unpack(text) else panic("it was played")
+  tally = recording.climb.tally
+  expect (tally.score, tally.steps.size, tally.footing) == (110, 12, 5)
+  expect tally.steps[8].step.shift == :half and tally.stumbles.size == 1
+  expect packed(recording) == text
+}
+
 // The three lengths end their base64 in each of the ways that it can end.
 test "a climb that's cut short anywhere, or has any one character changed, is refused" {
   set_time_limit(120s)

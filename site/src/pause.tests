@@ -85,7 +85,7 @@ test "with a timing allowance, a pause neither loses a beat nor scores one twice
   expect player.footing() == 6
 }
 
-test "a drop can be finished after a pause, with an early tap at the very end of the run-up" {
+test "a drop starts afresh after a pause, even from an early tap at the very end of the run-up" {
   set_time_limit(120s)
   delay = each(0, 300)
   var player = Player.starting(delay: delay)
@@ -93,8 +93,10 @@ test "a drop can be finished after a pause, with an early tap at the very end of
   player.pause_at(time_of_beat(5.0) + delay + 10)
   player.tap_on([5.0], late: delay - 110)
   player.tap_on([7.0], late: delay)
+  expect player.read(".advice") == "Hold every 2nd beat for 2 more…"
+  player.tap_on([9.0, 11.0], late: delay)
   expect player.read(".advice") == "Now on every 2nd beat. Your combo carries over."
-  expect player.read(".combo") == "×1 combo 5" and player.footing() == 6
+  expect player.read(".combo") == "×1 combo 7" and player.footing() == 6
 }
 
 // After beat 1, the wait becomes a silence on beat 5, by the clock that the taps are judged by.

@@ -7,11 +7,17 @@ pub fn Playback.new(finished: Recording) -> Playback { Playback { moves: finishe
 
 // Brings `shown`, which began empty, up to `time`.
 pub fn Playback.play(edit self, edit shown: Recording, time: Int) {
-  while @moves.get(@next) is some(move) and move.time <= time {
+  while @moves.get(@next) is some(move) and @is_due(move, time) {
     shown.make(move)
     @next += 1
   }
 
   // This brings no silence or end that the next move wouldn't, since that's later still.
   shown.advance(time)
+}
+
+// A step in a run-up's last moments is earlier than its pause, and doesn't wait for it.
+fn Playback.is_due(self, move: Move, time: Int) -> Bool {
+  move.time <= time
+    or move.kind == :pause and @moves.get(@next + 1) is some(step) and step.time <= time
 }

@@ -36,3 +36,17 @@ test "each step and silence comes at its own time" {
     expect (shown.climb.ending is not none) == is_over
   }
 }
+
+// Beat 1 is at 592.
+test "a step from a run-up's last moments comes at its own time too" {
+  var whole = Recording(:endless), shown = Recording(:endless)
+  whole.tap(0)
+  whole.pause(700)
+  whole.tap(592, paused_at: 700)
+  whole.stop(1000)
+  var playback = Playback(whole)
+  playback.play(edit shown, 591)
+  expect shown.moves == whole.moves[..1]
+  playback.play(edit shown, 592)
+  expect shown.moves == whole.moves[..3]
+}

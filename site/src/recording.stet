@@ -2,6 +2,9 @@
 // by, so a pause's length and the timing allowance leave no trace in them.
 import ./climb { Climb, Mode }
 
+// How long before its first beat a climb starts.
+pub const count_in = 2700
+
 // How far the clock is wound back after a pause.
 pub const run_up = 2000
 
@@ -23,7 +26,7 @@ pub fn Recording.of(mode: Mode, moves: [Move]) -> Recording? {
     identical(found.climb, made_by(mode, moves)) and found.climb.ending is not none
   }
 
-  var recording = Recording(mode), latest = 0
+  var recording = Recording(mode), latest = -count_in
   for move in moves {
     invariant recording.climb.mode == mode
 
@@ -84,7 +87,7 @@ pub fn Recording.stop(edit self, time: Int) {
 
 // Whatever changes a climb changes one of these.
 fn progress(climb: Climb) -> (Int, Int, Bool, Bool) {
-  (climb.tally.steps.size, climb.tally.stumbles.size, climb.is_called_off, climb.ending is none)
+  (climb.tally.steps.size, climb.tally.stumbles.size, climb.is_after_pause, climb.ending is none)
 }
 
 // Only claims use the rest of this file.

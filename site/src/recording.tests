@@ -33,18 +33,30 @@ test "a tap that was judged after a silence that it came before still has that s
   expect again.climb.tally.steps.size == 3
 }
 
-test "frames, ignored taps and a pause that calls nothing off leave no trace" {
+test "frames, ignored taps and a second pause before the next step leave no trace" {
   var recording = Recording(:endless)
   recording.tap(-1000)
   for time in every_nth(1, 0, 5).map(time_of_beat) {
     recording.advance(time - 1)
     recording.tap(time)
     recording.tap(time + 5)
-    recording.pause(time + 10)
   }
 
+  var paused = copy recording
   recording.stop(3000)
   expect recording == stepped_off(every_nth(1, 0, 5), 3000)
+  for time in [2900, 2900, 2950] { paused.pause(time) }
+  expect paused.moves == recording.moves[..6] + [Move { kind: :pause, time: 2900 }]
+}
+
+// The judging starts at -3,000 with the highest allowance.
+test "a climb that was paused in its count-in opens again" {
+  var recording = Recording(:endless)
+  recording.pause(each(-3000, -2001, -1))
+  for number in [0.5, 1.0] { recording.tap(time_of_beat(number)) }
+  recording.stop(700)
+  expect recording.climb.tally.steps.size == 1 and recording.climb.tally.stumbles.is_empty()
+  expect Recording.of(:endless, recording.moves) == recording
 }
 
 test "stepping off comes no earlier than the last tap" {
@@ -62,9 +74,13 @@ test "moves that nobody could have made are refused" {
     taps[95],
     Move { kind: :tap, time: 250 },
     Move { kind: :wait, time: 31_750 },
-    Move { kind: :pause, time: 31_750 },
     stop,
   ] {
     expect Recording.of(:endless, taps + [extra, stop]) is none
   }
+
+  pause = Move { kind: :pause, time: 31_750 }
+  expect Recording.of(:endless, taps + [pause, stop]) is not none
+  expect Recording.of(:endless, taps + [pause, pause, stop]) is none
+  expect Recording.of(:endless, [Move { kind: :pause, time: -5000 }] + whole) is none
 }

@@ -98,7 +98,11 @@ fn paint_tower(
 
   if climb.ending is none {
     arcades.paint_arcades(pen, camera, climb.rhythm)
-    arcades.paint_targets(pen, camera, climb)
+
+    // The player's shift won't outlast their pause.
+    if game.phase != :paused or game.climber != :player {
+      arcades.paint_targets(pen, camera, climb)
+    }
   }
 
   climber.paint(pen, camera, climb)

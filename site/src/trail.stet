@@ -13,7 +13,7 @@ pub type Reading = held | slipped | shifted(Shift)
 pub data Attempt { shift: Shift, taps: Int, last_tick: Int }
 
 // The ticks of the latest taps. It has one while the player is steady, more during an attempt, and
-// none after a stray tap, a silence or a move up that's called off.
+// none after a stray tap, a silence or a pause.
 pub type Trail { pub readonly taps: List<Int> }
   claim @taps.size < taps_to_shift
   claim if @taps.size == 3 { @taps[2] - @taps[1] == @taps[1] - @taps[0] }

@@ -140,7 +140,7 @@ fn Walker.step_through_pause(edit self, beats_ahead: Int) {
   last = before.steps[before.steps.size - 1].step
   due = @time_of(F64(beats_ahead))
   paused_at = last.time + last.late + @dice.below(due + @reach(due, 1) - last.time - last.late + 1)
-  @climb.advance(paused_at)
+  @climb.pause(paused_at)
   for count in -2..=1 {
     played = @time_of(F64(count * beats_ahead))
     time = played + @miss(played)
@@ -162,9 +162,9 @@ test "a player who taps along loses nothing by a pause, at any moment of any bea
 
     split = 2 + walker.dice.below(2)
     if walker.pace_at(walker.time_of(0.0)) < F64(135 + walker.dice.below(450)) { continue }
-    for _ in 0..3 { walker.step_through_pause(split) }
-    expect walker.climb.tally.steps.last()?.step.shift is some(:half | :third)
-    walker.stride *= F64(split)
+    for _ in 0..walker.dice.below(3) { walker.step(split) }
+    walker.step_through_pause(split)
+    walker.drop(split)
   }
 }
 
