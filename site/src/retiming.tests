@@ -7,17 +7,21 @@ import ./samples { beats_of_a, climb_a }
 
 with test_tabs
 
+fn Player.allowance(self) -> Int { @tab.value("Delay").to_int() else panic("it's a number") }
+
+// This leaves `now` where the judging stopped.
 fn Player.open_timing_at(edit self, time: Int) {
   @wait_until(time)
   @tab.press("escape")
   @choose("Timing")
+  @now -= @allowance()
 }
 
 // Closes Timing, and resumes at the start of the run-up.
 fn Player.go_on(edit self) {
+  @now = max(@now + @allowance() - 2000, -2700)
   @tab.click("Done")
   @tab.click("Resume")
-  @now = max(@now - 2000, -2700)
 }
 
 fn Player.allow_at(edit self, time: Int, delay: Int) {
@@ -117,6 +121,63 @@ test "a player who taps every beat after lowering the allowance stays on their l
   player.glance_at(35_600)
   expect player.read(".score, .combo") == "18,879 | ×5 combo 149"
   expect tab.count(css(".landing, .stumble")) == 0
+}
+
+test "after lowering the allowance, a stray tap just past the run-up is a stumble, and no shift" {
+  set_time_limit(300s)
+  var player = Player.starting("Climb endlessly", delay: 300)
+  player.tab.set_frame_rate(1)
+  player.tap_on(every_nth(1, 0, 185), late: 300)
+  player.allow_at(39_628, -100)
+  player.tap_along(every_nth(1, 0, 185), late: -100)
+  player.tap_on([186.0], late: -55)
+  player.tap_on(every_nth(1, 187, 208), late: -100)
+  player.step_off()
+  expect player.figures() == ("30,738", "208", 0, 1)
+}
+
+const find_the_beat = "Find the beat, and tap along…"
+
+// The advice and the figures at exactly `time`. Only a frame or a pause brings them up to date, so
+// the page is given 1,000 frames a second for a moment.
+fn Player.sees_at(edit self, time: Int) -> Text {
+  @wait_until(time - 2)
+  @tab.set_frame_rate(1000)
+  @wait_until(time)
+  @tab.set_frame_rate(4)
+  "{@read(".advice") == find_the_beat} | {@read(".combo")} | {@footing()}"
+}
+
+test "the run-up ends 287 ms before the silence, whether or not the allowance is lowered" {
+  set_time_limit(300s)
+  delay = each(0, 300)
+  var player = Player.starting("Climb endlessly", delay: 300)
+  player.tab.set_frame_rate(1)
+  player.tap_on(every_nth(1, 0, 160), late: 300)
+  player.allow_at(37_089, delay)
+  expect player.now == 34_789 + delay and player.read(".advice") == find_the_beat
+  expect player.sees_at(36_786 + delay) == "true | ×5 combo 161 | 6"
+  expect player.sees_at(36_792 + delay) == "false | ×5 combo 161 | 6"
+  expect player.sees_at(37_073 + delay) == "false | ×5 combo 161 | 6"
+  expect player.sees_at(37_079 + delay) == "false | ×1 combo 0 | 5"
+}
+
+test "a player who starts to tap as the run-up ends has missed no beat, whatever the allowance" {
+  set_time_limit(300s)
+  (before, last, paused_at, after, end, next_last, figures) = each(
+    (300, 60, 21_700, -100, 21_300, 70, ("3,562", "71", 0, 0)),
+    (0, 5, 3000, 200, 3200, 40, ("1,015", "41", 0, 0)),
+  )
+  var player = Player.starting("Climb endlessly", delay: before)
+  player.tab.set_frame_rate(1)
+  player.tap_on(every_nth(1, 0, last), late: before)
+  player.allow_at(paused_at, after)
+  expect player.now == end - 2000
+  expect player.sees_at(end - 3).starts_with("true")
+    and player.sees_at(end + 3).starts_with("false")
+  player.tap_on(every_nth(1, last + 1, next_last), late: after)
+  player.step_off()
+  expect player.figures() == figures
 }
 
 test "however long Timing is open, each way out of it goes back to the pause" {
