@@ -1,7 +1,7 @@
 // How far a climb has got by its two clocks. The drums keep one, and taps are judged by the other,
 // which is behind by the timing allowance. A pause winds both back, and may change the gap.
 import ./climb { Climb }
-import ./recording { Recording }
+import ./recording { Recording, count_in, run_up }
 import ./saved { Delay }
 
 // What the Timing controls show.
@@ -40,6 +40,10 @@ pub fn Clocks.new(time: Int, timing: Timing, is_player: Bool = false) -> Clocks 
 // What taps are judged by when the drums are at `time`.
 pub fn Clocks.judging(self, time: Int) -> Int { time - @allowance.delay }
 
+// When the run-up after a pause begins and ends, by the drums.
+pub fn Clocks.run_up_start(self) -> Int { max(@run_up_end() - run_up, -count_in) }
+pub fn Clocks.run_up_end(self) -> Int { @reached }
+
 // `time` is by the drums.
 pub fn Clocks.advance(edit self, time: Int) {
   claim @allowance == old @allowance and @stair_delay == old @stair_delay
@@ -51,6 +55,12 @@ pub fn Clocks.advance(edit self, time: Int) {
 // `time` is by the drums.
 pub fn Clocks.tap(self, edit recording: Recording, time: Int) {
   claim before Climb.tap(_, judged) { judged == time - @allowance.delay }
+
+  // No tap in a run-up costs a combo or a foothold.
+  claim if @paused_at == @judged and time < @run_up_end() {
+    recording.climb.tally.combo >= (old recording).climb.tally.combo
+      and recording.climb.tally.footing >= (old recording).climb.tally.footing
+  }
 
   recording.tap(@judging(time), paused_at: @paused_at, overrun: @overrun)
 }
@@ -72,8 +82,10 @@ pub fn Clocks.resume(edit self, edit recording: Recording, timing: Timing) {
   // A new allowance neither skips any of the climb nor has any of it judged twice.
   claim @judged == old @judged and @paused_at == old @judged
 
-  // Nor does it cut the run-up short, by either clock.
-  claim @reached == old @reached and @judged + @overrun == max(@judged, @reached - @allowance.delay)
+  // The run-up ends just where the judging stopped. It lasts two seconds, unless it would then
+  // start before the count-in.
+  claim @judging(@run_up_end()) == old @judged
+  claim @run_up_start() == max(@run_up_end() - 2000, -2700) and @reached == old @reached
 
   if @is_player { recording.pause(@judged) }
   @take_up(timing, recording.climb.tally.steps.size)

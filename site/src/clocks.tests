@@ -1,5 +1,6 @@
 import random
-import ./beats { every_nth, time_of_beat }
+import ./beats { beat_near, every_nth, time_of_beat }
+import ./coach
 import ./recording { Recording }
 import ./samples { beats_of_a }
 
@@ -56,6 +57,47 @@ test "a player who taps along loses nothing, however often the allowance changes
   expect first > 71 or tally.score == 5776
   expect tally.steps.map(scored => scored.step.time + scored.step.late) == due
   expect Recording.of(:endless, session.recording.moves) == session.recording
+}
+
+fn Session.is_told_to_find_the_beat(self, time: Int) -> Bool {
+  coach.advice(@recording.climb, time, @clocks.run_up_end()).text == "Find the beat, and tap along…"
+}
+
+// Two players do the same things by the clock that judges them, which `now` keeps. One leaves
+// Timing alone. They tap beats, stray and wait, and pause at any time, even in a run-up.
+test "a change of allowance leaves no trace in a climb, and nothing is lost in a run-up" (
+  seed: u64,
+) {
+  var dice = random.new(seed)
+  kept_delay = any_delay(edit dice)
+  var steady = Session(kept_delay), fickle = Session(kept_delay)
+  var now = -2700 - kept_delay, furthest = now, clumsiness = dice.below(20)
+  while steady.recording.climb.ending is none {
+    if dice.below(12) == 0 {
+      steady.pause_and_allow(now + kept_delay, kept_delay)
+      fickle.pause_and_allow(now + fickle.clocks.allowance.delay, any_delay(edit dice))
+      starts = [steady.clocks, fickle.clocks].map(clocks => clocks.judging(clocks.run_up_start()))
+      expect starts[1] == max(furthest - 2000, -2700 - fickle.clocks.allowance.delay)
+      now = max(starts[0], starts[1])
+    }
+
+    before = copy fickle.recording.climb.tally
+    is_clumsy = dice.below(100) < clumsiness
+    next_beat = time_of_beat(F64(beat_near(F64(now)) + 1))
+    now = if is_clumsy { now + dice.below(600) } else { next_beat + dice.below(61) - 30 }
+    time = now + fickle.clocks.allowance.delay
+    steady.tap(now + kept_delay)
+    fickle.tap(time)
+    expect fickle.recording == steady.recording
+
+    // The count-in has words of its own.
+    expect fickle.is_told_to_find_the_beat(time) == (now < furthest and time >= 0)
+    after = fickle.recording.climb.tally
+    expect now >= furthest or after.stumbles == before.stumbles and after.combo >= before.combo
+    furthest = max(furthest, now)
+  }
+
+  expect Recording.of(:endless, fickle.recording.moves) == fickle.recording
 }
 
 // Beat 6 falls at 3,330, and no layer has a beat near 3,470.

@@ -35,18 +35,18 @@ table by_pace(pace: Int) -> Advice {
   else      => Advice { text: "This layer is fading away. Drop now!", tone: :warning }
 }
 
-// `now` is behind `reached` in the run-up after a pause. The count-in keeps time with the stair.
+// `now` is behind `run_up_end` only after a pause. The count-in keeps time with the stair.
 pub fn advice(
   climb: Climb,
   now: Int,
-  reached: Int = Int.min_value(),
+  run_up_end: Int = Int.min_value(),
   stair_delay: Int = 0,
 ) -> Advice {
   if now < stair_delay {
     return Advice { text: "Tap on the beat in {beats_to_go(climb, now - stair_delay)}…" }
   }
 
-  if now < reached { return Advice { text: "Find the beat, and tap along…" } }
+  if now < run_up_end { return Advice { text: "Find the beat, and tap along…" } }
   if climb.trail.attempt(climb.rhythm.ladder) is some(attempt) {
     text = "Hold {spacing(attempt.shift)} for {taps_to_shift - attempt.taps} more…"
     return Advice { text, tone: tone_of(attempt.shift) }

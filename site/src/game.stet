@@ -4,7 +4,7 @@ import ./climb { Climb, Mode }
 import ./clocks { Clocks, Timing }
 import ./ghost
 import ./playback { Playback }
-import ./recording { Recording, count_in, run_up }
+import ./recording { Recording, count_in }
 import ./report { Report }
 import ./saved { Best }
 import ./speaker { Speaker }
@@ -52,8 +52,11 @@ pub live is_showing_shared =
 pub var now = title_head_start
 pub var origin = window.performance.now() - F64(title_head_start)
 
-// The furthest that the climb has got. After a pause the clock is wound back, and runs up to this.
+// The furthest that the climb has got.
 pub live reached = @clocks.reached
+
+// After a pause the clock is wound back, and runs up to this.
+pub live run_up_end = @clocks.run_up_end()
 
 // The browser's time when the latest pause began.
 pub var pause_began = 0.0
@@ -120,7 +123,7 @@ pub fn resume() {
   Speaker.wake()
   @phase = :climbing
   @clocks.resume(edit @recording, @timing)
-  set_clock(if @climber == :replay { @reached } else { max(@reached - run_up, -count_in) })
+  set_clock(if @climber == :replay { @reached } else { @clocks.run_up_start() })
 }
 
 pub fn stop() {

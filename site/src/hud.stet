@@ -91,7 +91,7 @@ view Progress() {
 }
 
 view Advice() {
-  live advice = coach.advice(game.current, game.now, game.reached, stair_delay: game.stair_delay)
+  live advice = coach.advice(game.current, game.now, game.run_up_end, stair_delay: game.stair_delay)
   live stumbles = game.current.tally.stumbles.size
 
   if @stumbles > 0 { <div class="jolt" key={@stumbles}></div> }
