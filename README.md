@@ -37,6 +37,12 @@ the allowance and "Hold the stair back too". It's the title's own saved setting,
 still set a best. "Done" and Escape go back to the pause. A ghost's climb and a replay have no
 allowance, and no "Timing" in their pauses.
 
+**The run-up lasts two seconds, and ends just where the judging stopped,** whichever way the
+allowance changes. If you pause at 21,700 with 300 ms allowed and resume with −100, it runs from
+19,300 to 21,300 by the drums. You then have the same beats left to tap, and as long to tap them, as
+if you'd left Timing alone. A pause inside a run-up goes back to the same point of the climb, and a
+run-up never starts before the count-in does.
+
 **The results' timing offer** goes by the steps that you took since you last resumed with a
 different allowance, and by that allowance. It needs 12 of them. A kept climb has the same offer,
 and one that was kept before Timing was in the pause goes by all its steps.
@@ -150,24 +156,25 @@ the layer reaches 720 beats a minute, when a sprint reaches 90 seconds or when t
 and at no other time. A tap ends it only by a stumble of its own on the last foothold, and nothing
 changes a climb that's over. (climb.stet)
 
-**A pause costs nothing, if you tap along.** The clock is wound back two seconds, and taps in that
-run-up are discarded until its last moments. From 130 ms before the pause, going by a tap or by its
-beat, a tap can be a step. Lowering the allowance brings up to 400 ms more of the climb into the
-run-up, and missing those beats costs what it always does. A tap on a beat that was scored before
-the pause is part of the run-up, even if it comes just after it.
+**Nothing costs a combo or a foothold during a pause's run-up.** The clock is wound back, and taps in
+the run-up are discarded until its last moments. From 130 ms before its end, going by a tap or by
+its beat, a tap can be a step. A tap on a beat that was scored before the pause is part of the
+run-up, even if it comes just after it.
 
 A tap in the run-up is checked as it comes, and always discarded if it would be a stumble or begin a
-move up. It's proved that taps after the run-up are judged as usual. That the page gives the run-up
-its right length, and that a player who taps along keeps every beat, are only tested, as is the rest
-of pausing. (climb.stet, windows.tests, pause.tests)
+move up. It's proved that none costs a combo or a foothold, and that taps after the run-up are
+judged as usual. That no silence falls in a run-up, and that a player who taps along keeps every
+beat, are only tested, as is the rest of pausing. (climb.stet, clocks.stet, windows.tests,
+clocks.tests, pause.tests)
 
 **Once you resume, taps are judged with the allowance that Timing showed.** It's proved that a
 player's climb takes up the settings that it's started or resumed with, for its taps and its stair,
 and that a ghost's or a replay's never has an allowance. It's also proved that resuming neither
-skips nor repeats any of the climb, and starts the timing offer's count afresh just when the
-allowance differs. That the page passes on what Timing shows, and who is climbing, is only tested.
-So are the offer's figures, and that a player who taps along loses nothing however often the
-allowance changes. (clocks.stet, clocks.tests, retiming.tests)
+skips nor repeats any of the climb, that the clocks give the run-up the start and the end that are
+described above, and that the timing offer's count starts afresh just when the allowance differs.
+That the page passes on what Timing shows and who is climbing, and winds its clock back to that
+start, is only tested. So are the offer's figures, and that changing the allowance leaves no trace
+in a climb. (clocks.stet, clocks.tests, retiming.tests)
 
 **Every pause of your own climb calls off any shift that's under way,** a drop too. Those steps keep
 their points. Until your next step, taps that would be taken for the faster layer's other beats are
@@ -254,10 +261,7 @@ each kind of shift.
 - A replay has no rival, and goes on from a pause with no run-up. "Start over" watches it again.
 - "Start over" races the climb that it abandons, if that became the best at its pause.
 - A climb that ties another tab's best isn't "A new best", since the other is the one that's kept.
-- A new allowance doesn't move the drums, which are wound back two seconds as ever. With a lower
-  one, beats that you hadn't yet had to tap fall in the run-up's last moments. They can be steps,
-  and no tap there is a stumble, but missing them costs what it always does. With a higher one, taps
-  stay free for that much longer.
+- The timer never runs backward. It waits through a run-up until the drums pass where they had got to.
 - A change to Timing in another tab applies as you resume, since it's what Timing would show. If you
   end a climb from its pause, a change that you made there doesn't touch it or its timing offer.
 - A damaged link steps you off too. The address keeps a link until you leave what it led to.

@@ -376,8 +376,8 @@ pub fn Climb.tap(edit self, time: Int) -> Outcome {
 }
 
 // A tap in a climb that was last paused at `paused_at`. Its clock has since been wound back, and
-// the player has been told to tap along as it runs up to that time again, and for `overrun` more.
-pub fn Climb.tap_after_pause(edit self, time: Int, paused_at: Int, overrun: Size = 0) {
+// the player has been told to tap along as it runs up to that time again.
+pub fn Climb.tap_after_pause(edit self, time: Int, paused_at: Int) {
   // `unpaused` is what the tap would have done with no pause. It does that or nothing.
   spec unpaused = (old self).tapped(time)
   spec own = old @rhythm.own_beat(time)
@@ -385,7 +385,7 @@ pub fn Climb.tap_after_pause(edit self, time: Int, paused_at: Int, overrun: Size
 
   // Tapping along costs nothing, in the run-up or on a beat that was scored before the pause. A
   // move up that the player never meant would end in a broken stride, so none is begun.
-  spec is_along = time < paused_at + overrun
+  spec is_along = time < paused_at
     or own is some(replayed)
       and not old @is_unscored(replayed)
       and old @tally.steps.last() is some(last)
@@ -406,7 +406,7 @@ pub fn Climb.tap_after_pause(edit self, time: Int, paused_at: Int, overrun: Size
     }
   }
 
-  if time >= paused_at + overrun and not @is_repeat(time, paused_at) {
+  if time >= paused_at and not @is_repeat(time, paused_at) {
     _ = @tap(time)
     return
   }

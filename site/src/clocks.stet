@@ -20,8 +20,6 @@ pub type Clocks {
   // The furthest that the judging has got, and where it had got to at the latest pause.
   pub readonly judged: Int,
   paused_at: Int? = none,
-  // How far past `paused_at` the run-up goes on, as it does if the allowance was lowered.
-  overrun: Size = 0,
 }
   // A ghost's climb and a replay never have an allowance.
   claim @is_player or @allowance.delay == 0 and @stair_delay == 0
@@ -42,7 +40,7 @@ pub fn Clocks.judging(self, time: Int) -> Int { time - @allowance.delay }
 
 // When the run-up after a pause begins and ends, by the drums.
 pub fn Clocks.run_up_start(self) -> Int { max(@run_up_end() - run_up, -count_in) }
-pub fn Clocks.run_up_end(self) -> Int { @reached }
+pub fn Clocks.run_up_end(self) -> Int { @judged + @allowance.delay }
 
 // `time` is by the drums.
 pub fn Clocks.advance(edit self, time: Int) {
@@ -62,7 +60,7 @@ pub fn Clocks.tap(self, edit recording: Recording, time: Int) {
       and recording.climb.tally.footing >= (old recording).climb.tally.footing
   }
 
-  recording.tap(@judging(time), paused_at: @paused_at, overrun: @overrun)
+  recording.tap(@judging(time), paused_at: @paused_at)
 }
 
 // A pause becomes a move only here, so a climb that's ended from one is kept and shared without it.
@@ -90,7 +88,6 @@ pub fn Clocks.resume(edit self, edit recording: Recording, timing: Timing) {
   if @is_player { recording.pause(@judged) }
   @take_up(timing, recording.climb.tally.steps.size)
   @paused_at = @judged
-  @overrun = max(@judging(@reached) - @judged, 0)
 }
 
 fn Clocks.take_up(edit self, timing: Timing, steps: Size) {

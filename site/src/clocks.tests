@@ -32,7 +32,7 @@ fn any_delay(edit dice: random.Rng) -> Delay { [-100, 300, dice.below(401) - 100
 test "a player who taps along loses nothing, however often the allowance changes" (seed: u64) {
   var dice = random.new(seed)
   var session = Session(any_delay(edit dice))
-  var now = -2700, furthest = -2700, paused_after = Set<Int>()
+  var now = -2700, paused_after = Set<Int>()
   due = beats_of_a().map(number => time_of_beat(number) + dice.below(101) - 50)
   while now < 32_200 {
     until = min(now + dice.below(4000), 32_200)
@@ -42,8 +42,7 @@ test "a player who taps along loses nothing, however often the allowance changes
 
     session.pause_and_allow(until, any_delay(edit dice))
     _ = paused_after.add(session.recording.climb.tally.steps.size)
-    furthest = max(furthest, until)
-    now = if until == 32_200 { until } else { max(furthest - 2000, -2700) }
+    now = if until == 32_200 { until } else { session.clocks.run_up_start() }
   }
 
   session.recording.stop(session.clocks.judged)
@@ -53,7 +52,8 @@ test "a player who taps along loses nothing, however often the allowance changes
   // The drop begins with the 71st step, and is made by the first four that no pause comes among.
   var first = 71
   while [0, 1, 2].any(more => paused_after.has(first + more)) { first += 1 }
-  expect tally.steps.find_where(scored => scored.step.shift == :half) == some(first + 2)
+  dropped_at = if first + 2 < due.size { some(first + 2) } else { none }
+  expect tally.steps.find_where(scored => scored.step.shift == :half) == dropped_at
   expect first > 71 or tally.score == 5776
   expect tally.steps.map(scored => scored.step.time + scored.step.late) == due
   expect Recording.of(:endless, session.recording.moves) == session.recording
@@ -101,12 +101,12 @@ test "a change of allowance leaves no trace in a climb, and nothing is lost in a
 }
 
 // Beat 6 falls at 3,330, and no layer has a beat near 3,470.
-test "a stray tap is free until both clocks are back where they were, and no longer" {
+test "a stray tap is free until the judging is back where it stopped, and no longer" {
   (before, after, first_to_count) = each((300, -100, 3370), (-100, 300, 3770), (-100, -100, 3370))
-  for time in 1370..=first_to_count {
+  for time in first_to_count - 2000..=first_to_count {
     var session = Session(before)
     for number in every_nth(1, 0, 5) { session.tap(time_of_beat(number) + before) }
-    session.pause_and_allow(3370, after)
+    session.pause_and_allow(3470 + before, after)
     session.tap(time)
     expect session.recording.climb.tally.stumbles.size == if time < first_to_count { 0 } else { 1 }
   }

@@ -51,12 +51,16 @@ pub fn Recording.make(edit self, move: Move) {
   }
 }
 
-// `paused_at` is the time of the climb's latest pause, if it has had one, and its run-up goes on
-// for `overrun` past that.
-pub fn Recording.tap(edit self, time: Int, paused_at: Int? = none, overrun: Size = 0) {
+// `paused_at` is the time of the climb's latest pause, if it has had one.
+pub fn Recording.tap(edit self, time: Int, paused_at: Int? = none) {
+  claim if paused_at is some(paused) and time < paused {
+    @climb.tally.combo >= old @climb.tally.combo
+      and @climb.tally.footing >= old @climb.tally.footing
+  }
+
   before = progress(@climb)
   if paused_at is some(paused) {
-    @climb.tap_after_pause(time, paused, overrun: overrun)
+    @climb.tap_after_pause(time, paused)
   } else {
     _ = @climb.tap(time)
   }

@@ -76,14 +76,14 @@ test "the stair is held back from the start of the run-up" {
   expect player.sees_step_on_line(1929)
 }
 
-// Beat 6 falls at 3,330, so with 300 allowed it isn't due by the pause. Beat 6.27 is on no layer's
+// Beat 6 falls at 3,330, so with 300 allowed it isn't due by the pause. Beat 5.27 is on no layer's
 // beat.
 test "a lower allowance loses no beat, and doesn't cut the run-up short" {
   set_time_limit(120s)
   var player = Player.starting("Climb endlessly", delay: 300)
   player.tap_on(every_nth(1, 0, 5), late: 300)
   player.allow_at(3450, -100)
-  player.tap_on([4.0, 5.0, 6.0, 6.27, 7.0], late: -100)
+  player.tap_on([4.0, 5.0, 5.27, 6.0, 7.0], late: -100)
   expect player.read(".combo") == "×1 combo 8" and player.footing() == 6
 }
 
@@ -315,7 +315,8 @@ test "only resuming with a different allowance starts the timing offer afresh" {
   expect tab.value("Delay") == "160"
 }
 
-// The drop's beat falls at 24,534.
+// The drop's beat falls at 24,534. Each look is a pause, which would call the drop off, so the
+// moment before it is seen in a run-up.
 test "a link's rival is kept through a change of Timing, and its flags are held back" {
   set_time_limit(300s)
   var player = Player { tab: open_tab("/#{packing.pack(climb_a()) else panic("it's short")}") }
@@ -327,10 +328,11 @@ test "a link's rival is kept through a change of Timing, and its flags are held 
   player.go_on()
   player.tab.set_frame_rate(1)
   for number in beats_of_a() {
-    if number == 76.0 {
+    if number == 78.0 {
       player.tab.set_frame_rate(4)
-      expect [24_674, 24_684, 24_694].map(time => player.sees_flag_on_line(time))
-        == [false, true, false]
+      expect [24_684, 24_694, 24_674].map(time => player.sees_flag_on_line(time))
+        == [true, false, false]
+      player.now = 22_694
       player.tab.set_frame_rate(1)
     }
 
