@@ -133,3 +133,31 @@ test "the ghost climbs to the summit whatever the watcher taps, and then hands o
   player.tap_on([1.0])
   expect player.read(".combo") == "×1 combo 1"
 }
+
+// The faster layer passes 480 at 18,946, and beat 50.5 falls at 18,947.
+test "a move up is asked for only if it can be made before the faster layer closes" {
+  set_time_limit(120s)
+  (first, advice, score, footing) = each(
+    (49, ["Too fast to move up.", "Too fast to move up.", "Off the beat."], "1,747", 5),
+    (
+      48,
+      [
+        "Hold the faster layer for 2 more…",
+        "Hold the faster layer for 1 more…",
+        "Now on the faster layer. Your combo carries over.",
+      ],
+      "1,819",
+      6,
+    ),
+  )
+  var player = Player.starting("Climb endlessly")
+  player.tab.set_frame_rate(1)
+  player.tap_on(every_nth(1, 0, first))
+  for i, words in advice {
+    player.tap_on([F64(first) + 0.5 * F64(i + 1)])
+    expect player.read(if first == 49 { ".advice.tone-warning" } else { ".advice.tone-up" })
+      == words
+  }
+
+  expect player.read(".score") == score and player.footing() == footing
+}
