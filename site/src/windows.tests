@@ -2,7 +2,8 @@
 // shifts. The player here keeps their own account of their layer and its windows, from the README.
 import random
 import ./beats { opening_pace_at, time_of_beat }
-import ./climb { Climb, Outcome }
+import ./climb { Climb, Mode, Outcome }
+import ./coach { Advice }
 import ./layers { Shift }
 
 // `at` is the player's latest beat, and `stride` the distance to their next, both in the opening
@@ -248,6 +249,44 @@ test "four taps exactly on an open faster layer's beats make a move up, at any p
     var climb = copy walker.climb
     for time in times[..3] { expect climb.tap(time) == :stepped }
     expect climb.tap(times[3]) == :shifted(:up)
+  }
+}
+
+// Makes for the faster layer with a shaky hand. After each tap, it tries what exact taps would do.
+fn Walker.check_advice_on_moving_up(edit self) {
+  var climb = copy @climb
+  for count in 1..=3 {
+    now = @time_of(F64(count) / @split()) + @dice.below(101) - 50
+    _ = climb.tap(now)
+    if climb.ending is not none or not climb.trail.is_moving_up(climb.rhythm.ladder) { return }
+
+    var exact = copy climb, needed = 1
+    var outcome = exact.tap(@time_of(F64(count + 1) / @split()))
+    while outcome == :stepped and exact.tally.stumbles == climb.tally.stumbles {
+      needed += 1
+      outcome = exact.tap(@time_of(F64(count + needed) / @split()))
+    }
+
+    expect coach.advice(climb, now)
+      == if outcome == :shifted(:up) {
+        Advice { text: "Hold the faster layer for {needed} more…", tone: :up }
+      } else {
+        Advice { text: "Too fast to move up.", tone: :warning }
+      }
+  }
+}
+
+test "the page asks for the faster layer just when exact taps would make the move" (
+  mode: Mode,
+  seed: u64,
+) {
+  var walker = Walker { dice: random.new(seed), climb: Climb(mode) }
+  while walker.time_of(1.0) < 89_800 {
+    walker.step(1)
+    walker.check_advice_on_moving_up()
+    pace = walker.pace_at(walker.time_of(0.0))
+    is_tired = pace > 400.0 or pace > 135.0 and walker.dice.below(40) == 0
+    if is_tired and walker.time_of(9.0) < 89_800 { walker.drop(2 + walker.dice.below(2)) }
   }
 }
 
