@@ -102,6 +102,11 @@ All that goes by the beats that the taps were taken for. Going by their real tim
 that one stray never shifts, and that four taps exactly on the faster layer's beats always move up.
 (trail.stet, climb.stet, ratios.stet, windows.tests)
 
+**The page asks you to hold the faster layer only if that would work:** if taps exactly on the beats
+that are still needed would make the move. Otherwise it warns "Too fast to move up.", and puts no
+arrows on those steps. The taps are judged the same either way. That's only tested. (coach.stet,
+windows.tests, app.tests)
+
 **Layer speeds stay in exact whole-number ratios.** Every layer is a whole number of ticks of one
 pulse. It's proved that each faster layer is exactly two or three times as fast as the one below it,
 that the slower two are exactly a half and a third of the player's, and that a shift keeps the
@@ -255,6 +260,7 @@ each kind of shift.
 - A layer is open to a shift from 45 to 480 beats a minute. It has faded away at 720, which ends the
   climb of anyone who's still on it.
 - Stumbles within 700 ms of one that cost a foothold don't cost another.
+- A move up that a sprint's summit would cut short gets "Too fast to move up." too.
 - Until a shift is made, its steps earn at the pace of the layer that's being left.
 - After a pause, the faster layer stays ignored through stray taps and silences, until a step. That
   goes for a pause in the count-in too.

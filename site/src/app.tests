@@ -1,6 +1,7 @@
 import test_tabs { BrowserTab, css, open_tab, role, wait }
 import ./beats { every_nth, time_of_beat }
 import ./player { Player }
+import ./tower { Camera }
 
 with test_tabs
 
@@ -134,6 +135,15 @@ test "the ghost climbs to the summit whatever the watcher taps, and then hands o
   expect player.read(".combo") == "×1 combo 1"
 }
 
+// Whether the stair has a move up's white arrow over the beat `number`, 30 ms from now.
+fn Player.sees_arrow_on(edit self, number: F64) -> Bool {
+  @glance_at(@now + 30)
+  (box, time) = (@tab.bounding_box(css("canvas")), time_of_beat(number))
+  tip = Camera.fitting(box.width, box.height, 0.0, @now - 8).project(time, time, 0.8, lift: 0.02)
+  seen = @tab.color_at(css("canvas"), tip.x, tip.y - 11.0)
+  (seen.r, seen.g, seen.b) == (255, 250, 240)
+}
+
 // The faster layer passes 480 at 18,946, and beat 50.5 falls at 18,947.
 test "a move up is asked for only if it can be made before the faster layer closes" {
   set_time_limit(120s)
@@ -157,6 +167,9 @@ test "a move up is asked for only if it can be made before the faster layer clos
     player.tap_on([F64(first) + 0.5 * F64(i + 1)])
     expect player.read(if first == 49 { ".advice.tone-warning" } else { ".advice.tone-up" })
       == words
+    if i < 2 {
+      expect player.sees_arrow_on(F64(first) + 1.5) == (first == 48)
+    }
   }
 
   expect player.read(".score") == score and player.footing() == footing

@@ -57,6 +57,7 @@ pub fn paint_arcades(pen: CanvasRenderingContext2D, camera: Camera, rhythm: Rhyt
 pub fn paint_targets(pen: CanvasRenderingContext2D, camera: Camera, climb: Climb) {
   rhythm = climb.rhythm
   attempt = climb.trail.attempt(rhythm.ladder) else return
+  if climb.is_too_fast_to_move_up() { return }
   pen.fill_style = colors.of_shift(attempt.shift).css()
   for ahead in 1..=taps_to_shift - attempt.taps {
     time =

@@ -2,7 +2,9 @@
 import ./layers { Shift, beat }
 import ./rhythm { Beat, Rhythm, widest_window }
 import ./tally { Step, Stumble, Tally }
-import ./trail { Reading, Trail, breaks_stride, is_steady_but_for, kept_after, leads_up_to }
+import ./trail {
+  Reading, Trail, breaks_stride, is_steady_but_for, kept_after, leads_up_to, taps_to_shift,
+}
 
 pub table Mode | title: Str | length: Int? {
   sprint       | "Sprint"   | 90_000
@@ -448,6 +450,15 @@ fn Climb.is_unscored(self, strike: Beat) -> Bool {
 }
 
 fn Climb.is_moving_up(self) -> Bool { @trail.is_moving_up(@rhythm.ladder) }
+
+// Whether the faster layer will close, or the climb end, before the last beat that a move up needs.
+pub fn Climb.is_too_fast_to_move_up(self) -> Bool {
+  attempt = @trail.attempt(@rhythm.ladder) else return false
+  if attempt.shift != :up { return false }
+  to_go = (taps_to_shift - attempt.taps) * @rhythm.ladder.stride(:one_up)
+  last = @rhythm.pulse.time_of(attempt.last_tick + to_go)
+  not @rhythm.is_open(:up, last) or last >= @limit().time
+}
 
 // The latest shift and its time, if that's after `since`.
 pub fn Climb.recent_shift(self, since: Int) -> (Shift, Int)? {

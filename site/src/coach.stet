@@ -47,6 +47,10 @@ pub fn advice(
   }
 
   if now < run_up_end { return Advice { text: "Find the beat, and tap along…" } }
+  if climb.is_too_fast_to_move_up() {
+    return Advice { text: "Too fast to move up.", tone: :warning }
+  }
+
   if climb.trail.attempt(climb.rhythm.ladder) is some(attempt) {
     text = "Hold {spacing(attempt.shift)} for {taps_to_shift - attempt.taps} more…"
     return Advice { text, tone: tone_of(attempt.shift) }

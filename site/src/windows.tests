@@ -257,8 +257,7 @@ fn Walker.check_advice_on_moving_up(edit self) {
   var climb = copy @climb
   for count in 1..=3 {
     now = @time_of(F64(count) / @split()) + @dice.below(101) - 50
-    _ = climb.tap(now)
-    if climb.ending is not none or not climb.trail.is_moving_up(climb.rhythm.ladder) { return }
+    if climb.tap(now) != :stepped or not climb.trail.is_moving_up(climb.rhythm.ladder) { return }
 
     var exact = copy climb, needed = 1
     var outcome = exact.tap(@time_of(F64(count + 1) / @split()))
@@ -267,12 +266,9 @@ fn Walker.check_advice_on_moving_up(edit self) {
       outcome = exact.tap(@time_of(F64(count + needed) / @split()))
     }
 
-    expect coach.advice(climb, now)
-      == if outcome == :shifted(:up) {
-        Advice { text: "Hold the faster layer for {needed} more…", tone: :up }
-      } else {
-        Advice { text: "Too fast to move up.", tone: :warning }
-      }
+    asking = Advice { text: "Hold the faster layer for {needed} more…", tone: :up }
+    warning = Advice { text: "Too fast to move up.", tone: :warning }
+    expect coach.advice(climb, now) == if outcome == :shifted(:up) { asking } else { warning }
   }
 }
 
