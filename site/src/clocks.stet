@@ -46,6 +46,9 @@ pub fn Clocks.run_up_end(self) -> Int { @judged + @allowance.delay }
 pub fn Clocks.advance(edit self, time: Int) {
   claim @allowance == old @allowance and @stair_delay == old @stair_delay
 
+  // A run-up leaves the judging where it stopped, so a pause inside one goes back to that point.
+  claim if time <= (old self).run_up_end() { @judged == old @judged }
+
   @reached = max(@reached, time)
   @judged = max(@judged, @judging(time))
 }
@@ -79,6 +82,7 @@ pub fn Clocks.resume(edit self, edit recording: Recording, timing: Timing) {
 
   // A new allowance neither skips any of the climb nor has any of it judged twice.
   claim @judged == old @judged and @paused_at == old @judged
+  claim before Climb.pause(_, time) { time == old @judged }
 
   // The run-up ends just where the judging stopped. It lasts two seconds, unless it would then
   // start before the count-in.
