@@ -12,7 +12,7 @@ Chromium.
     stet test --scripts # tries the built page too, and needs Python 3.10 or later
     stet prove
     stet release        # writes the site to site/dist
-    stet build && SITE=site/tmp/site slow/tapping.py # taps it for three minutes, on the real clock
+    stet build && SITE=site/tmp/site slow/tapping.py  # taps it on the real clock, for 3 minutes
 
 ## How to play
 
@@ -54,10 +54,10 @@ climb. One that's left paused counts as stepped off there. A best from before cl
 no climb until it's beaten. Nor has one whose climb can't be stored, and its results say so.
 
 **The limit is 100,000 moves,** for keeping and for sharing. A move is a tap that's a step or a
-stumble, a silence, the first pause that you resume from before a step, or the end. That's an hour
-at 27 taps a second. A clean step takes under 3 characters of a link, so the longest has about
-270,000, and a sprint of 600 steps has about 1,600. A longer climb can still be watched, and can
-still set a best.
+stumble, a silence, a pause that you resume from, or the end. Pauses with no step between them are
+one move. The limit is an hour at 27 taps a second. A clean step takes under 3 characters of a link,
+so the longest has about 270,000, and a sprint of 600 steps has about 1,600. A longer climb can
+still be watched, and can still set a best.
 
 **"Watch it"** plays a climb as it went, without its pauses and with no timing allowance. Taps do
 nothing. Finishing it, or ending it early, returns to the results that it was opened from.
@@ -128,8 +128,8 @@ makes just one tap is only tested. (game.stet, climb.stet, tally.stet)
 your latest step is ignored, and doesn't extend the 30 ms. The one exception is that, with no move
 up under way, a tap inside the window of your layer's unscored beat is still a step. It's proved
 that those presses change nothing, and that the only other taps that a climb ignores are on scored
-beats, or on the faster layer's other beats between a pause and the next step. After a pause, the
-30 ms go by the wound-back clock. (climb.stet)
+beats, or on the faster layer's other beats between a pause and the next step. After a pause, the 30
+ms go by the wound-back clock. (climb.stet)
 
 **A tap inside the window of an unscored beat of your layer is a step on that beat,** early or late.
 It scores, counts toward a drop and goes into your average lateness like any other. The one
@@ -161,8 +161,8 @@ the layer reaches 720 beats a minute, when a sprint reaches 90 seconds or when t
 and at no other time. A tap ends it only by a stumble of its own on the last foothold, and nothing
 changes a climb that's over. (climb.stet)
 
-**Nothing costs a combo or a foothold during a pause's run-up.** The clock is wound back, and taps in
-the run-up are discarded until its last moments. From 130 ms before its end, going by a tap or by
+**Nothing costs a combo or a foothold during a pause's run-up.** The clock is wound back, and taps
+in the run-up are discarded until its last moments. From 130 ms before its end, going by a tap or by
 its beat, a tap can be a step. A tap on a beat that was scored before the pause is part of the
 run-up, even if it comes just after it.
 
@@ -267,7 +267,7 @@ each kind of shift.
 - A replay has no rival, and goes on from a pause with no run-up. "Start over" watches it again.
 - "Start over" races the climb that it abandons, if that became the best at its pause.
 - A climb that ties another tab's best isn't "A new best", since the other is the one that's kept.
-- The timer never runs backward. It waits through a run-up until the drums pass where they had got to.
+- The timer never runs backward. After a pause, it waits for the drums to pass where they had got.
 - A change to Timing in another tab applies as you resume, since it's what Timing would show. If you
   end a climb from its pause, a change that you made there doesn't touch it or its timing offer.
 - A damaged link steps you off too. The address keeps a link until you leave what it led to.
