@@ -261,6 +261,8 @@ each kind of shift.
   climb of anyone who's still on it.
 - Stumbles within 700 ms of one that cost a foothold don't cost another.
 - A move up that a sprint's summit would cut short gets "Too fast to move up." too.
+- "Hold every 2nd beat for N more…" still shows when the climb will end before the drop is made,
+  since no tap is punished.
 - Until a shift is made, its steps earn at the pace of the layer that's being left.
 - After a pause, the faster layer stays ignored through stray taps and silences, until a step. That
   goes for a pause in the count-in too.
