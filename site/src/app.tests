@@ -174,3 +174,32 @@ test "a move up is asked for only if it can be made before the faster layer clos
 
   expect player.read(".score") == score and player.footing() == footing
 }
+
+// Beat 225 would make the drop, but the layer has faded away by then.
+test "a drop is still asked for when the climb will end before it's made" {
+  set_time_limit(300s)
+  var player = Player.starting("Climb endlessly")
+  player.tab.set_frame_rate(1)
+  player.tap_on(every_nth(1, 0, 219) + [221.0, 223.0])
+  expect player.read(".advice") == "Hold every 2nd beat for 1 more…"
+  player.wait_until(46_000)
+  expect player.read(".kicker, h1") == "Endless · 0:42 | Your layer faded away"
+  expect player.figures() == ("41,064", "222", 0, 0) and player.read("dd") == "222 | 222 | 0 | 718"
+}
+
+test "a move up that the summit would cut short gets the warning, even at a slow pace" {
+  set_time_limit(300s)
+  var player = Player.starting()
+  player.tab.set_frame_rate(1)
+  player.tap_on(every_nth(1, 0, 90) + every_nth(3, 93, 300) + every_nth(9, 309, 894))
+  player.tap_on(every_nth(27, 921, 1731) + every_nth(54, 1785, 2217))
+  for number in [2244.0, 2271.0] {
+    player.tap_on([number])
+    expect player.read(".advice") == "Too fast to move up."
+    expect player.read(".layer-one_up .pace").to_int() is some(pace) and pace < 240
+  }
+
+  player.wait_until(93_000)
+  expect player.read(".kicker, h1") == "Sprint · 1:30 | You reached the summit"
+  expect player.figures() == ("23,584", "269", 4, 0) and player.tab.texts(css("dd"))[2] == "4"
+}

@@ -38,6 +38,23 @@ test "pausing again in the run-up doesn't wind the clock further back" {
   expect player.read(".combo") == "×1 combo 7" and player.footing() == 6
 }
 
+test "a pause in the count-in starts it again, and the faster layer is ignored until a step" {
+  set_time_limit(120s)
+  is_paused = each(true, false)
+  var player = Player.starting("Climb endlessly")
+  if is_paused {
+    player.pause_at(-1000)
+    player.now = -2700
+    expect player.read(".advice") == "Tap on the beat in 5…"
+  }
+
+  player.tap_on([0.5, 1.0])
+  player.step_off_at(700)
+  expect player.figures() == ("10", "1", 0, if is_paused { 0 } else { 1 })
+  player.tab.click("Copy link")
+  expect (player.tab.copied() else "").ends_with("#Abs-wGPmBrtbnIg") == is_paused
+}
+
 test "the climb pauses when its tab is hidden" {
   var player = Player.starting()
   player.tap_on([0.0])

@@ -78,6 +78,19 @@ test "the rival is the climb that was kept at the start, whatever is kept since"
   expect player.read(".verdict") == "Won by 20"
 }
 
+test "starting over races the climb that it abandons, if that became the best at its pause" {
+  set_time_limit(120s)
+  var player = Player.starting("Climb endlessly")
+  expect player.lead_after(every_nth(1, 0, 5)) == ""
+  player.wait_until(3000)
+  player.tab.press("escape")
+  player.choose("Start over")
+  player.now = -2700
+  expect player.lead_after([0.0, 1.0]) == "Level"
+  player.step_off_at(700)
+  expect player.read(".total, .record, .verdict") == "20 points | Best: 62 | Lost by 42"
+}
+
 test "there's no race without a kept climb of the same mode" {
   set_time_limit(120s)
   (button, kept) = each(("Climb endlessly", none), ("Sprint for 90 seconds", some(climb_a())))

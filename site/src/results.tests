@@ -32,6 +32,24 @@ test "the results add up the climb, and the spiral has every step, shift and stu
   expect tab.attribute(css(".landing"), "transform") == "translate(-33.39 20.61)"
 }
 
+test "each kind of shift has its own disc on the spiral, and begins a flight" {
+  set_time_limit(120s)
+  var player = Player.starting("Climb endlessly")
+  player.tab.set_frame_rate(1)
+  player.tap_on(every_nth(1, 0, 30) + every_nth(3, 33, 66) + every_nth(6, 72, 96))
+  player.tap_on(every_nth(3, 99, 108) + every_nth(1, 109, 112))
+  player.step_off_at(30_700)
+  expect player.figures() == ("1,407", "56", 4, 0) and player.tab.texts(css("dd"))[2] == "2"
+  expect player.read(".landing") == "3 | 2 | ↑ | ↑"
+  expect player.tab.texts(css("tbody tr:has(td + td)")) == [
+    "Opening 100 → 200 33 684",
+    "Every 3rd 69 → 105 12 240",
+    "Every 2nd 55 → 64 5 84",
+    "Up a layer 130 → 135 4 156",
+    "Up a layer 408 → 411 2 243",
+  ]
+}
+
 test "a player who falls while still tapping sees the results, and can climb again" {
   set_time_limit(120s)
   var player = Player.starting()

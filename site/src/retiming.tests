@@ -180,6 +180,28 @@ test "a player who starts to tap as the run-up ends has missed no beat, whatever
   expect player.figures() == figures
 }
 
+test "after a lower allowance, the timer waits for the drums to pass where they had got" {
+  set_time_limit(300s)
+  var player = Player.starting("Climb endlessly", delay: 300)
+  player.tab.set_frame_rate(1)
+  player.tap_on(every_nth(1, 0, 62), late: 300)
+  player.allow_at(22_100, -100)
+  expect player.now == 19_700
+  for time in [19_703, 20_700, 21_697, 21_703] {
+    expect player.sees_at(time).starts_with("{time < 21_700}")
+    expect player.read("[role=timer]") == "0:22"
+  }
+
+  player.tap_on(every_nth(1, 63, 68), late: -100)
+  for (time, timer) in [(22_997, "0:22"), (23_003, "0:23")] {
+    _ = player.sees_at(time)
+    expect player.read("[role=timer]") == timer
+  }
+
+  player.tap_on([69.0, 70.0], late: -100)
+  expect player.read(".score, .combo") == "3,562 | ×4 combo 71"
+}
+
 test "however long Timing is open, each way out of it goes back to the pause" {
   set_time_limit(120s)
   var player = Player.starting("Climb endlessly")

@@ -71,6 +71,26 @@ test "taps that run late can be allowed for, once" {
   expect player.read(".combo") == "×1 combo 3"
 }
 
+test "taps that run early can be allowed for, as far as the lowest allowance" {
+  set_time_limit(120s)
+  var player = Player.starting()
+  for (early, shown) in [(50, 50), (130, 80)] {
+    player.tap_on(every_nth(1, 0, 11), late: -early)
+    player.step_off_at(6000)
+    expect player.read(".total") == "133 points"
+    expect player.read(".offer") == "Your taps ran {shown} ms early. Allow for that"
+    player.tab.click("Allow for that")
+    player.start_again()
+  }
+
+  player.tap_on(every_nth(1, 0, 11), late: -130)
+  player.step_off_at(6000)
+  expect player.read(".total, .offer") == "133 points"
+  player.tab.click("Back to the title")
+  player.tab.click("Timing")
+  expect player.tab.value("Delay") == "-100"
+}
+
 test "the delay can be set by hand, and reset" {
   tab = open_blank_tab()
   tab.store(:local, "stair.settings", `{"delay": 9999}`)
