@@ -11,8 +11,9 @@ import time
 
 sys.dont_write_bytecode = True
 sys.path.insert(0, str(pathlib.Path(__file__).parent.parent / "test"))
+from support.beats import COUNT_IN, time_of
 from support.built_page import browser
-from support.strikes import faults, time_of
+from support.strikes import faults
 
 PLACE = {"x": 195, "y": 500}
 
@@ -37,13 +38,14 @@ CLIMBS = {
 
 
 def climb(chromium, site, tapper, length, beats, slowing, score):
-    tab = chromium.open(site, "strikes.js")
+    tab = chromium.open(site, "controls.js", "strikes.js")
     chromium.call(tab, "Emulation.setDeviceMetricsOverride",
                   width=390, height=844, deviceScaleFactor=1, mobile=True)
     chromium.call(tab, "Emulation.setTouchEmulationEnabled", enabled=True)
     chromium.call(tab, "Emulation.setCPUThrottlingRate", rate=slowing)
     time.sleep(1)
-    origin, first_beat = chromium.evaluate(tab, "[performance.timeOrigin, startClimb()]")
+    origin = chromium.evaluate(tab, "performance.timeOrigin")
+    first_beat = chromium.evaluate(tab, "click('Climb endlessly')") + COUNT_IN
 
     # A finger doesn't wait for the page to answer.
     command, press, release = tapper

@@ -8,8 +8,10 @@ import random
 import sys
 
 sys.dont_write_bytecode = True
+from support.beats import COUNT_IN, time_of, times_of
 from support.built_page import browser
-from support.strikes import faults, time_of
+from support.player import Player
+from support.strikes import faults
 
 LAST_BEAT = 90
 LENGTH = time_of(LAST_BEAT)
@@ -18,26 +20,36 @@ LENGTH = time_of(LAST_BEAT)
 MOST_AHEAD = 130
 
 
-def hold_ups(dice):
+def hold_ups(dice, first_beat):
     """Timers or frames are held up nearly all the time, but never both at once."""
-    time = -2700
-    while time < LENGTH:
+    time = first_beat - COUNT_IN
+    while time < first_beat + LENGTH:
         length = dice.randrange(dice.choice([150, 700, 3000]))
         yield [dice.choice(["timers", "frames"]), time, time + length]
         time += length + dice.randrange(50, 150)
 
 
+def climb(chromium, site, latency, dice):
+    """Gives the notes that the page started, and the browser's time of the first beat."""
+    player = Player(chromium, site, "offline_audio.js", "hold_ups.js", "strikes.js")
+
+    # The page has 20 frames a second, when they aren't held up.
+    player.run(f"plugInLoudspeaker({COUNT_IN + LENGTH}, {latency}); clock.frameTime = 50")
+    player.run("clock.runUntil(performance.now() + 1000)")
+    first_beat = player.run("performance.now()") + COUNT_IN
+    player.run(f"holdUp({list(hold_ups(dice, first_beat))})")
+    player.start("Climb endlessly")
+    player.play(times_of(range(LAST_BEAT + 1)), until=LENGTH)
+    notes = player.run("notes")
+    player.close()
+    return notes, first_beat
+
+
 def main():
     found = []
-    taps = [time_of(beat) for beat in range(LAST_BEAT + 1)]
     with browser(seconds=400) as (chromium, site):
         for seed, latency in enumerate([0, 150]):
-            held = list(hold_ups(random.Random(seed)))
-            tab = chromium.open(site, "recorder.js", "strikes.js")
-            first_beat = chromium.evaluate(tab, f"playHeldUp({LENGTH}, {latency}, {taps}, {held})")
-            notes = chromium.evaluate(tab, "notes")
-            chromium.close_tab(tab)
-
+            notes, first_beat = climb(chromium, site, latency, random.Random(seed))
             wrong = list(faults(notes, first_beat, LENGTH))
             if (ahead := round(max(note["ahead"] for note in notes))) > MOST_AHEAD:
                 wrong.append(f"a note is handed over {ahead} ms ahead")

@@ -1,19 +1,32 @@
 #!/usr/bin/env python3
 """Hears the built page: its drums strike on the beats, and never reach full scale.
 
-A page test can't get at the sound, so this opens the site in Chromium with support/recorder.js.
+A page test can't get at the sound, so this renders it with support/offline_audio.js.
 """
 import sys
 
 sys.dont_write_bytecode = True
+from support.beats import COUNT_IN
 from support.built_page import browser
+from support.player import Player
 
 BEATS = [0, 592, 1168, 1729, 2276, 2809]
 LENGTH = 3000
-COUNT_IN = 2700
 
 # One late step puts off the silence, whose sound would pass for a strike on beat 3.
 TAP = 1168 + 100
+
+
+def listen(chromium, site, latency):
+    """The peak of each millisecond, from the start of the count-in."""
+    player = Player(chromium, site, "offline_audio.js")
+    player.run(f"plugInLoudspeaker({COUNT_IN + LENGTH}, {latency})")
+    player.run("clock.runUntil(performance.now() + 1000)")
+    player.start("Climb endlessly")
+    player.play([TAP], until=LENGTH)
+    peaks = player.run(f"peaksHeard({player.first_beat - COUNT_IN}, {player.first_beat + LENGTH})")
+    player.close()
+    return peaks
 
 
 def strike_near(peaks, beat):
@@ -44,9 +57,7 @@ def main():
     found = []
     with browser(seconds=240) as (chromium, site):
         for latency in [0, 150]:
-            tab = chromium.open(site, "recorder.js")
-            peaks = chromium.evaluate(tab, f"recordClimb({LENGTH}, {latency}, {TAP})")
-            chromium.close_tab(tab)
+            peaks = listen(chromium, site, latency)
             found += [f"With {latency} ms of latency, {fault}." for fault in faults(peaks)]
 
     if found:

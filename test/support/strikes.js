@@ -17,11 +17,4 @@
     notes.push({ pitch, heard, ahead: 1000 * (time - this.context.currentTime) });
     return start.call(this, time);
   };
-
-  // Gives the browser's time of the first beat.
-  window.startClimb = () => {
-    const buttons = [...document.querySelectorAll("button")];
-    buttons.find(button => button.textContent == "Climb endlessly").click();
-    return performance.now() + 2700;
-  };
 })();

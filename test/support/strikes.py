@@ -3,12 +3,10 @@ import itertools
 import math
 from fractions import Fraction
 
+from .beats import opening_pace_at, time_of
+
 # Each layer's speed, as a multiple of the opening layer's.
 SPEEDS = [4, 2, 1, Fraction(1, 2), Fraction(1, 3)]
-
-
-def time_of(beat):
-    return round(15_000 * math.log2(1 + beat * math.log(2) / 25))
 
 
 def faults(notes, first_beat, until):
@@ -20,7 +18,7 @@ def faults(notes, first_beat, until):
             if due > until:
                 break
 
-            pace = 100 * speed * 2 ** (due / 15_000)
+            pace = speed * opening_pace_at(due)
             if not 37 < pace < 715:
                 continue
 
