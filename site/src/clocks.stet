@@ -2,13 +2,7 @@
 // which is behind by the timing allowance. A pause winds both back, and may change the gap.
 import ./climb { Climb }
 import ./recording { Recording, count_in, run_up }
-import ./saved { Delay }
-
-// What the Timing controls show.
-pub data Timing { delay: Delay = 0, holds_stair_back: Bool = false }
-
-// `earlier_steps` is how many of a climb's steps came before it last resumed with a new `delay`.
-pub data Allowance { delay: Delay = 0, earlier_steps: Size = 0 }
+import ./timing { Allowance, Timing }
 
 pub type Clocks {
   is_player: Bool,

@@ -3,6 +3,7 @@ import ./beats { beat_near, every_nth, time_of_beat }
 import ./coach
 import ./recording { Recording }
 import ./samples { beats_of_a }
+import ./timing { Delay }
 
 // This makes the calls that the page makes. Its times are by the drums.
 data Session { clocks: Clocks, recording: Recording = Recording(:endless) }

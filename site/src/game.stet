@@ -1,13 +1,14 @@
 // The page's state: the climb that's on show, its clock, and what the player is doing.
 import browser
 import ./climb { Climb, Mode }
-import ./clocks { Clocks, Timing }
+import ./clocks { Clocks }
 import ./ghost
 import ./playback { Playback }
 import ./recording { Recording, count_in }
 import ./report { Report }
 import ./saved { Best }
 import ./speaker { Speaker }
+import ./timing { Timing }
 
 pub type Phase = title | climbing | paused | results
 
@@ -28,8 +29,6 @@ pub live current = @recording.climb
 pub var climber = Climber.ghost
 var playback: Playback? = none
 
-// The clocks take up Timing as the climb starts or resumes.
-live timing = Timing { delay: saved.delay, holds_stair_back: saved.holds_stair_back }
 var clocks = Clocks(0, Timing {})
 pub live stair_delay = @clocks.stair_delay
 
@@ -88,7 +87,7 @@ pub fn start(mode: Mode, climber: Climber = :player) {
     none
   }
 
-  @clocks = Clocks(-count_in, @timing, is_player: climber == :player)
+  @clocks = Clocks(-count_in, saved.timing, is_player: climber == :player)
   @rival = if climber == :player { rival_in(mode) } else { none }
   @best = none
   set_clock(-count_in)
@@ -122,7 +121,7 @@ pub fn resume() {
   if @phase != :paused { return }
   Speaker.wake()
   @phase = :climbing
-  @clocks.resume(edit @recording, @timing)
+  @clocks.resume(edit @recording, saved.timing)
   set_clock(if @climber == :replay { @reached } else { @clocks.run_up_start() })
 }
 

@@ -1,7 +1,7 @@
 // What the results are about. It stays as it is while its climb is watched.
-import ./clocks { Allowance }
 import ./recording { Recording }
 import ./saved { Best }
+import ./timing { Allowance }
 
 // A climb that has just been played, the ghost's, a best that was opened from the title, or a
 // link's.

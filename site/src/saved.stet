@@ -1,18 +1,14 @@
 // What the browser keeps between visits: the best scores, their climbs, and the settings.
+import format
 import json { Json }
 import storage
 import ./climb { Mode }
-import ./clocks { Allowance }
 import ./packing
 import ./recording { Recording }
+import ./timing { Allowance, Delay, Timing, least_delay, most_delay }
 
-pub const least_delay = -100
-pub const most_delay = 300
-
-// How much later than the beat this player's taps arrive, in milliseconds.
-pub type Delay = Int where least_delay <= it <= most_delay
-
-data Settings { is_muted: Bool = false, delay: Delay = 0, holds_stair_back: Bool = false }
+// The timing settings are stored beside `is_muted`, with no object of their own.
+data Settings { is_muted: Bool = false, timing: format.Flat<Timing> = format.Flat(Timing {}) }
 Settings is Json
 
 data Bests { sprint: Int = 0, endless: Int = 0 }
@@ -37,21 +33,20 @@ live other_tabs = storage.watch(climb_keys, on.outside_change: read_climbs())
 live kept_climbs = Mode.all.map(mode => opened(@stored_climbs[Int(mode)], mode, best(mode)))
 
 pub live is_muted = @settings.value.is_muted
-pub live delay = @settings.value.delay
-pub live holds_stair_back = @settings.value.holds_stair_back
+pub live timing = @settings.value.timing.value
 
 pub fn toggle_sound() { @settings.change(it => it.is_muted = not it.is_muted) }
 
 pub fn set_delay(wanted: Int) {
   allowed = wanted.clamp(least_delay, most_delay)
-  @settings.change(it => it.delay = allowed)
+  @settings.change(it => it.timing.value.delay = allowed)
 }
 
-pub fn hold_stair_back(is_held: Bool) { @settings.change(it => it.holds_stair_back = is_held) }
-
-pub fn reset_timing() {
-  @settings.change(it => (it.delay, it.holds_stair_back) = (0, false))
+pub fn hold_stair_back(is_held: Bool) {
+  @settings.change(it => it.timing.value.holds_stair_back = is_held)
 }
+
+pub fn reset_timing() { @settings.change(it => it.timing.value = Timing {}) }
 
 pub fn best(mode: Mode) -> Int { @bests.value.of(mode) }
 

@@ -1,9 +1,9 @@
 // The controls for sound and timing.
 import icons { Icon }
 import widgets/dialog
-import ./clocks { Allowance }
-import ./saved { least_delay, most_delay }
+import ./saved
 import ./tally { Tally }
+import ./timing { Allowance, Timing, least_delay, most_delay }
 
 // With fewer steps, or a smaller error, the average says little.
 const steps_to_judge = 12
@@ -35,20 +35,20 @@ pub view TimingDialog(on.close) {
         "Wireless headphones can need 100 to 200 ms."
       </p>
       <label>
-        "Allow for a delay of {saved.delay} ms"
+        "Allow for a delay of {saved.timing.delay} ms"
         <input
           type="range"
           aria-label="Delay"
           min={least_delay}
           max={most_delay}
-          value={Int(saved.delay)}
+          value={Int(saved.timing.delay)}
           on.input={saved.set_delay(value)}
         />
       </label>
       <label>
         <input
           type="checkbox"
-          checked={saved.holds_stair_back}
+          checked={saved.timing.holds_stair_back}
           on.change={saved.hold_stair_back(checked)}
           aria-describedby="hold-hint"
         />
@@ -59,10 +59,7 @@ pub view TimingDialog(on.close) {
       </small>
       <div class="row">
         <button class="primary" on.click={on.close()}>"Done"</button>
-        <button
-          disabled={saved.delay == 0 and not saved.holds_stair_back}
-          on.click={saved.reset_timing()}
-        >
+        <button disabled={saved.timing == Timing {}} on.click={saved.reset_timing()}>
           "Reset"
         </button>
       </div>
@@ -80,7 +77,7 @@ pub view TimingOffer(tally: Tally, allowance: Allowance) {
   if steps >= steps_to_judge and lateness.abs() >= noticeable and wanted != delay {
     <p class="offer muted">
       "Your taps ran {lateness.abs()} ms {if lateness > 0 { "late" } else { "early" }}. "
-      if saved.delay == wanted {
+      if saved.timing.delay == wanted {
         "That's allowed for now."
       } else {
         <button class="link" on.click={saved.set_delay(wanted)}>"Allow for that"</button>
