@@ -1,6 +1,8 @@
 import random
 import ./beats { every_nth, time_of_beat }
+import ./climb { Mode }
 import ./layers { beat }
+import ./walker { Walker }
 
 // What the coach says just after the last of these taps.
 fn said_after(beats: [F64]) -> Text {
@@ -79,6 +81,40 @@ test "the advice tells of the latest stumble or shift for a while, and never of 
     if dice.below(6) == 0 and climb.rhythm.is_open(wanted, now) {
       stride = climb.rhythm.ladder.stride(wanted.layer)
     }
+  }
+}
+
+// Makes for the faster layer with a shaky hand. After each tap, it tries what exact taps would do.
+fn Walker.check_advice_on_moving_up(edit self) {
+  var climb = copy @climb
+  for count in 1..=3 {
+    now = @time_of(F64(count) / @split()) + @dice.below(101) - 50
+    if climb.tap(now) != :stepped or not climb.trail.is_moving_up(climb.rhythm.ladder) { return }
+
+    var exact = copy climb, needed = 1
+    var outcome = exact.tap(@time_of(F64(count + 1) / @split()))
+    while outcome == :stepped and exact.tally.stumbles == climb.tally.stumbles {
+      needed += 1
+      outcome = exact.tap(@time_of(F64(count + needed) / @split()))
+    }
+
+    asking = Advice { text: "Hold the faster layer for {needed} more…", tone: :up }
+    warning = Advice { text: "Too fast to move up.", tone: :warning }
+    expect advice(climb, now) == if outcome == :shifted(:up) { asking } else { warning }
+  }
+}
+
+test "the page asks for the faster layer just when exact taps would make the move" (
+  mode: Mode,
+  seed: u64,
+) {
+  var walker = Walker { dice: random.new(seed), climb: Climb(mode) }
+  while walker.time_of(1.0) < 89_800 {
+    walker.step(1)
+    walker.check_advice_on_moving_up()
+    pace = walker.pace_at(walker.time_of(0.0))
+    is_tired = pace > 400.0 or pace > 135.0 and walker.dice.below(40) == 0
+    if is_tired and walker.time_of(9.0) < 89_800 { walker.drop(2 + walker.dice.below(2)) }
   }
 }
 
