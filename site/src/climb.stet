@@ -34,8 +34,8 @@ pub type Climb {
   scored_tick: Int? = none,
   // The tick of the latest step, or the end of the latest silence.
   quiet_since: Int = -beat,
-  // Whether there has been a pause since the latest step.
-  pub readonly is_after_pause: Bool = false,
+  // This holds from a pause until the next step.
+  pub readonly is_starting_afresh: Bool = false,
 }
   // The player has fallen just when no foothold is left.
   claim (@tally.footing == 0) == (@ending?.cause == :fell)
@@ -63,7 +63,7 @@ pub type Climb {
   } else {
     every tick in @trail.taps { tick % beat == 0 }
   }
-  claim if @is_after_pause { @trail.taps.is_empty() }
+  claim if @is_starting_afresh { @trail.taps.is_empty() }
   // No method, even one that's added later, changes a climb that's over, takes a step back, or
   // changes the layer without a step that makes a shift.
   claim every method {
@@ -94,7 +94,7 @@ pub fn Climb.advance(edit self, time: Int) {
   claim @tally.steps == old @tally.steps and identical(@rhythm, old @rhythm)
   claim @trail.taps.is_empty() or identical(@trail, old @trail) and identical(@tally, old @tally)
   claim if old @ending is not none { identical(self, old self) }
-  claim @is_after_pause == old @is_after_pause
+  claim @is_starting_afresh == old @is_starting_afresh
   claim if @tally.stumbles.size == old @tally.stumbles.size and @ending is none {
     identical(self, old self)
   }
@@ -158,7 +158,8 @@ pub fn Climb.stop(edit self, time: Int) {
 }
 
 // A pause calls off any shift that's under way, and the next step starts afresh. Otherwise taps
-// along with the run-up could finish a shift that a slip began, or break its stride.
+// along with the run-up could finish a shift that a slip began, or break its stride. A climb knows
+// nothing of the run-up itself, since run_up.stet screens those taps before they get here.
 pub fn Climb.pause(edit self, time: Int) {
   // It costs no more than waiting does, and doesn't move the next silence.
   spec found = (old self).advanced(time)
@@ -167,10 +168,10 @@ pub fn Climb.pause(edit self, time: Int) {
   claim found.ending is none or identical(self, found)
 
   // No step from before it is left to count toward a shift, or to set a stride.
-  claim if @ending is none { @is_after_pause and @trail.taps.is_empty() }
+  claim if @ending is none { @is_starting_afresh and @trail.taps.is_empty() }
 
   @advance(time)
-  if @ending is none { (@trail, @is_after_pause) = (Trail(), true) }
+  if @ending is none { (@trail, @is_starting_afresh) = (Trail(), true) }
 }
 
 pub fn Climb.tap(edit self, time: Int) -> Outcome {
@@ -231,13 +232,13 @@ pub fn Climb.tap(edit self, time: Int) -> Outcome {
     == (not is_in_climb
       or is_second_key
       or meant is some(landed)
-        and (not found.is_unscored(landed) or old @is_after_pause and landed.tick % beat != 0))
+        and (not found.is_unscored(landed) or old @is_starting_afresh and landed.tick % beat != 0))
   claim if result == :ignored { identical(self, found) }
 
   // That lasts until the next step, which is on the player's own layer. It starts afresh, so no
   // shift is made of taps from both sides of the pause, and it breaks no stride.
-  claim @is_after_pause == (old @is_after_pause and @tally.steps.size == before.size)
-  claim if old @is_after_pause and result is :stepped | :shifted(_) {
+  claim @is_starting_afresh == (old @is_starting_afresh and @tally.steps.size == before.size)
+  claim if old @is_starting_afresh and result is :stepped | :shifted(_) {
     result == :stepped
       and meant is some(landed)
       and landed.tick % beat == 0
@@ -372,60 +373,12 @@ pub fn Climb.tap(edit self, time: Int) -> Outcome {
   @advance(time)
   if @ending is not none or time < -widest_window or @is_second_key(time) { return :ignored }
   landing = @beat_meant(time) else return @stray(time)
-  if not @is_unscored(landing) or @is_after_pause and landing.tick % beat != 0 { return :ignored }
+  if not @is_unscored(landing) or @is_starting_afresh and landing.tick % beat != 0 {
+    return :ignored
+  }
+
   if not @trail.admits(landing.tick, @rhythm.ladder) { return @stray(time) }
   @step_on(landing, time)
-}
-
-// A tap in a climb that was last paused at `paused_at`. Its clock has since been wound back, and
-// the player has been told to tap along as it runs up to that time again.
-pub fn Climb.tap_after_pause(edit self, time: Int, paused_at: Int) {
-  // `unpaused` is what the tap would have done with no pause. It does that or nothing.
-  spec unpaused = (old self).tapped(time)
-  spec own = old @rhythm.own_beat(time)
-  claim identical(self, unpaused) or identical(self, old self)
-
-  // Tapping along costs nothing, in the run-up or on a beat that was scored before the pause. A
-  // move up that the player never meant would end in a broken stride, so none is begun.
-  spec is_along = time < paused_at
-    or own is some(replayed)
-      and not old @is_unscored(replayed)
-      and old @tally.steps.last() is some(last)
-      and last.step.time + last.step.late <= paused_at
-  claim if is_along {
-    @tally.stumbles == old @tally.stumbles
-      and @tally.combo >= old @tally.combo
-      and @tally.footing >= old @tally.footing
-      and if @is_moving_up() { old @is_moving_up() }
-  } else {
-    identical(self, unpaused)
-  }
-
-  // A beat whose window may have been open at the pause keeps the whole of that window.
-  claim if own is some(due) and old @is_unscored(due) and due.time >= paused_at - 130 {
-    if not old @is_moving_up() and not unpaused.is_moving_up() {
-      unpaused.tally.stumbles.size > old @tally.stumbles.size or identical(self, unpaused)
-    }
-  }
-
-  if time >= paused_at and not @is_repeat(time, paused_at) {
-    _ = @tap(time)
-    return
-  }
-
-  // Only a tap that's near the pause or past it, or whose beat is, can be a step.
-  meant = @beat_meant(time) else return
-  if max(time, meant.time) < paused_at - widest_window { return }
-  var tried = copy self
-  _ = tried.tap(time)
-  begins_move_up = tried.is_moving_up() and not @is_moving_up()
-  if tried.tally.stumbles.size == @tally.stumbles.size and not begins_move_up { self = tried }
-}
-
-// Whether a tap is inside the window of a beat that had already been scored at `paused_at`.
-fn Climb.is_repeat(self, time: Int, paused_at: Int) -> Bool {
-  (some(own), some(last)) = (@rhythm.own_beat(time), @tally.steps.last()) else return false
-  not @is_unscored(own) and last.step.time + last.step.late <= paused_at
 }
 
 // At the fastest paces two windows are closer than `key_spread`, so the next beat's is excepted.
@@ -441,7 +394,7 @@ fn Climb.is_in_own_window(self, time: Int) -> Bool {
 }
 
 // A beat's time alone can't tell, since a shift's recounted pulse may round it the other way.
-fn Climb.is_unscored(self, strike: Beat) -> Bool {
+pub fn Climb.is_unscored(self, strike: Beat) -> Bool {
   claim result
     == (@tally.is_fresh(strike.time) and if @scored_tick is some(tick) { tick < strike.tick })
 
@@ -449,7 +402,7 @@ fn Climb.is_unscored(self, strike: Beat) -> Bool {
   @tally.is_fresh(strike.time)
 }
 
-fn Climb.is_moving_up(self) -> Bool { @trail.is_moving_up(@rhythm.ladder) }
+pub fn Climb.is_moving_up(self) -> Bool { @trail.is_moving_up(@rhythm.ladder) }
 
 // Whether the faster layer will close, or the climb end, before the last beat that a move up needs.
 pub fn Climb.is_too_fast_to_move_up(self) -> Bool {
@@ -472,7 +425,7 @@ pub fn Climb.recent_shift(self, since: Int) -> (Shift, Int)? {
 
 // The beat that a tap is judged against. Where two layers' windows overlap, a tap can't show which
 // it was meant for, so the player's own unscored beat comes first unless a move up is under way.
-fn Climb.beat_meant(self, time: Int) -> Beat? {
+pub fn Climb.beat_meant(self, time: Int) -> Beat? {
   spec is_own = not @is_moving_up() and @rhythm.own_beat(time) is some(own) and @is_unscored(own)
   claim result == if is_own { @rhythm.own_beat(time) } else { @rhythm.landing(time) }
 
@@ -507,7 +460,7 @@ fn Climb.step_on(edit self, landing: Beat, time: Int) -> Outcome {
   // The fault was in the taps before this one, so it's still a step, even if the player falls.
   if reading == :slipped { @stumble(Stumble { time, fault: :broken_stride }) }
 
-  (@trail, @quiet_since, @is_after_pause) = (trail, landing.tick, false)
+  (@trail, @quiet_since, @is_starting_afresh) = (trail, landing.tick, false)
   shift = if reading is :shifted(made) { some(made) } else { none }
   if shift is some(made) {
     (@rhythm, @quiet_since) = rhythm.after(made, landing.tick)
@@ -551,12 +504,6 @@ pub fn Climb.limit(self) -> Ending {
 fn Climb.advanced(self, time: Int) -> Climb {
   var climb = copy self
   climb.advance(time)
-  climb
-}
-
-fn Climb.tapped(self, time: Int) -> Climb {
-  var climb = copy self
-  _ = climb.tap(time)
   climb
 }
 

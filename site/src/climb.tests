@@ -46,7 +46,7 @@ test "one stray among taps all over their windows never shifts, at any pace or a
   while walker.time_of(0.0) < 60_000 {
     walker.wander()
     for _ in 0..20 {
-      var times = List<Int>(), climb = copy walker.climb
+      var times = List<Int>(), climb = copy walker.climb()
       for ahead in 1..=6 {
         due = walker.time_of(F64(ahead))
         times.push(due + walker.miss(due))
@@ -150,7 +150,7 @@ test "four taps exactly on an open faster layer's beats make a move up, at any p
     walker.wander()
     times = List.filled_by(4, i => walker.time_of(1.0 + F64(i) / walker.split()))
     if walker.split() * walker.pace_at(times[3]) > 480.0 { continue }
-    var climb = copy walker.climb
+    var climb = copy walker.climb()
     for time in times[..3] { expect climb.tap(time) == :stepped }
     expect climb.tap(times[3]) == :shifted(:up)
   }

@@ -2,6 +2,7 @@ import random
 import ./beats { every_nth, time_of_beat }
 import ./climb { Mode }
 import ./layers { beat }
+import ./recording { Recording }
 import ./walker { Walker }
 
 // What the coach says just after the last of these taps.
@@ -86,7 +87,7 @@ test "the advice tells of the latest stumble or shift for a while, and never of 
 
 // Makes for the faster layer with a shaky hand. After each tap, it tries what exact taps would do.
 fn Walker.check_advice_on_moving_up(edit self) {
-  var climb = copy @climb
+  var climb = copy @climb()
   for count in 1..=3 {
     now = @time_of(F64(count) / @split()) + @dice.below(101) - 50
     if climb.tap(now) != :stepped or not climb.trail.is_moving_up(climb.rhythm.ladder) { return }
@@ -108,7 +109,7 @@ test "the page asks for the faster layer just when exact taps would make the mov
   mode: Mode,
   seed: u64,
 ) {
-  var walker = Walker { dice: random.new(seed), climb: Climb(mode) }
+  var walker = Walker { dice: random.new(seed), recording: Recording(mode) }
   while walker.time_of(1.0) < 89_800 {
     walker.step(1)
     walker.check_advice_on_moving_up()

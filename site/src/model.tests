@@ -28,7 +28,7 @@ data Model {
   footing: Int = 6,
   last_loss: Int = -10_000,
   ending: Ending? = none,
-  is_after_pause: Bool = false,
+  is_starting_afresh: Bool = false,
 }
 
 fn Model.stride_of(self, shift: Shift) -> Int {
@@ -104,7 +104,7 @@ fn Model.wait_until(edit self, time: Int) {
 
 fn Model.pause(edit self, time: Int) {
   @wait_until(time)
-  (@run, @is_after_pause) = ([], true)
+  (@run, @is_starting_afresh) = ([], true)
 }
 
 fn Model.tap(edit self, time: Int) -> Outcome {
@@ -115,7 +115,7 @@ fn Model.tap(edit self, time: Int) -> Outcome {
   if landed is some(place) {
     if place <= @last_step { return :ignored }
     is_own = (place - @anchor) % @stride == 0
-    if @is_after_pause and not is_own { return :ignored }
+    if @is_starting_afresh and not is_own { return :ignored }
     if is_own or @run.last() == place - @stride_of(:up) { return @step(place, time) }
   }
 
@@ -144,7 +144,7 @@ fn Model.step(edit self, place: Int, time: Int) -> Outcome {
   points = pace / 10 * min(1 + @combo / 20, 5)
   @steps.push(Scored { step: Step { time: due, late: time - due, pace, shift }, points })
   (@last_step, @last_step_tapped, @quiet_since) = (place, time, place)
-  @is_after_pause = false
+  @is_starting_afresh = false
   @combo += 1
   if @combo % 20 == 0 and @footing < 6 { @footing += 1 }
   if shift is some(made) { :shifted(made) } else { :stepped }

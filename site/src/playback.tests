@@ -1,6 +1,7 @@
 import random
 import ./beats { every_nth }
 import ./climb { Mode }
+import ./run_up { RunUp }
 import ./samples { ragged, stepped_off }
 
 test "a climb that's played back is the very same climb, however the frames fall" (
@@ -41,8 +42,7 @@ test "each step and silence comes at its own time" {
 test "a step from a run-up's last moments comes at its own time too" {
   var whole = Recording(:endless), shown = Recording(:endless)
   whole.tap(0)
-  whole.pause(700)
-  whole.tap(592, paused_at: 700)
+  RunUp.from_pause(edit whole, 700).screen(edit whole, 592)
   whole.stop(1000)
   var playback = Playback(whole)
   playback.play(edit shown, 591)

@@ -6,7 +6,7 @@ import ./climb { Climb, Mode }
 pub const count_in = 2700
 
 // How far the clock is wound back after a pause.
-pub const run_up = 2000
+pub const run_up_length = 2000
 
 // Waiting is a move too, if it brings a silence or the end. A tap can be judged after a silence
 // that it came before, when a frame or a pause got there first.
@@ -32,7 +32,7 @@ pub fn Recording.of(mode: Mode, moves: [Move]) -> Recording? {
 
     // Only a run-up takes the player back in time. A frame may get any distance ahead of them.
     if move.kind is :tap | :pause {
-      if move.time < latest - run_up { return none }
+      if move.time < latest - run_up_length { return none }
       latest = max(latest, move.time)
     }
 
@@ -51,20 +51,9 @@ pub fn Recording.make(edit self, move: Move) {
   }
 }
 
-// `paused_at` is the time of the climb's latest pause, if it has had one.
-pub fn Recording.tap(edit self, time: Int, paused_at: Int? = none) {
-  claim if paused_at is some(paused) and time < paused {
-    @climb.tally.combo >= old @climb.tally.combo
-      and @climb.tally.footing >= old @climb.tally.footing
-  }
-
+pub fn Recording.tap(edit self, time: Int) {
   before = progress(@climb)
-  if paused_at is some(paused) {
-    @climb.tap_after_pause(time, paused)
-  } else {
-    _ = @climb.tap(time)
-  }
-
+  _ = @climb.tap(time)
   if progress(@climb) != before { @moves.push(Move { kind: :tap, time }) }
 }
 
@@ -91,7 +80,12 @@ pub fn Recording.stop(edit self, time: Int) {
 
 // Whatever changes a climb changes one of these.
 fn progress(climb: Climb) -> (Int, Int, Bool, Bool) {
-  (climb.tally.steps.size, climb.tally.stumbles.size, climb.is_after_pause, climb.ending is none)
+  (
+    climb.tally.steps.size,
+    climb.tally.stumbles.size,
+    climb.is_starting_afresh,
+    climb.ending is none,
+  )
 }
 
 // Only claims use the rest of this file.

@@ -1,5 +1,6 @@
 import ./beats { every_nth, time_of_beat }
 import ./climb { Cause, Ending }
+import ./run_up { RunUp }
 import ./samples { climb_a, ragged, stepped_off }
 
 test "recording changes nothing in a climb, and its moves make it again" (mode: Mode, seed: u64) {
@@ -26,7 +27,12 @@ test "a tap that was judged after a silence that it came before still has that s
   var recording = Recording(:endless)
   for number in [0.0, 1.0] { recording.tap(time_of_beat(number)) }
   recording.advance(2820)
-  recording.tap(2800, paused_at: each(none, some(2820)))
+  if each(true, false) {
+    RunUp.from_pause(edit recording, 2820).screen(edit recording, 2800)
+  } else {
+    recording.tap(2800)
+  }
+
   recording.stop(3000)
   again = Recording.of(:endless, recording.moves) else panic("it was played")
   expect again.climb.tally.stumbles.map(stumble => stumble.fault) == [:silence]

@@ -2,29 +2,40 @@
 import random
 import ./beats { every_nth, time_of_beat }
 import ./layers { Shift }
+import ./samples { recorded }
 import ./taps { climb_by, faults, figures, shifts, tap_on }
 import ./walker { Walker }
 
-test "a tap at the end of a run-up can neither begin a move up nor carry one on" {
-  var climb = climb_by(every_nth(1, 0, 4))
-  climb.tap_after_pause(time_of_beat(4.5), time_of_beat(4.5) + 10)
-  expect climb == climb_by(every_nth(1, 0, 4))
-  tap_on(edit climb, [4.5])
-  for number in [5.0, 5.5] {
-    climb.pause(time_of_beat(number) + 10)
-    climb.tap_after_pause(time_of_beat(number), time_of_beat(number) + 10)
+// Beat 36 falls at 14,980 and is tapped late, and the faster layer's next beat is at 15,129.
+test "a tap at the end of a run-up can't begin a move up, even straight after a step" {
+  (end, is_moving_up) = each((15_130, false), (15_129, true))
+  var recording = recorded(every_nth(1, 0, 35))
+  run_up = RunUp.from_pause(edit recording, end)
+  run_up.screen(edit recording, 15_090)
+  stepped = copy recording
+  run_up.screen(edit recording, 15_129)
+  expect stepped.climb.tally.steps.size == 37
+  expect recording.climb.is_moving_up() == is_moving_up and (recording == stepped) != is_moving_up
+}
+
+test "taps at the ends of run-ups don't carry a move up on" {
+  var recording = recorded(every_nth(1, 0, 4) + [4.5])
+  for time in [5.0, 5.5].map(time_of_beat) {
+    RunUp.from_pause(edit recording, time + 10).screen(edit recording, time)
   }
 
-  expect shifts(climb).is_empty() and climb.tally.combo == 7
+  expect shifts(recording.climb).is_empty() and recording.climb.tally.combo == 7
 }
 
 // The faster layer has beats at 14,829 and 15,129, and beat 36 falls between them.
 test "a pause calls off a move up, whose steps keep their points" {
-  var climb = climb_by(every_nth(1, 0, 35) + [35.5, 36.0])
-  climb.pause(15_000)
-  climb.tap_after_pause(each(15_090, 15_129), 15_000)
-  tap_on(edit climb, every_nth(1, 37, 40))
-  expect figures(climb) == (1073, 42, 6) and shifts(climb).is_empty()
+  var recording = recorded(every_nth(1, 0, 35) + [35.5, 36.0])
+  run_up = RunUp.from_pause(edit recording, 15_000)
+  for time in [each(15_090, 15_129)] + every_nth(1, 37, 40).map(time_of_beat) {
+    run_up.screen(edit recording, time)
+  }
+
+  expect figures(recording.climb) == (1073, 42, 6) and shifts(recording.climb).is_empty()
 }
 
 test "the step after a move up was called off breaks no stride, and can begin any shift" {
@@ -64,19 +75,19 @@ test "a move up stays called off through a stray tap, a silence and another paus
 // Pauses at any time from the latest tap until the window of the next closes, and then taps along
 // with the run-up as far as that beat.
 fn Walker.step_through_pause(edit self, beats_ahead: Int) {
-  before = copy @climb.tally
+  before = copy @climb().tally
   last = before.steps[before.steps.size - 1].step
   due = @time_of(F64(beats_ahead))
   paused_at = last.time + last.late + @dice.below(due + @reach(due, 1) - last.time - last.late + 1)
-  @climb.pause(paused_at)
+  run_up = RunUp.from_pause(edit @recording, paused_at)
   for count in -2..=1 {
     played = @time_of(F64(count * beats_ahead))
     time = played + @miss(played)
-    if time >= paused_at - 2000 { @climb.tap_after_pause(time, paused_at) }
+    if time >= paused_at - 2000 { run_up.screen(edit @recording, time) }
   }
 
-  expect @climb.tally.stumbles.is_empty() and @climb.tally.combo == before.combo + 1
-  expect @climb.tally.steps.last()?.step.time == due
+  expect @climb().tally.stumbles.is_empty() and @climb().tally.combo == before.combo + 1
+  expect @climb().tally.steps.last()?.step.time == due
   @at += F64(beats_ahead) * @stride
 }
 
@@ -105,30 +116,31 @@ test "whatever came before a pause, only the taps after it make a shift or break
   while walker.time_of(0.0) < 60_000 {
     walker.wander()
     for _ in 0..10 {
-      var climb = copy walker.climb, ahead = 0.0
+      var recording = copy walker.recording, ahead = 0.0
       for _ in 0..walker.dice.below(3) {
         ahead += [0.27, 1.0 / walker.split(), 1.0, 2.0, 3.0][walker.dice.below(5)]
-        _ = climb.tap(walker.time_of(ahead))
+        recording.tap(walker.time_of(ahead))
       }
 
       from = walker.time_of(ahead)
       paused_at = from + walker.dice.below(walker.time_of(ahead + 5.0) - from)
-      climb.pause(paused_at)
-      before = copy climb.tally
+      run_up = RunUp.from_pause(edit recording, paused_at)
+      before = copy recording.climb.tally
       stride = if walker.pace_at(from) < 135.0 { 1 } else { 1 + walker.dice.below(3) }
       var count = walker.dice.below(stride)
       while walker.time_of(F64(count - stride)) > paused_at - 2000 { count -= stride }
-      while climb.tally.steps.size < before.steps.size + 4 and climb.ending is none {
+      while recording.climb.ending is none
+          and recording.climb.tally.steps.size < before.steps.size + 4 {
         due = walker.time_of(F64(count))
-        climb.tap_after_pause(due + walker.miss(due), paused_at)
+        run_up.screen(edit recording, due + walker.miss(due))
         count += stride
       }
 
       // A pause doesn't put off a silence, which may come before the first of those steps.
-      steps = climb.tally.steps[before.steps.size..].map(scored => scored.step)
+      steps = recording.climb.tally.steps[before.steps.size..].map(scored => scored.step)
       shift = [none, some(Shift.half), some(Shift.third)][stride - 1]
       expect steps.map(step => step.shift) == [none, none, none, shift]
-      for stumble in climb.tally.stumbles[before.stumbles.size..] {
+      for stumble in recording.climb.tally.stumbles[before.stumbles.size..] {
         expect stumble.fault == :silence
         expect paused_at < stumble.time <= steps[0].time + steps[0].late
       }

@@ -1,18 +1,25 @@
-// Finished climbs, for the tests of what's done with one.
+// Recorded climbs, for the tests of what's done with one.
 import random
 import ./beats { every_nth, time_of_beat }
 import ./climb { Climb, Mode }
 import ./layers { Shift, beat }
 import ./recording { Recording }
+import ./run_up { RunUp }
 
 // These earn 5,776 points, and make their drop at 24,534.
 pub fn beats_of_a() -> List<F64> { every_nth(1, 0, 70) + every_nth(2, 72, 120) }
 
 pub fn climb_a() -> Recording { stepped_off(beats_of_a(), 31_800) }
 
-pub fn stepped_off(beats: [F64], time: Int, mode: Mode = :endless) -> Recording {
+// This one isn't over yet.
+pub fn recorded(beats: [F64], mode: Mode = :endless) -> Recording {
   var recording = Recording(mode)
   for number in beats { recording.tap(time_of_beat(number)) }
+  recording
+}
+
+pub fn stepped_off(beats: [F64], time: Int, mode: Mode = :endless) -> Recording {
+  var recording = recorded(beats, mode: mode)
   recording.stop(time)
   recording
 }
@@ -21,7 +28,7 @@ pub fn stepped_off(beats: [F64], time: Int, mode: Mode = :endless) -> Recording 
 // run-ups, and frames that get in ahead of a tap. The Climb had the same calls, with no recording.
 pub fn ragged(mode: Mode, seed: u64) -> (Recording, Climb) {
   var dice = random.new(seed), recording = Recording(mode), climb = Climb(mode)
-  var reached = -2700, paused_at: Int? = none, stride = beat
+  var reached = -2700, run_up: RunUp? = none, stride = beat
   clumsiness = [1, 5, 30][dice.below(3)]
   while climb.ending is none {
     if dice.below(8) == 0 {
@@ -41,20 +48,21 @@ pub fn ragged(mode: Mode, seed: u64) -> (Recording, Climb) {
     recording.advance(reached)
     climb.advance(reached)
     if dice.below(15) == 0 {
-      recording.pause(reached)
+      run_up = RunUp.from_pause(edit recording, reached)
       climb.pause(reached)
-      paused_at = reached
       if dice.below(20) == 0 or reached > 120_000 {
         recording.stop(reached)
         climb.stop(reached)
       }
     }
 
-    rhythm = climb.rhythm
-    recording.tap(time, paused_at: paused_at)
-    if paused_at is some(paused) {
-      climb.tap_after_pause(time, paused)
+    (rhythm, moves) = (climb.rhythm, recording.moves.size)
+    if run_up is some(latest) {
+      latest.screen(edit recording, time)
+      is_discarded = latest.includes(climb, time) and recording.moves.size == moves
+      if not is_discarded { _ = climb.tap(time) }
     } else {
+      recording.tap(time)
       _ = climb.tap(time)
     }
 

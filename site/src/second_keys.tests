@@ -42,7 +42,7 @@ test "a second key with every tap changes nothing, at any pace or in any shift" 
   var walker = Walker { dice: random.new(seed) }, doubled = Climb(:endless)
   while walker.time_of(0.0) < 60_000 { walker.wander() }
 
-  for scored in walker.climb.tally.steps {
+  for scored in walker.recording.climb.tally.steps {
     time = scored.step.time + scored.step.late
     _ = doubled.tap(time)
     second = time + walker.dice.below(31)
@@ -50,5 +50,5 @@ test "a second key with every tap changes nothing, at any pace or in any shift" 
     if not is_in_next_window { expect doubled.tap(second) == :ignored }
   }
 
-  expect doubled == walker.climb
+  expect doubled == walker.climb()
 }

@@ -3,15 +3,25 @@
 import random
 import ./beats { opening_pace_at, time_of_beat }
 import ./climb { Climb, Outcome }
+import ./recording { Recording }
 
 // `at` is the player's latest beat, and `stride` the distance to their next, both in the opening
 // layer's beats. `splits` has a 2 or a 3 for each drop that they haven't gone back up from.
 pub data Walker {
   dice: random.Rng,
-  climb: Climb = Climb(:endless),
+  recording: Recording = Recording(:endless),
   at: F64 = -1.0,
   stride: F64 = 1.0,
   splits: List<Int> = [],
+}
+
+pub fn Walker.climb(self) -> read Climb { @recording.climb }
+
+// A recording doesn't say what a tap did, so a copy of its climb is asked.
+pub fn Walker.tap(edit self, time: Int) -> Outcome {
+  var tried = copy @climb()
+  @recording.tap(time)
+  tried.tap(time)
 }
 
 pub fn Walker.time_of(self, beats_ahead: F64) -> Int { time_of_beat(@at + beats_ahead * @stride) }
@@ -45,12 +55,12 @@ pub fn Walker.step(edit self, beats_ahead: Int, outcome: Outcome = :stepped) {
   late = @miss(due)
   side = if late < 0 { -1 } else { 1 }
 
-  var just_outside = copy @climb
+  var just_outside = copy @climb()
   _ = just_outside.tap(due + side * (@reach(due, side) + 1))
   expect just_outside.tally.steps.last()?.step.time != due
 
-  expect @climb.tap(due + late) == outcome
-  expect @climb.tally.steps.last().map(last => (last.step.time, last.step.late)) == (due, late)
+  expect @tap(due + late) == outcome
+  expect @climb().tally.steps.last().map(last => (last.step.time, last.step.late)) == (due, late)
   @at += F64(beats_ahead) * @stride
 }
 
@@ -64,28 +74,28 @@ pub fn Walker.drop(edit self, split: Int) {
 // Taps the faster layer's next beat. After a very late step that may be a second key, and then the
 // beat is tapped again as soon as it counts.
 pub fn Walker.begin_move_up(edit self) {
-  last = @climb.tally.steps[@climb.tally.steps.size - 1].step
+  last = @climb().tally.steps[@climb().tally.steps.size - 1].step
   var time = @time_of(1.0 / @split())
   if 0 <= time - (last.time + last.late) <= 30 {
-    expect @climb.tap(time) == :ignored
+    expect @tap(time) == :ignored
     time = last.time + last.late + 31
   }
 
-  expect @climb.tap(time) == :stepped
+  expect @tap(time) == :stepped
 }
 
 // Once the move is under way, the hand is allowed to shake. If that puts the fourth tap inside the
 // window of the player's second beat, it takes a fifth.
 pub fn Walker.go_up(edit self) {
   @begin_move_up()
-  expect @climb.tap(@time_of(2.0 / @split()) + @dice.below(61) - 30) == :stepped
+  expect @tap(@time_of(2.0 / @split()) + @dice.below(61) - 30) == :stepped
   var last = @time_of(3.0 / @split()) + @dice.below(61) - 30, beats = 3.0
   if last >= @time_of(2.0) - @reach(@time_of(2.0), -1) {
-    expect @climb.tap(last) == :stepped
+    expect @tap(last) == :stepped
     (last, beats) = (@time_of(2.0) + @dice.below(61) - 30, 4.0)
   }
 
-  expect @climb.tap(last) == :shifted(:up)
+  expect @tap(last) == :shifted(:up)
   @stride /= @split()
   @at += beats * @stride
   _ = @splits.pop()

@@ -80,11 +80,11 @@ fn Walker.give_up(edit self, lapse: Lapse) {
   @begin_move_up()
   match lapse {
     :broken_off => {
-      expect @climb.tap(@time_of(2.0)) == :stepped
+      expect @tap(@time_of(2.0)) == :stepped
       @step(3)
     }
     :stray => {
-      expect @climb.tap(@time_of(1.0 + 1.0 / @split())) == :stumbled
+      expect @tap(@time_of(1.0 + 1.0 / @split())) == :stumbled
       @step(2)
     }
     :silence => @step(5)
@@ -94,7 +94,7 @@ fn Walker.give_up(edit self, lapse: Lapse) {
 test "any tap in the window is a step on its beat, and every shift can still be made" (seed: u64) {
   var walker = Walker { dice: random.new(seed) }
   while walker.time_of(0.0) < 120_000 {
-    stumbles = walker.climb.tally.stumbles.size
+    stumbles = walker.climb().tally.stumbles.size
     for _ in 0..=walker.dice.below(12) { walker.step(1) }
 
     split = 2 + walker.dice.below(2)
@@ -102,7 +102,7 @@ test "any tap in the window is a step on its beat, and every shift can still be 
     var lapses = 0
     match walker.dice.below(6) {
       0 if walker.can_go_up() => walker.go_up()
-      1 if walker.can_go_up() and walker.climb.tally.footing > 1 => {
+      1 if walker.can_go_up() and walker.climb().tally.footing > 1 => {
         walker.give_up(Lapse.all[walker.dice.below(3)])
         lapses = 1
       }
@@ -110,6 +110,6 @@ test "any tap in the window is a step on its beat, and every shift can still be 
       else => if pace > 600.0 { walker.drop(split) }
     }
 
-    expect walker.climb.tally.stumbles.size == stumbles + lapses
+    expect walker.climb().tally.stumbles.size == stumbles + lapses
   }
 }
