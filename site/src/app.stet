@@ -20,7 +20,7 @@ with Speaker = WebSpeaker {}
 claim never uses Climb.tap except [game.tap, ghost.play, Recording.of, Playback.play]
 
 // Only a climb that the player is playing can change a best.
-claim before saved.offer(_, _, _) { game.climber == :player }
+claim before saved.offer(_, _, _) { game.session.climber is :player }
 
 // Enter and Tab are left for the buttons, and keys with a modifier for the browser.
 fn press(event: KeyEvent) {

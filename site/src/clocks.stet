@@ -1,33 +1,29 @@
 // How far a climb has got by its two clocks. The drums keep one, and taps are judged by the other,
 // which is behind by the timing allowance. A pause winds both back, and may change the gap.
-import ./climb { Climb }
-import ./recording { Recording, count_in, run_up_length }
-import ./run_up { RunUp }
 import ./timing { Allowance, Timing }
 
+// How long before its first beat a climb starts.
+pub const count_in = 2700
+
+// How far the clocks are wound back after a pause.
+pub const run_up_length = 2000
+
 pub type Clocks {
-  is_player: Bool,
   pub readonly allowance: Allowance = Allowance {},
   // How far the stair is drawn behind the drums.
   pub readonly stair_delay: Int = 0,
   // The furthest that the drums have got.
-  pub readonly reached: Int,
+  pub readonly reached: Int = -count_in,
   // The furthest that the judging has got.
-  pub readonly judged: Int,
-  // The latest pause's.
-  run_up: RunUp? = none,
+  pub readonly judged: Int = -count_in,
 }
-  // A ghost's climb and a replay never have an allowance.
-  claim @is_player or @allowance.delay == 0 and @stair_delay == 0
-  claim every method { @is_player == old @is_player }
 
-pub fn Clocks.new(time: Int, timing: Timing, is_player: Bool = false) -> Clocks {
-  claim result.is_player == is_player and result.allowance.earlier_steps == 0
-  claim if is_player { result.goes_by(timing) }
+pub fn Clocks.new(timing: Timing) -> Clocks {
+  claim result.goes_by(timing) and result.allowance.earlier_steps == 0
 
-  var clocks = Clocks { is_player, reached: time, judged: time }
+  var clocks = Clocks {}
   clocks.take_up(timing, 0)
-  clocks.judged = clocks.judging(time)
+  clocks.judged = clocks.judging(-count_in)
   clocks
 }
 
@@ -49,52 +45,8 @@ pub fn Clocks.advance(edit self, time: Int) {
   @judged = max(@judged, @judging(time))
 }
 
-// `time` is by the drums.
-pub fn Clocks.tap(self, edit recording: Recording, time: Int) {
-  claim before Climb.tap(_, judged) { judged == time - @allowance.delay }
-
-  // No tap in a run-up costs a combo or a foothold.
-  claim if @run_up?.end == @judged and time < @run_up_end() {
-    recording.climb.tally.combo >= (old recording).climb.tally.combo
-      and recording.climb.tally.footing >= (old recording).climb.tally.footing
-  }
-
-  if @run_up is some(latest) {
-    latest.screen(edit recording, @judging(time))
-  } else {
-    recording.tap(@judging(time))
-  }
-}
-
-// A pause becomes a move only here, so a climb that's ended from one is kept and shared without it.
-pub fn Clocks.resume(edit self, edit recording: Recording, timing: Timing) {
-  // Every pause of a player's climb calls off any shift. A ghost and a replay just go on.
-  claim if @is_player {
-    recording.climb.is_starting_afresh or recording.climb.ending is not none
-  } else {
-    identical(recording, old recording)
-  }
-
-  spec steps = (old recording).climb.tally.steps.size
-  claim if @is_player { @goes_by(timing) }
-  claim @allowance.earlier_steps
-    == if @allowance.delay == old @allowance.delay { old @allowance.earlier_steps } else { steps }
-
-  // A new allowance neither skips any of the climb nor has any of it judged twice.
-  claim @judged == old @judged and if @is_player { @run_up?.end == old @judged }
-  claim before Climb.pause(_, time) { time == old @judged }
-
-  // The run-up ends just where the judging stopped. It lasts two seconds, unless it would then
-  // start before the count-in.
-  claim @judging(@run_up_end()) == old @judged
-  claim @run_up_start() == max(@run_up_end() - 2000, -2700) and @reached == old @reached
-
-  if @is_player { @run_up = RunUp.from_pause(edit recording, @judged) }
-  @take_up(timing, recording.climb.tally.steps.size)
-}
-
-fn Clocks.take_up(edit self, timing: Timing, steps: Size) {
-  if not @is_player { return }
+// Goes by `timing` from here on, in a climb that has so many steps.
+pub fn Clocks.take_up(edit self, timing: Timing, steps: Size) {
   if timing.delay != @allowance.delay {
     @allowance = Allowance { delay: timing.delay, earlier_steps: steps }
   }
@@ -102,7 +54,7 @@ fn Clocks.take_up(edit self, timing: Timing, steps: Size) {
   @stair_delay = if timing.holds_stair_back { timing.delay } else { 0 }
 }
 
-spec fn Clocks.goes_by(self, timing: Timing) -> Bool {
+pub spec fn Clocks.goes_by(self, timing: Timing) -> Bool {
   @allowance.delay == timing.delay
     and @stair_delay == if timing.holds_stair_back { timing.delay } else { 0 }
 }

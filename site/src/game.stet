@@ -1,19 +1,16 @@
 // The page's state: the climb that's on show, its clock, and what the player is doing.
 import browser
 import ./climb { Climb, Mode }
-import ./clocks { Clocks }
-import ./ghost
+import ./clocks { count_in }
 import ./playback { Playback }
-import ./recording { Recording, count_in }
+import ./recording { Recording }
 import ./report { Report }
 import ./saved { Best }
+import ./session { Climber, Session }
 import ./speaker { Speaker }
 import ./timing { Timing }
 
 pub type Phase = title | climbing | paused | results
-
-// Who makes the taps. A replay is of the climb in the results.
-pub type Climber = player | ghost | replay
 
 // The title opens on a climb that's well under way, and starts another before that one grows large.
 const title_head_start = 24_000
@@ -23,14 +20,10 @@ const title_length = 600_000
 const curtain_time = 1500
 
 pub var phase = Phase.title
-var recording = Recording(:endless)
-pub live current = @recording.climb
-
-pub var climber = Climber.ghost
-var playback: Playback? = none
-
-var clocks = Clocks(0, Timing {})
-pub live stair_delay = @clocks.stair_delay
+pub var session = Session(:endless, :ghost, Timing {})
+pub live current = @session.recording.climb
+pub live is_playing = @session.climber is :player
+pub live stair_delay = @session.clocks.stair_delay
 
 // What the player's climb races, which is settled as it starts.
 pub var rival: Climb? = none
@@ -45,17 +38,17 @@ var best: Best? = none
 pub var report: Report? = none
 
 pub live is_showing_shared =
-  @report?.source == :shared and (@phase == :results or @climber == :replay)
+  @report?.source == :shared and (@phase == :results or @session.climber is :replay(_))
 
 // The climb's time at the latest frame, and the browser's time when that was 0.
 pub var now = title_head_start
 pub var origin = window.performance.now() - F64(title_head_start)
 
 // The furthest that the climb has got.
-pub live reached = @clocks.reached
+pub live reached = @session.clocks.reached
 
 // After a pause the clock is wound back, and runs up to this.
-pub live run_up_end = @clocks.run_up_end()
+pub live run_up_end = @session.clocks.run_up_end()
 
 // The browser's time when the latest pause began.
 pub var pause_began = 0.0
@@ -68,29 +61,30 @@ fn set_clock(time: Int) {
 pub fn time_at(time_stamp: F64) -> Int { (time_stamp - @origin).round().to_int_clamped() }
 
 pub fn show_title() {
-  @climber = :ghost
   @phase = :title
-  @recording = Recording(:endless)
-  @clocks = Clocks(0, Timing {})
+  @session = Session(:endless, :ghost, Timing {})
   (@rival, @challenge) = (none, none)
   set_clock(title_head_start)
 }
 
-pub fn start(mode: Mode, climber: Climber = :player) {
+pub fn start(mode: Mode, take climber: Climber = :player) {
   Speaker.wake()
   @phase = :climbing
-  @recording = Recording(mode)
-  @climber = climber
-  @playback = if climber == :replay {
-    @report.map(shown => Playback(shown.recording))
-  } else {
-    none
-  }
-
-  @clocks = Clocks(-count_in, saved.timing, is_player: climber == :player)
-  @rival = if climber == :player { rival_in(mode) } else { none }
+  @session = Session(mode, climber, saved.timing)
+  @rival = if @is_playing { rival_in(mode) } else { none }
   @best = none
   set_clock(-count_in)
+}
+
+pub fn watch(finished: Recording) {
+  start(finished.climb.mode, climber: :replay(Playback(finished)))
+}
+
+pub fn start_over() {
+  start(@current.mode, climber: match @session.climber {
+    :replay(playback) => :replay(playback.rewound())
+    else => @session.climber
+  })
 }
 
 // Starts a climb from the results.
@@ -121,27 +115,26 @@ pub fn resume() {
   if @phase != :paused { return }
   Speaker.wake()
   @phase = :climbing
-  @clocks.resume(edit @recording, saved.timing)
-  set_clock(if @climber == :replay { @reached } else { @clocks.run_up_start() })
+  set_clock(@session.resume(saved.timing))
 }
 
 pub fn stop() {
-  @recording.stop(@clocks.judged)
+  @session.step_off()
   finish()
 }
 
 fn finish() {
   keep_best()
-  match @climber {
+  match @session.climber {
     :player => show(Report {
       source: :played,
-      recording: @recording,
-      allowance: @clocks.allowance,
+      recording: @session.recording,
+      allowance: @session.clocks.allowance,
       best: @best,
       rival_score: @rival?.tally.score,
     })
-    :ghost => show(Report { source: :ghost, recording: @recording })
-    :replay => @phase = :results
+    :ghost => show(Report { source: :ghost, recording: @session.recording })
+    :replay(_) => @phase = :results
   }
 }
 
@@ -159,10 +152,8 @@ fn show(report: Report) {
 
 // A climb that isn't over is kept as if the player had stepped off.
 fn keep_best() {
-  if @climber != :player { return }
-  var finished = copy @recording
-  finished.stop(@clocks.judged)
-  @best = saved.offer(finished, @clocks.allowance, @best) else @best
+  if not @is_playing { return }
+  @best = saved.offer(@session.stepped_off(), @session.clocks.allowance, @best) else @best
 }
 
 // The player may leave before the results.
@@ -177,8 +168,7 @@ pub fn tap(time_stamp: F64) {
   // A press is judged once at most.
   claim Climb.tap.calls.size <= 1
 
-  if @phase != :climbing or @climber != :player { return }
-  @clocks.tap(edit @recording, time_at(time_stamp))
+  if @phase == :climbing { @session.tap(time_at(time_stamp)) }
 }
 
 // Keys can't reach a page that's hidden or has lost the focus, so the climb waits.
@@ -208,17 +198,11 @@ fn haunt(time: Int) {
     time
   }
 
-  ghost.play(edit @recording, @now)
+  @session.advance(@now)
 }
 
 fn climb_on(time: Int) {
   @now = time
-  @clocks.advance(time)
-  match @climber {
-    :player => @recording.advance(@clocks.judging(time))
-    :ghost => ghost.play(edit @recording, time)
-    :replay => if edit @playback is some(playback) { playback.play(edit @recording, time) }
-  }
-
+  @session.advance(time)
   if @current.ending is some(ending) and time > ending.time + curtain_time { finish() }
 }

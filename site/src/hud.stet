@@ -20,13 +20,13 @@ pub view Hud() {
         <Icon name={icons.pause}/>
       </button>
     </div>
-    match game.climber {
+    match game.session.climber {
       :player => {}
       :ghost => <p class="watching">
         "A ghost is climbing. "
         <button class="primary" on.click={game.start(:sprint)}>"Your turn"</button>
       </p>
-      :replay => <p class="watching">
+      :replay(_) => <p class="watching">
         "A replay. " <button on.click={game.stop()}>"Back to the results"</button>
       </p>
     }

@@ -43,16 +43,14 @@ pub view Pause() {
   >
     <div class="stack">
       <h2>"Paused"</h2>
-      if game.climber == :player {
+      if game.is_playing {
         <p class="muted">"You'll get a two-second run-up to find the beat again."</p>
       }
       <div class="row">
         <button class="primary" autofocus on.click={game.resume()}>"Resume"</button>
-        <button on.click={game.start(game.current.mode, climber: game.climber)}>
-          "Start over"
-        </button>
+        <button on.click={game.start_over()}>"Start over"</button>
         <button on.click={game.stop()}>"End the climb"</button>
-        if game.climber == :player {
+        if game.is_playing {
           <button on.click={@is_timing_open = true}><Icon name={icons.timer}/>"Timing"</button>
         }
       </div>

@@ -5,6 +5,8 @@ pub type Playback { moves: List<Move>, next: Size = 0 }
 
 pub fn Playback.new(finished: Recording) -> Playback { Playback { moves: finished.moves } }
 
+pub fn Playback.rewound(self) -> Playback { Playback { moves: @moves } }
+
 // Brings `shown`, which began empty, up to `time`.
 pub fn Playback.play(edit self, edit shown: Recording, time: Int) {
   while @moves.get(@next) is some(move) and @is_due(move, time) {

@@ -1,12 +1,7 @@
 // A climb, along with the moves that make it again. They're timed by the clock that taps are judged
 // by, so a pause's length and the timing allowance leave no trace in them.
 import ./climb { Climb, Mode }
-
-// How long before its first beat a climb starts.
-pub const count_in = 2700
-
-// How far the clock is wound back after a pause.
-pub const run_up_length = 2000
+import ./clocks { count_in, run_up_length }
 
 // Waiting is a move too, if it brings a silence or the end. A tap can be judged after a silence
 // that it came before, when a frame or a pause got there first.

@@ -105,7 +105,7 @@ pub view Results(report: Report) {
       </div>
       if report.source != :ghost {
         <CopyLink recording={report.recording}>
-          <button on.click={game.start(climb.mode, climber: :replay)}>"Watch it"</button>
+          <button on.click={game.watch(report.recording)}>"Watch it"</button>
         </CopyLink>
       }
       if tally.steps.is_empty() {

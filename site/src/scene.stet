@@ -100,9 +100,7 @@ fn paint_tower(
     arcades.paint_arcades(pen, camera, climb.rhythm)
 
     // The player's shift won't outlast their pause.
-    if game.phase != :paused or game.climber != :player {
-      arcades.paint_targets(pen, camera, climb)
-    }
+    if game.phase != :paused or not game.is_playing { arcades.paint_targets(pen, camera, climb) }
   }
 
   climber.paint(pen, camera, climb)

@@ -1,30 +1,21 @@
 import random
 import ./beats { beat_near, every_nth, time_of_beat }
 import ./coach
-import ./recording { Recording }
 import ./samples { beats_of_a }
 import ./timing { Delay }
 
-// This makes the calls that the page makes. Its times are by the drums.
-data Session { clocks: Clocks, recording: Recording = Recording(:endless) }
+fn allowing(delay: Delay) -> Session { Session(:endless, :player, Timing { delay }) }
 
-fn Session.new(delay: Delay) -> Session {
-  Session { clocks: Clocks(-2700, Timing { delay }, is_player: true) }
+// A frame comes just before the tap.
+fn Session.wait_and_tap(edit self, time: Int) {
+  @advance(time)
+  @tap(time)
 }
 
-fn Session.wait_until(edit self, time: Int) {
-  @clocks.advance(time)
-  @recording.advance(@clocks.judging(time))
-}
-
-fn Session.tap(edit self, time: Int) {
-  @wait_until(time)
-  @clocks.tap(edit @recording, time)
-}
-
-fn Session.pause_and_allow(edit self, time: Int, delay: Delay) {
-  @wait_until(time)
-  @clocks.resume(edit @recording, Timing { delay })
+// Returns the start of the run-up.
+fn Session.pause_and_allow(edit self, time: Int, delay: Delay) -> Int {
+  @advance(time)
+  @resume(Timing { delay })
 }
 
 fn any_delay(edit dice: random.Rng) -> Delay { [-100, 300, dice.below(401) - 100][dice.below(3)] }
@@ -32,21 +23,21 @@ fn any_delay(edit dice: random.Rng) -> Delay { [-100, 300, dice.below(401) - 100
 // Half of the pauses come in a run-up, and the taps miss by up to 50 ms.
 test "a player who taps along loses nothing, however often the allowance changes" (seed: u64) {
   var dice = random.new(seed)
-  var session = Session(any_delay(edit dice))
+  var session = allowing(any_delay(edit dice))
   var now = -2700, paused_after = Set<Int>()
   due = beats_of_a().map(number => time_of_beat(number) + dice.below(101) - 50)
   while now < 32_200 {
     until = min(now + dice.below(4000), 32_200)
     for time in due.map(time => time + session.clocks.allowance.delay) {
-      if now <= time <= until { session.tap(time) }
+      if now <= time <= until { session.wait_and_tap(time) }
     }
 
-    session.pause_and_allow(until, any_delay(edit dice))
+    run_up_start = session.pause_and_allow(until, any_delay(edit dice))
     _ = paused_after.add(session.recording.climb.tally.steps.size)
-    now = if until == 32_200 { until } else { session.clocks.run_up_start() }
+    now = if until == 32_200 { until } else { run_up_start }
   }
 
-  session.recording.stop(session.clocks.judged)
+  session.step_off()
   tally = session.recording.climb.tally
   expect tally.stumbles.is_empty()
 
@@ -71,13 +62,14 @@ test "a change of allowance leaves no trace in a climb, and nothing is lost in a
 ) {
   var dice = random.new(seed)
   kept_delay = any_delay(edit dice)
-  var steady = Session(kept_delay), fickle = Session(kept_delay)
+  var steady = allowing(kept_delay), fickle = allowing(kept_delay)
   var now = -2700 - kept_delay, furthest = now, clumsiness = dice.below(20)
   while steady.recording.climb.ending is none {
     if dice.below(12) == 0 {
-      steady.pause_and_allow(now + kept_delay, kept_delay)
-      fickle.pause_and_allow(now + fickle.clocks.allowance.delay, any_delay(edit dice))
-      starts = [steady.clocks, fickle.clocks].map(clocks => clocks.judging(clocks.run_up_start()))
+      steady_start = steady.pause_and_allow(now + kept_delay, kept_delay)
+      fickle_start =
+        fickle.pause_and_allow(now + fickle.clocks.allowance.delay, any_delay(edit dice))
+      starts = [steady.clocks.judging(steady_start), fickle.clocks.judging(fickle_start)]
       expect starts[1] == max(furthest - 2000, -2700 - fickle.clocks.allowance.delay)
       now = max(starts[0], starts[1])
     }
@@ -87,8 +79,8 @@ test "a change of allowance leaves no trace in a climb, and nothing is lost in a
     next_beat = time_of_beat(F64(beat_near(F64(now)) + 1))
     now = if is_clumsy { now + dice.below(600) } else { next_beat + dice.below(61) - 30 }
     time = now + fickle.clocks.allowance.delay
-    steady.tap(now + kept_delay)
-    fickle.tap(time)
+    steady.wait_and_tap(now + kept_delay)
+    fickle.wait_and_tap(time)
     expect fickle.recording == steady.recording
 
     // The count-in has words of its own.
@@ -105,10 +97,10 @@ test "a change of allowance leaves no trace in a climb, and nothing is lost in a
 test "a stray tap is free until the judging is back where it stopped, and no longer" {
   (before, after, first_to_count) = each((300, -100, 3370), (-100, 300, 3770), (-100, -100, 3370))
   for time in first_to_count - 2000..=first_to_count {
-    var session = Session(before)
-    for number in every_nth(1, 0, 5) { session.tap(time_of_beat(number) + before) }
-    session.pause_and_allow(3470 + before, after)
-    session.tap(time)
+    var session = allowing(before)
+    for number in every_nth(1, 0, 5) { session.wait_and_tap(time_of_beat(number) + before) }
+    _ = session.pause_and_allow(3470 + before, after)
+    session.wait_and_tap(time)
     expect session.recording.climb.tally.stumbles.size == if time < first_to_count { 0 } else { 1 }
   }
 }
