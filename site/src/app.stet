@@ -8,6 +8,7 @@ import ./hud { Hud }
 import ./pause { Pause }
 import ./playback { Playback }
 import ./recording { Recording }
+import ./report
 import ./results { Results }
 import ./saved
 import ./scene { Scene }
@@ -47,9 +48,9 @@ view Page() {
     match game.phase {
       :title => <Title/>
       :climbing | :paused => <Hud/>
-      :results => if game.report is some(report) {
+      :results => if report.latest is some(shown) {
         // One link may be opened straight after another.
-        <Results key={router.fragment()} report={report}/>
+        <Results key={router.fragment()} report={shown}/>
       }
     }
     if game.phase == :paused { <Pause/> }

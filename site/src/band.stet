@@ -11,18 +11,19 @@ const look_ahead = 130.0
 live step_count = game.current.tally.steps.size
 live stumble_count = game.current.tally.stumbles.size
 live cause = game.current.ending?.cause
+live origin = game.stopwatch.origin
 live is_heard = game.phase == :climbing
 
 fn play(notes: [Note]) {
   if saved.is_muted { return }
-  for note in notes { Speaker.play(note, game.origin) }
+  for note in notes { Speaker.play(note, @origin) }
 }
 
-fn clock(ahead: F64 = 0.0) -> Int { game.time_at(window.performance.now() + ahead) }
+fn clock(ahead: F64 = 0.0) -> Int { game.stopwatch.time_at(window.performance.now() + ahead) }
 
 task drum {
   run while @is_heard and @cause is none
-  restart on game.origin
+  restart on @origin
 
   var played_until = clock()
   loop {

@@ -5,6 +5,7 @@ import ./game
 import ./mixer { Mixer }
 import ./pulse { doubling_time }
 import ./race
+import ./rivals
 import ./settings { SoundButton }
 import ./spiral { Spiral }
 import ./tally { Scored, full_footing, multiplier }
@@ -44,7 +45,7 @@ view Score() {
   <div class="tally">
     <div class="standing">
       <p class="score" aria-label="Score">{@score.with_commas()}</p>
-      if game.rival is some(rival) { <Lead score={@score} rival={rival.tally.steps}/> }
+      if rivals.current is some(rival) { <Lead score={@score} rival={rival.tally.steps}/> }
     </div>
     <p class="combo"><b key={multiplier(@combo)}>"×{multiplier(@combo)}"</b> " combo {@combo}"</p>
     <div class="footing" role="img" aria-label="{@footing} of {full_footing} footholds">
@@ -68,7 +69,7 @@ view Lead(score: Int, rival: List<Scored>) {
 }
 
 view Timer() {
-  live elapsed = max(game.current.ending?.time else game.reached, 0)
+  live elapsed = max(game.current.ending?.time else game.session.clocks.reached, 0)
 
   // A countdown rounds up, so that it reaches 0:00 only at the end.
   live shown = if game.current.mode.length is some(length) {
@@ -84,14 +85,16 @@ view Timer() {
 view Progress() {
   live steps = game.current.tally.steps
   live stumbles = game.current.tally.stumbles
-  live until =
-    game.current.mode.length else (max(game.reached, 0) / doubling_time + 2) * doubling_time
+  live until = game.current.mode.length
+    else (max(game.session.clocks.reached, 0) / doubling_time + 2) * doubling_time
 
   <div class="progress"><Spiral steps={@steps} stumbles={@stumbles} until={@until}/></div>
 }
 
 view Advice() {
-  live advice = coach.advice(game.current, game.now, game.run_up_end, stair_delay: game.stair_delay)
+  live clocks = game.session.clocks
+  live advice =
+    coach.advice(game.current, game.now, @clocks.run_up_end(), stair_delay: @clocks.stair_delay)
   live stumbles = game.current.tally.stumbles.size
 
   if @stumbles > 0 { <div class="jolt" key={@stumbles}></div> }

@@ -1,12 +1,14 @@
 // The canvas, and the order that things are painted on it.
 import browser
 import ./arcades
+import ./backdrop
 import ./climb { Climb }
-import ./climber
 import ./colors { white }
+import ./figure
 import ./flags
 import ./game
 import ./race
+import ./rivals
 import ./stair
 import ./tower { Camera, sight_ahead }
 
@@ -36,10 +38,20 @@ fn animate(canvas: HTMLCanvasElement) {
 
     (width, height) = (F64(canvas.client_width), F64(canvas.client_height))
     fit(canvas, pen, width, height)
-    camera = Camera.fitting(width, height, aside, game.now - game.stair_delay)
+    camera = Camera.fitting(width, height, aside, stair_time())
     paint_stars(pen, width, height, camera.now)
-    paint_tower(pen, camera, height, game.current, game.rival)
+    if game.phase == :title {
+      paint_tower(pen, camera, height, backdrop.current, none)
+    } else {
+      // The player's shift won't outlast their pause.
+      is_called_off = game.phase == :paused and game.is_playing
+      paint_tower(pen, camera, height, game.current, rivals.current, has_targets: not is_called_off)
+    }
   }
+}
+
+fn stair_time() -> Int {
+  if game.phase == :title { backdrop.now } else { game.now - game.session.clocks.stair_delay }
 }
 
 // Clears the canvas, and gives it the screen's own pixels, up to twice the page's.
@@ -75,6 +87,7 @@ fn paint_tower(
   height: F64,
   climb: Climb,
   rival: Climb?,
+  has_targets: Bool = true,
 ) {
   slabs = tower.slabs(climb, camera.now)
   (from, until) = (camera.now - flag_linger_time, camera.now + sight_ahead)
@@ -98,10 +111,8 @@ fn paint_tower(
 
   if climb.ending is none {
     arcades.paint_arcades(pen, camera, climb.rhythm)
-
-    // The player's shift won't outlast their pause.
-    if game.phase != :paused or not game.is_playing { arcades.paint_targets(pen, camera, climb) }
+    if has_targets { arcades.paint_targets(pen, camera, climb) }
   }
 
-  climber.paint(pen, camera, climb)
+  figure.paint(pen, camera, climb)
 }

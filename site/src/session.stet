@@ -11,6 +11,11 @@ import ./timing { Timing }
 // Who makes the taps.
 pub type Climber = player | ghost | replay(Playback)
 
+// The same climber, ready to start from the beginning.
+pub fn Climber.rewound(self) -> Climber {
+  if self is :replay(playback) { :replay(playback.rewound()) } else { self }
+}
+
 pub type Session {
   pub readonly climber: Climber,
   pub readonly recording: Recording,

@@ -99,7 +99,7 @@ pub fn slabs(climb: Climb, now: Int) -> List<Slab> {
   found
 }
 
-// The count-in's beats are already solid, so that the climber has something to walk up.
+// The count-in's beats are already solid, so that the figure has something to walk up.
 fn porch(now: Int) -> List<Slab> {
   opening = Rhythm {}
   beats = opening.beats(:followed, -porch_time, 1)
