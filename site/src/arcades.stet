@@ -7,9 +7,9 @@ import ./climb { Climb }
 import ./colors { Color, night, white }
 import ./layers { Layer }
 import ./rhythm { Rhythm }
+import ./shifting
 import ./stair { inner_reach }
 import ./tower { Camera, Point }
-import ./trail { taps_to_shift }
 
 // The arches and posts are drawn only round the front of the tower.
 const front_time = 1800
@@ -55,13 +55,10 @@ pub fn paint_arcades(pen: CanvasRenderingContext2D, camera: Camera, rhythm: Rhyt
 
 // Marks the steps that would finish the shift that the player has begun.
 pub fn paint_targets(pen: CanvasRenderingContext2D, camera: Camera, climb: Climb) {
-  rhythm = climb.rhythm
-  attempt = climb.trail.attempt(rhythm.ladder) else return
-  if climb.is_too_fast_to_move_up() { return }
-  pen.fill_style = colors.of_shift(attempt.shift).css()
-  for ahead in 1..=taps_to_shift - attempt.taps {
-    time =
-      rhythm.pulse.time_of(attempt.last_tick + ahead * rhythm.ladder.stride(attempt.shift.layer))
+  needs = shifting.needs(climb) else return
+  if needs.is_too_fast { return }
+  pen.fill_style = colors.of_shift(needs.shift).css()
+  for time in needs.times {
     if not camera.is_in_front(time) { continue }
     tip = camera.project(time, time, 0.8, lift: 0.02)
     size = 0.028 * camera.radius

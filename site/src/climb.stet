@@ -2,9 +2,7 @@
 import ./layers { Shift, beat }
 import ./rhythm { Beat, Rhythm, widest_window }
 import ./tally { Step, Stumble, Tally }
-import ./trail {
-  Reading, Trail, breaks_stride, is_steady_but_for, kept_after, leads_up_to, taps_to_shift,
-}
+import ./trail { Reading, Trail, breaks_stride, is_steady_but_for, kept_after, leads_up_to }
 
 pub table Mode | title: Str | length: Int? {
   sprint       | "Sprint"   | 90_000
@@ -93,7 +91,6 @@ pub fn Climb.new(mode: Mode) -> Climb { Climb { mode } }
 pub fn Climb.advance(edit self, time: Int) {
   claim @tally.steps == old @tally.steps and identical(@rhythm, old @rhythm)
   claim @trail.taps.is_empty() or identical(@trail, old @trail) and identical(@tally, old @tally)
-  claim if old @ending is not none { identical(self, old self) }
   claim @is_starting_afresh == old @is_starting_afresh
   claim if @tally.stumbles.size == old @tally.stumbles.size and @ending is none {
     identical(self, old self)
@@ -368,8 +365,6 @@ pub fn Climb.tap(edit self, time: Int) -> Outcome {
       and @tally.stumbles.size == found.tally.stumbles.size + 1
   }
 
-  claim if old @ending is not none { identical(self, old self) }
-
   @advance(time)
   if @ending is not none or time < -widest_window or @is_second_key(time) { return :ignored }
   landing = @beat_meant(time) else return @stray(time)
@@ -403,25 +398,6 @@ pub fn Climb.is_unscored(self, strike: Beat) -> Bool {
 }
 
 pub fn Climb.is_moving_up(self) -> Bool { @trail.is_moving_up(@rhythm.ladder) }
-
-// Whether the faster layer will close, or the climb end, before the last beat that a move up needs.
-pub fn Climb.is_too_fast_to_move_up(self) -> Bool {
-  attempt = @trail.attempt(@rhythm.ladder) else return false
-  if attempt.shift != :up { return false }
-  to_go = (taps_to_shift - attempt.taps) * @rhythm.ladder.stride(:one_up)
-  last = @rhythm.pulse.time_of(attempt.last_tick + to_go)
-  not @rhythm.is_open(:up, last) or last >= @limit().time
-}
-
-// The latest shift and its time, if that's after `since`.
-pub fn Climb.recent_shift(self, since: Int) -> (Shift, Int)? {
-  for scored in reverse @tally.steps {
-    if scored.step.time <= since { break }
-    if scored.step.shift is some(shift) { return (shift, scored.step.time) }
-  }
-
-  none
-}
 
 // The beat that a tap is judged against. Where two layers' windows overlap, a tap can't show which
 // it was meant for, so the player's own unscored beat comes first unless a move up is under way.

@@ -1,8 +1,8 @@
 // The line of advice under the stair. It teaches the game as it's played.
 import ./climb { Climb }
 import ./layers { Shift }
+import ./shifting { recent_shift }
 import ./tally { Fault }
-import ./trail { taps_to_shift }
 
 pub type Tone = plain | up | half | third | warning
 pub data Advice { text: Text, tone: Tone = :plain }
@@ -47,18 +47,19 @@ pub fn advice(
   }
 
   if now < run_up_end { return Advice { text: "Find the beat, and tap along…" } }
-  if climb.is_too_fast_to_move_up() {
-    return Advice { text: "Too fast to move up.", tone: :warning }
-  }
+  if shifting.needs(climb) is some(needs) {
+    if needs.is_too_fast {
+      return Advice { text: "Too fast to move up.", tone: :warning }
+    }
 
-  if climb.trail.attempt(climb.rhythm.ladder) is some(attempt) {
-    text = "Hold {spacing(attempt.shift)} for {taps_to_shift - attempt.taps} more…"
-    return Advice { text, tone: tone_of(attempt.shift) }
+    text = "Hold {spacing(needs.shift)} for {needs.times.size} more…"
+    return Advice { text, tone: tone_of(needs.shift) }
   }
 
   // Of a shift and a stumble, only the later is news.
   latest = climb.tally.stumbles.last()
-  if climb.recent_shift(max(now - shift_shown_for, latest?.time else 0)) is some((shift, _)) {
+  since = max(now - shift_shown_for, latest?.time else 0)
+  if recent_shift(climb.tally, since) is some((shift, _)) {
     return Advice {
       text: "Now on {spacing(shift)}. Your combo carries over.",
       tone: tone_of(shift),

@@ -5,6 +5,7 @@ import ./arcades { paint_disk }
 import ./climb { Climb }
 import ./colors { Color, white }
 import ./rhythm { widest_window }
+import ./shifting { recent_shift }
 import ./tower { Camera, Point, beat_length }
 
 const reach = 0.8
@@ -84,7 +85,7 @@ fn paint_figure(pen: CanvasRenderingContext2D, swing: F64, color: Color) {
 
 // A ring spreads from the step that completed a shift.
 fn paint_ripple(pen: CanvasRenderingContext2D, camera: Camera, climb: Climb) {
-  (shift, time) = climb.recent_shift(camera.now - ripple_time) else return
+  (shift, time) = recent_shift(climb.tally, camera.now - ripple_time) else return
   strength = fresh(camera.now - time, F64(ripple_time))
   center = camera.project(time, time, reach)
   radius = camera.radius * (1.0 - strength * strength)

@@ -135,23 +135,3 @@ pub spec fn is_steady_but_for(taps: [Int], stray: Int, stride: Int) -> Bool {
     i == stray or i - 1 == stray or taps[i] - taps[i - 1] == stride
   }
 }
-
-// A player makes two steady taps, one stray one anywhere at all, and two more steady ones from
-// wherever they pick the beat up. Whatever came before, their layer stays as it is. The page
-// never calls this. It's here for its claim.
-pub fn shifts_around_a_stray(
-  take trail: Trail,
-  ladder: Ladder,
-  open: [Shift],
-  before: Int,
-  stray: Int,
-  after: Int,
-) -> Bool {
-  claim not result
-
-  _ = trail.follow(before, ladder, open)
-  trail.follow(before + beat, ladder, open) is :shifted(_)
-    or trail.follow(stray, ladder, open) is :shifted(_)
-    or trail.follow(after, ladder, open) is :shifted(_)
-    or trail.follow(after + beat, ladder, open) is :shifted(_)
-}
