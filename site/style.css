@@ -42,6 +42,11 @@ main {
 
 h1, h2, p { margin: 0; }
 
+/* How a climb stands against its rival, in the lead and in the verdict. */
+.is-ahead { color: var(--gold); }
+.is-behind { color: var(--hot); }
+.is-level { color: var(--ink); }
+
 canvas {
   position: absolute;
   inset: 0;

@@ -2,14 +2,15 @@
 // spanning two steps and three, and the faster one is a row of posts along its inner edge. Each is
 // as bright as it is loud.
 import browser
-import math { pi, tau }
+import math { pi }
 import ./climb { Climb }
 import ./colors { Color, night, white }
 import ./layers { Layer }
 import ./rhythm { Rhythm }
+import ./shapes { paint_disk }
 import ./shifting
 import ./stair { inner_reach }
-import ./tower { Camera, Point }
+import ./tower { Camera }
 
 // The arches and posts are drawn only round the front of the tower.
 const front_time = 1800
@@ -112,13 +113,6 @@ fn paint_lamp(pen: CanvasRenderingContext2D, camera: Camera, arcade: Arcade, tim
   pen.text_align = :center
   pen.text_baseline = :middle
   pen.fill_text(arcade.label, center.x, center.y + 0.06 * radius)
-}
-
-pub fn paint_disk(pen: CanvasRenderingContext2D, center: Point, radius: F64, color: Str) {
-  pen.fill_style = color
-  pen.begin_path()
-  pen.arc(center.x, center.y, radius, 0, tau)
-  pen.fill()
 }
 
 fn fading_at_the_sides(

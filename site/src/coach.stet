@@ -75,9 +75,3 @@ pub fn advice(
 
 // The count-in's last beat is 1, and the first step comes on the beat after it.
 fn beats_to_go(climb: Climb, now: Int) -> Int { climb.rhythm.beats(:followed, now + 1, 1).size }
-
-// A time as minutes and seconds.
-pub fn clock_text(time: Int) -> Text {
-  seconds = max(time, 0) / 1000
-  "{seconds / 60}:{(seconds % 60).zero_pad(2)}"
-}

@@ -118,5 +118,3 @@ test "the page asks for the faster layer just when exact taps would make the mov
     if is_tired and walker.time_of(9.0) < 89_800 { walker.drop(2 + walker.dice.below(2)) }
   }
 }
-
-expect [-5, 0, 9999, 61_000].map(clock_text) == ["0:00", "0:00", "0:09", "1:01"]

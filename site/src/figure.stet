@@ -1,10 +1,10 @@
 // Paints the figure on the stair, who hops at each step, reels at a stumble and drops at a fall.
 import browser
 import math { pi, tau }
-import ./arcades { paint_disk }
 import ./climb { Climb }
 import ./colors { Color, white }
 import ./rhythm { widest_window }
+import ./shapes { paint_disk }
 import ./shifting { recent_shift }
 import ./tower { Camera, Point, beat_length }
 

@@ -4,9 +4,6 @@
 .standing { display: flex; flex-direction: column; gap: 0.5rem; }
 .score { font: clamp(2.2rem, min(5vw, 9vh), 4rem) / 1 var(--font-heading); font-variant-numeric: lining-nums tabular-nums; }
 .lead { display: flex; align-items: center; gap: 0.4rem; color: var(--rival); font-size: 1.3rem; line-height: 1; }
-.lead b { color: var(--ink); }
-.lead.ahead b { color: var(--gold); }
-.lead.behind b { color: var(--hot); }
 .combo { color: var(--dim); font-size: 1.05rem; }
 
 .combo b {

@@ -1,6 +1,7 @@
 // The figures and the advice that show over the stair during a climb.
 import icons { Icon }
 import ./coach
+import ./formats { clock_text }
 import ./game
 import ./mixer { Mixer }
 import ./pulse { doubling_time }
@@ -61,10 +62,10 @@ view Lead(score: Int, rival: List<Scored>) {
   live latest = game.current.tally.steps.last()?.step.time
   live points = race.lead(score, @latest, rival)
 
-  <p class="lead" class.ahead={@points > 0} class.behind={@points < 0}>
+  <p class="lead">
     <Icon name={icons.flag}/>
     <span class="sr-only">"Your lead: "</span>
-    <b>{race.lead_text(@points)}</b>
+    <b class="is-{race.standing(@points).name}">{race.lead_text(@points)}</b>
   </p>
 }
 
@@ -78,7 +79,7 @@ view Timer() {
     @elapsed
   }
 
-  <p role="timer">{coach.clock_text(@shown)}</p>
+  <p role="timer">{clock_text(@shown)}</p>
 }
 
 // The spiral so far. A sprint's has room up to the summit, and an endless one's grows by turns.

@@ -3,6 +3,9 @@ import ./climb { Climb }
 import ./layers { Shift }
 import ./tally { Scored }
 
+// style.css has a color for each of these.
+pub type Standing = ahead | behind | level
+
 // The beat on which the rival made a shift, or with no shift, the time that it ended.
 pub data Mark { time: Int, shift: Shift? }
 
@@ -13,9 +16,25 @@ pub fn lead(score: Int, latest: Int?, rival: [Scored]) -> Int {
   score - rival.sum(scored => if scored.step.time <= until { scored.points } else { 0 })
 }
 
-pub fn lead_text(points: Int) -> Text {
-  if points == 0 { return "Level" }
-  "{if points > 0 { "+" } else { "−" }}{points.abs().with_commas()}"
+// `margin` is the player's points less the rival's.
+pub fn standing(margin: Int) -> Standing {
+  if margin > 0 { :ahead } else if margin < 0 { :behind } else { :level }
+}
+
+pub fn lead_text(margin: Int) -> Text {
+  match standing(margin) {
+    :ahead => "+{margin.with_commas()}"
+    :behind => "−{margin.abs().with_commas()}"
+    :level => "Level"
+  }
+}
+
+pub fn verdict(margin: Int) -> Text {
+  match standing(margin) {
+    :ahead => "Won by {margin.with_commas()}"
+    :behind => "Lost by {margin.abs().with_commas()}"
+    :level => "A tie"
+  }
 }
 
 // The rival's marks from `from` up to, but not including, `until`.
@@ -33,9 +52,4 @@ pub fn marks(rival: Climb, from: Int, until: Int) -> List<Mark> {
   }
 
   found
-}
-
-pub fn verdict(score: Int, rival_score: Int) -> Text {
-  if score == rival_score { return "A tie" }
-  "{if score > rival_score { "Won" } else { "Lost" }} by {(score - rival_score).abs().with_commas()}"
 }

@@ -33,5 +33,5 @@ test "the marks are the rival's shifts and its end" {
   expect marks(rival, 0, 24_534).is_empty() and marks(rival, 31_801, 60_000).is_empty()
 }
 
-expect [7354, 782, 5776].map(score => verdict(score, 5776))
+expect [7354, 782, 5776].map(score => verdict(score - 5776))
   == ["Won by 1,578", "Lost by 4,994", "A tie"]

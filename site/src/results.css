@@ -23,9 +23,7 @@ h1 { font-size: 2.1rem; font-weight: 400; line-height: 1.1; outline: none; }
 .record { color: var(--dim); }
 .record.new { padding: 0.15rem 0.7rem; border-radius: 1rem; color: var(--night); background: var(--gold); font-weight: 700; }
 .unkept { flex-basis: 100%; color: var(--hot); }
-.verdict { display: flex; align-items: center; gap: 0.5rem; color: var(--ink); font-size: 1.3rem; }
-.verdict.ahead { color: var(--gold); }
-.verdict.behind { color: var(--hot); }
+.verdict { display: flex; align-items: center; gap: 0.5rem; font-size: 1.3rem; }
 .verdict :global(svg) { color: var(--rival); }
 .total { color: var(--dim); font-size: 1.1rem; }
 .total b { color: var(--gold); font: 4rem/1 var(--font-heading); font-variant-numeric: lining-nums; }

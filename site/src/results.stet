@@ -4,9 +4,10 @@ import icons { Icon }
 import extra/data_table
 import extra/zoomable { Zoomable }
 import ./climb { Cause, Climb }
-import ./coach
+import ./formats { clock_text }
 import ./game
 import ./layers { Shift }
+import ./offer { offer_for }
 import ./pulse { doubling_time }
 import ./race
 import ./report { Report, Source }
@@ -73,7 +74,7 @@ pub view Results(report: Report) {
     </figure>
     <div class="report">
       <div>
-        <p class="kicker">"{climb.mode.title} · {coach.clock_text(ending.time)}"</p>
+        <p class="kicker">"{climb.mode.title} · {clock_text(ending.time)}"</p>
 
         // The focus goes here and not to a button, which a last tap on Space would press.
         <h1 tabindex="-1" autofocus>{headline(report.source, ending.cause)}</h1>
@@ -83,12 +84,9 @@ pub view Results(report: Report) {
         if is_own { <Record report={report}/> }
       </div>
       if report.rival_score is some(rival_score) {
-        <p
-          class="verdict"
-          class.ahead={tally.score > rival_score}
-          class.behind={tally.score < rival_score}
-        >
-          <Icon name={icons.flag}/>{race.verdict(tally.score, rival_score)}
+        margin = tally.score - rival_score
+        <p class="verdict is-{race.standing(margin).name}">
+          <Icon name={icons.flag}/>{race.verdict(margin)}
         </p>
       }
       <dl>
@@ -114,8 +112,8 @@ pub view Results(report: Report) {
         </p>
       } else {
         <p class="aside">{summary.marvel(ending.time)}</p>
-        if is_own {
-          <TimingOffer tally={tally} allowance={report.allowance}/>
+        if is_own and offer_for(tally, report.allowance) is some(offer) {
+          <TimingOffer offer={offer}/>
         }
         <Flights climb={climb}/>
       }

@@ -1,13 +1,9 @@
 // The controls for sound and timing.
 import icons { Icon }
 import widgets/dialog
+import ./offer { Offer }
 import ./saved
-import ./tally { Tally }
-import ./timing { Allowance, Timing, least_delay, most_delay }
-
-// With fewer steps, or a smaller error, the average says little.
-const steps_to_judge = 12
-const noticeable = 20
+import ./timing { Timing, least_delay, most_delay }
 
 pub view SoundButton() {
   <button
@@ -67,21 +63,13 @@ pub view TimingDialog(on.close) {
   </dialog.Dialog>
 }
 
-// Offers to correct a habit of tapping late or early. Only the steps that were taken with the
-// climb's last allowance can show that.
-pub view TimingOffer(tally: Tally, allowance: Allowance) {
-  (delay, steps) = (allowance.delay, tally.steps.size - allowance.earlier_steps)
-  lateness = tally.lateness(after: allowance.earlier_steps)
-  wanted = (delay + lateness).clamp(least_delay, most_delay)
-
-  if steps >= steps_to_judge and lateness.abs() >= noticeable and wanted != delay {
-    <p class="offer muted">
-      "Your taps ran {lateness.abs()} ms {if lateness > 0 { "late" } else { "early" }}. "
-      if saved.timing.delay == wanted {
-        "That's allowed for now."
-      } else {
-        <button class="link" on.click={saved.set_delay(wanted)}>"Allow for that"</button>
-      }
-    </p>
-  }
+pub view TimingOffer(offer: Offer) {
+  <p class="offer muted">
+    "Your taps ran {offer.lateness.abs()} ms {if offer.lateness > 0 { "late" } else { "early" }}. "
+    if saved.timing.delay == offer.delay {
+      "That's allowed for now."
+    } else {
+      <button class="link" on.click={saved.set_delay(offer.delay)}>"Allow for that"</button>
+    }
+  </p>
 }
