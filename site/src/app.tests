@@ -21,7 +21,8 @@ fn lamps(tab: BrowserTab) -> List<Bool> {
 }
 
 test "a slower layer's lamp crosses the line on each of its beats" {
-  var player = Player { tab: open_tab("/"), now: 24_000 }
+  var player = Player.opening()
+  player.tab.set_frame_rate(60)
   for (number, lit) in [
     (78.0, [true, true]),
     (80.0, [true, false]),
@@ -37,9 +38,8 @@ test "the title's stair isn't held back after a climb that was" {
   set_time_limit(120s)
   var player = Player.starting(delay: 300, is_held: true)
   player.step_off()
-  player.tab.click("Back to the title")
+  player.go_back_to_the_title()
   player.tab.set_frame_rate(60)
-  player.now = 24_000
   player.wait_until(time_of_beat(78.0))
   expect lamps(player.tab) == [true, true]
 }
@@ -130,7 +130,7 @@ test "the ghost climbs to the summit whatever the watcher taps, and then hands o
 
   expect player.tab.stored(:local, "stair.bests") is none
 
-  player.start_again("Your turn")
+  player.start("Your turn")
   player.tap_on([1.0])
   expect player.read(".combo") == "×1 combo 1"
 }
@@ -139,7 +139,7 @@ test "the ghost climbs to the summit whatever the watcher taps, and then hands o
 fn Player.sees_arrow_on(edit self, number: F64) -> Bool {
   @glance_at(@now + 30)
   (box, time) = (@tab.bounding_box(css("canvas")), time_of_beat(number))
-  tip = Camera.fitting(box.width, box.height, 0.0, @now - 8).project(time, time, 0.8, lift: 0.02)
+  tip = Camera.fitting(box.width, box.height, 0.0, @now).project(time, time, 0.8, lift: 0.02)
   seen = @tab.color_at(css("canvas"), tip.x, tip.y - 11.0)
   (seen.r, seen.g, seen.b) == (255, 250, 240)
 }

@@ -97,7 +97,7 @@ test "a climb that's watched has its drums and its chime, and opening its result
   kept = stepped_off(every_nth(1, 0, 9) + every_nth(2, 11, 21), 60_000)
   var player = Player.starting("Best: {kept.climb.tally.score}", delay: 200, kept: kept)
   expect heard().is_empty() and player.read("h1") == "You lost your footing"
-  player.start_again("Watch it")
+  player.start("Watch it")
   player.wait_until(time_of_beat(21.0))
   expect strikes(1.0) == every_nth(1, -4, 21).map(time_of_beat)
   expect strikes(2.0) == (every_nth(2, -4, 14) + every_nth(2, 17, 21)).map(time_of_beat)

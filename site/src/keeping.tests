@@ -1,33 +1,17 @@
 // A best's whole climb, and how it's opened from the title.
 import test_tabs { css, open_blank_tab, open_tab, wait }
 import ./beats { every_nth, time_of_beat }
-import ./packing
-import ./player { Player, save_best }
+import ./player { Player, paused_with_62_points, save_best }
 import ./recording { Recording }
-import ./samples { beats_of_a, climb_a, stepped_off }
+import ./samples { beats_of_a, climb_a, packed, stepped_off }
 
 with test_tabs
 
 const unkept = "This climb couldn't be stored, so your best has no climb to race."
 
-// The kicker and the heading of the kept climb whose score is `best`.
-fn Player.reopened(self, best: Str) -> Text {
-  @reload()
-  @tab.click("Best: {best}")
-  @read(".kicker, h1")
-}
-
-fn paused_with_62_points() -> Player {
-  var player = Player.starting("Climb endlessly")
-  player.tap_on(every_nth(1, 0, 5))
-  player.wait_until(3000)
-  player.tab.press("escape")
-  player
-}
-
 fn Player.resume_and_fall(edit self) {
-  @tab.press("escape")
-  wait(12s)
+  @resume()
+  @wait_until(@now + 12_000)
 }
 
 test "a best opens its whole results from the title, after a reload" {
@@ -78,7 +62,7 @@ test "a tie keeps the earlier climb, whether it was kept before this one began o
   is_before = each(true, false)
   var player = Player.starting("Climb endlessly", kept: if is_before { earlier } else { none })
   player.tap_on([0.0])
-  player.pause_at(300)
+  player.pause_and_resume_at(300)
   if not is_before { save_best(player.tab, earlier) }
   player.tap_on([1.0])
   player.step_off_at(1000)
@@ -127,7 +111,7 @@ test "a best that an older page saved has no climb, and stays until it's beaten"
     player.tab.click("Back to the title")
     expect player.read(".best") == " | Best: {best}"
     expect player.tab.count(css(".best button")) == buttons
-    player.start_again("Climb endlessly")
+    player.start("Climb endlessly")
   }
 }
 
@@ -142,7 +126,7 @@ test "an old best of 1,000 outlasts 782 points, and its replacement outlasts ano
   player.step_off_at(16_200)
   expect player.read(".total, .record, .verdict") == "782 points | Best: 1,000"
 
-  player.start_again()
+  player.start("Climb again")
   player.tap_on(beats_of_a())
   player.step_off_at(31_800)
   waiting.choose("End the climb")
@@ -176,12 +160,12 @@ test "the results say when a best's climb couldn't be stored" {
   expect player.tab.count(css(".best button")) == if is_full { 0 } else { 1 }
 
   // The score lasts for this visit at least.
-  player.start_again("Climb endlessly")
+  player.start("Climb endlessly")
   player.step_off()
   expect player.read(".record") == "Best: 10" and not player.tab.is_visible(unkept)
 
   player.tab.set_storage_full(false)
-  player.start_again()
+  player.start("Climb again")
   player.tap_on([0.0, 1.0])
   player.step_off_at(1000)
   expect player.reopened("20") == "Endless · 0:01 | You stepped off"
@@ -236,8 +220,8 @@ test "a kept climb's timing offer leaves out its earlier steps, if it has that m
   )
   tab = open_blank_tab()
   save_best(tab, recording)
-  packed = packing.pack(recording) else panic("it's short")
-  tab.store(:local, "stair.climb.endless", "\{\"climb\": \"{packed}\", \"delay\": 100{more}}")
+  stored = "\{\"climb\": \"{packed(recording)}\", \"delay\": 100{more}}"
+  tab.store(:local, "stair.climb.endless", stored)
   tab.visit("/")
   expect tab.count(css(".best button")) == if offer is none { 0 } else { 1 }
   if offer is some(words) {

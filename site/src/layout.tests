@@ -37,7 +37,7 @@ test "a race, its results and its replay fit a phone, and the zoom buttons leave
   var player = Player.starting("Best: 5,776", kept: climb_a())
   tab = player.tab
   tab.resize(width, height)
-  player.start_again("Race it")
+  player.start("Race it")
   player.tap_on(every_nth(2, 0, 6))
   expect_hud_to_fit(tab, width, height)
 
@@ -49,7 +49,7 @@ test "a race, its results and its replay fit a phone, and the zoom buttons leave
   spiral = tab.bounding_box(css(".zoomable-frame"))
   expect not tab.bounding_boxes(css("figure button")).any(button => button.overlaps(spiral))
 
-  player.start_again("Watch it")
+  player.start("Watch it")
   player.wait_until(3500)
   expect_hud_to_fit(tab, width, height)
 

@@ -1,10 +1,8 @@
 import ./beats { every_nth }
 import ./ghost
-import ./samples { beats_of_a, climb_a, ragged, stepped_off }
+import ./samples { beats_of_a, climb_a, packed, ragged, stepped_off }
 
 const alphabet = "ABCDEFGHIJKLMNOPQRSTUVWXYZabcdefghijklmnopqrstuvwxyz0123456789-_"
-
-fn packed(recording: Recording) -> Text { pack(recording) else panic("it isn't too long") }
 
 test "any climb that's packed comes back exactly" (mode: Mode, seed: u64) {
   (recording, _) = ragged(mode, seed)

@@ -1,6 +1,6 @@
 import test_tabs { BrowserTab, css, wait }
 import ./beats { every_nth, time_of_beat }
-import ./player { Player }
+import ./player { Player, paused_with_62_points }
 
 with test_tabs
 
@@ -8,14 +8,12 @@ test "a pause costs nothing, and the run-up's taps are neither scored nor punish
   set_time_limit(120s)
   var player = Player.starting()
   player.tap_on(every_nth(1, 0, 5))
-  player.wait_until(3000)
-  player.tab.press("escape")
+  player.pause_at(3000)
   wait(10s)
   player.tab.press("j")
   expect player.tab.is_visible("Paused") and player.read("[role=timer]") == "1:27"
 
-  player.tab.press("escape")
-  player.now = 1000
+  player.resume()
   player.tap_on([2.0, 2.73, 3.0, 4.0])
   expect player.read(".advice") == "Find the beat, and tap along…"
   player.tap_on([5.0, 6.0, 7.0])
@@ -29,11 +27,10 @@ test "pausing again in the run-up doesn't wind the clock further back" {
   player.wait_until(3000)
   for _ in 0..2 {
     player.tab.click("Pause")
-    player.choose("Resume")
-    wait(500ms)
+    player.resume_by_button()
+    player.wait_until(1500)
   }
 
-  player.now = 1500
   player.tap_on([6.0])
   expect player.read(".combo") == "×1 combo 7" and player.footing() == 6
 }
@@ -43,16 +40,14 @@ test "a pause in the count-in starts it again, and the faster layer is ignored u
   is_paused = each(true, false)
   var player = Player.starting("Climb endlessly")
   if is_paused {
-    player.pause_at(-1000)
-    player.now = -2700
+    player.pause_and_resume_at(-1000)
     expect player.read(".advice") == "Tap on the beat in 5…"
   }
 
   player.tap_on([0.5, 1.0])
   player.step_off_at(700)
   expect player.figures() == ("10", "1", 0, if is_paused { 0 } else { 1 })
-  player.tab.click("Copy link")
-  expect (player.tab.copied() else "").ends_with("#Abs-wGPmBrtbnIg") == is_paused
+  expect (player.copy_link() == "/#Abs-wGPmBrtbnIg") == is_paused
 }
 
 test "the climb pauses when its tab is hidden" {
@@ -68,11 +63,9 @@ test "the climb pauses when its tab is hidden" {
 test "starting over begins the same kind of climb from nothing" {
   var player = Player.starting("Climb endlessly")
   player.tap_on([0.0, 1.0, 1.27])
-  player.tab.press("escape")
-  player.choose("Start over")
+  player.start_over()
   expect player.read(".score") == "0" and player.footing() == 6
   expect player.read("[role=timer]") == "0:00"
-  player.now = -2700
   player.tap_on([0.0])
   expect player.read(".score") == "10"
 }
@@ -80,9 +73,9 @@ test "starting over begins the same kind of climb from nothing" {
 test "one climb's pause has no hold on the next climb's taps" {
   set_time_limit(120s)
   var player = Player.starting()
-  player.pause_at(1500)
+  player.pause_and_resume_at(1500)
   player.step_off()
-  player.start_again()
+  player.start("Climb again")
   player.tap_on([0.0])
   expect player.read(".score") == "10"
 }
@@ -94,7 +87,7 @@ test "with a timing allowance, a pause neither loses a beat nor scores one twice
   delay = each(300, -100)
   var player = Player.starting(delay: delay)
   player.tap_on(every_nth(1, 0, 5), late: delay)
-  player.pause_at(3150 + delay)
+  player.pause_and_resume_at(3150 + delay)
   player.tap_on([3.0, 3.5, 4.0, 5.0], late: delay)
   expect player.read(".score") == "62" and player.read(".combo") == "×1 combo 6"
   player.tap_on([6.0, 7.0], late: delay)
@@ -107,7 +100,7 @@ test "a drop starts afresh after a pause, even from an early tap at the very end
   delay = each(0, 300)
   var player = Player.starting(delay: delay)
   player.tap_on([0.0, 1.0, 3.0], late: delay)
-  player.pause_at(time_of_beat(5.0) + delay + 10)
+  player.pause_and_resume_at(time_of_beat(5.0) + delay + 10)
   player.tap_on([5.0], late: delay - 110)
   player.tap_on([7.0], late: delay)
   expect player.read(".advice") == "Hold every 2nd beat for 2 more…"
@@ -122,8 +115,7 @@ test "a pause, and stepping off in it, go by the timing allowance in judging a s
   (delay, overdue, stumbles) = each((300, -20, 0), (300, 20, 1), (-100, -20, 0), (-100, 20, 1))
   var player = Player.starting(delay: delay)
   player.tap_on([0.0, 1.0], late: delay)
-  player.wait_until(time_of_beat(5.0) + delay + overdue)
-  player.tab.press("escape")
+  player.pause_at(time_of_beat(5.0) + delay + overdue)
   expect player.footing() == 6 - stumbles
   player.choose("End the climb")
   expect player.tab.count(css(".stumble")) == stumbles
@@ -136,7 +128,7 @@ test "a stray tap at the very end of the run-up costs nothing, and one just afte
     each((0, 5.27, -10, 8, 6), (300, 5.27, -10, 8, 6), (300, 5.5, -10, 8, 6), (300, 5.27, 10, 2, 5))
   var player = Player.starting(delay: delay)
   player.tap_on(every_nth(1, 0, 5), late: delay)
-  player.pause_at(time_of_beat(stray) + delay - past_pause)
+  player.pause_and_resume_at(time_of_beat(stray) + delay - past_pause)
   player.tap_on([stray, 6.0, 7.0], late: delay)
   expect player.read(".combo") == "×1 combo {combo}" and player.footing() == footing
 }
@@ -145,7 +137,7 @@ test "a beat that was scored just before a pause can be tapped along with, howev
   set_time_limit(120s)
   var player = Player.starting()
   player.tap_on(every_nth(1, 0, 18))
-  player.pause_at(time_of_beat(18.0) + 40)
+  player.pause_and_resume_at(time_of_beat(18.0) + 40)
   player.tap_on([17.0, 18.0, 19.0, 20.0], late: 125)
   expect player.read(".combo") == "×2 combo 21" and player.footing() == 6
 }
@@ -156,7 +148,7 @@ test "a pause calls off a move up, so tapping along doesn't finish one that a st
   (delay, along) = each((0, 15_090), (0, 15_129), (200, 15_090))
   var player = Player.starting("Climb endlessly", delay: delay)
   player.tap_on(every_nth(1, 0, 35) + [35.5, 36.0], late: delay)
-  player.pause_at(15_000 + delay)
+  player.pause_and_resume_at(15_000 + delay)
   player.wait_until(along + delay)
   player.tab.press("space")
   player.tap_on(every_nth(1, 37, 40), late: delay)
@@ -170,7 +162,7 @@ test "a player who missed a beat before a pause, and then taps every one, stays 
   var player = Player.starting("Climb endlessly")
   player.tab.set_frame_rate(1)
   player.tap_on(every_nth(1, 0, 158) + [160.0])
-  player.pause_at(36_977)
+  player.pause_and_resume_at(36_977)
   player.tap_along(every_nth(1, 0, 184))
   player.step_off()
   expect player.figures() == ("28,344", "183", 0, 0)
@@ -186,7 +178,7 @@ test "a pause calls off a drop, and any beats can be tapped along with after it"
   var player = Player.starting("Climb endlessly")
   player.tab.set_frame_rate(1)
   player.tap_on(every_nth(1, 0, 71) + [73.0, 75.0])
-  player.pause_at(24_400)
+  player.pause_and_resume_at(24_400)
   player.tap_along(beats)
   expect player.read(".advice") == advice
   player.step_off()
@@ -197,7 +189,7 @@ test "a beat that a pause came just after can still be tapped early" {
   set_time_limit(120s)
   var player = Player.starting()
   player.tap_on(every_nth(1, 0, 5))
-  player.pause_at(time_of_beat(6.0) + 70)
+  player.pause_and_resume_at(time_of_beat(6.0) + 70)
   player.tap_on([4.0, 5.0, 6.0, 7.0, 8.0], late: -70)
   expect player.read(".combo") == "×1 combo 9" and player.footing() == 6
 }
@@ -224,14 +216,6 @@ test "a key that's still held from before a pause doesn't end it" {
   expect tab.is_visible("Paused")
   tab.press(key)
   expect not tab.is_visible("Paused")
-}
-
-fn paused_with_62_points() -> Player {
-  var player = Player.starting("Climb endlessly")
-  player.tap_on(every_nth(1, 0, 5))
-  player.wait_until(3000)
-  player.tab.press("escape")
-  player
 }
 
 test "one last tap neither ends a pause nor throws the climb away" {

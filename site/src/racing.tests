@@ -23,7 +23,7 @@ test "staying longer than the kept climb builds a lead, and wins" {
   expect player.read(".total, .record, .verdict") == "7,354 points | A new best | Won by 1,578"
 
   // That climb is now the rival.
-  player.start_again()
+  player.start("Climb again")
   for number in every_nth(1, 0, 90) + every_nth(3, 93, 120) {
     expect player.lead_after([number]) == "Level"
   }
@@ -36,7 +36,7 @@ test "a missed beat falls behind, and loses by the whole of the rival's score" {
   set_time_limit(120s)
   var player = Player.starting("Best: 5,776", kept: climb_a())
   expect player.tab.count(css(".verdict")) == 0
-  player.start_again("Race it")
+  player.start("Race it")
   expect player.lead_after(every_nth(1, 0, 29) + every_nth(1, 31, 40)) == "−233"
   player.step_off_at(16_200)
   expect player.read(".total, .verdict") == "782 points | Lost by 4,994"
@@ -46,7 +46,7 @@ test "the flag for the rival's drop reaches the line on that beat" {
   set_time_limit(120s)
   var player = Player.starting("Climb endlessly", kept: climb_a())
   player.tap_on(every_nth(2, 0, 74))
-  expect [24_524, 24_534, 24_544].map(time => player.sees_flag_on_line(time))
+  expect [24_524, 24_534, 24_544].map(time => player.pause_to_see_flag_on_line(time))
     == [false, true, false]
 }
 
@@ -55,7 +55,7 @@ test "the flag for the rival's end is held back with the stair" {
   (is_held, due) = each((true, 1700), (false, 1500))
   rival = stepped_off([0.0], 1500)
   var player = Player.starting("Climb endlessly", delay: 200, is_held: is_held, kept: rival)
-  expect [due - 10, due, due + 10].map(time => player.sees_flag_on_line(time))
+  expect [due - 10, due, due + 10].map(time => player.pause_to_see_flag_on_line(time))
     == [false, true, false]
 }
 
@@ -71,7 +71,7 @@ test "the rival is the climb that was kept at the start, whatever is kept since"
   set_time_limit(120s)
   var player = Player.starting("Climb endlessly", kept: stepped_off([0.0], 300))
   expect player.lead_after([0.0, 1.0]) == "+10"
-  player.pause_at(700)
+  player.pause_and_resume_at(700)
   if each(true, false) { save_best(player.tab, climb_a()) }
   expect player.lead_after([2.0]) == "+20"
   player.step_off()
@@ -83,9 +83,7 @@ test "starting over races the climb that it abandons, if that became the best at
   var player = Player.starting("Climb endlessly")
   expect player.lead_after(every_nth(1, 0, 5)) == ""
   player.wait_until(3000)
-  player.tab.press("escape")
-  player.choose("Start over")
-  player.now = -2700
+  player.start_over()
   expect player.lead_after([0.0, 1.0]) == "Level"
   player.step_off_at(700)
   expect player.read(".total, .record, .verdict") == "20 points | Best: 62 | Lost by 42"
@@ -96,7 +94,7 @@ test "there's no race without a kept climb of the same mode" {
   (button, kept) = each(("Climb endlessly", none), ("Sprint for 90 seconds", some(climb_a())))
   var player = Player.starting(button, kept: kept)
   expect player.lead_after([0.0]) == ""
-  player.pause_at(300)
+  player.pause_and_resume_at(300)
   expect player.lead_after([1.0]) == ""
   player.step_off()
   expect player.read(".record, .verdict") == "A new best"
@@ -106,7 +104,7 @@ test "a best with no climb gives no lead" {
   var player = Player.starting("Climb endlessly", kept: climb_a())
   player.tab.store(:local, "stair.bests", `{"sprint":0,"endless":1000}`)
   player.reload()
-  player.start_again("Climb endlessly")
+  player.start("Climb endlessly")
   expect player.lead_after([0.0]) == "" and player.read(".score") == "10"
 }
 
@@ -114,10 +112,10 @@ test "neither the ghost nor a replay has a rival" {
   set_time_limit(120s)
   var player = Player.starting("Watch and listen", kept: stepped_off([0.0], 300, mode: :sprint))
   expect player.lead_after([]) == ""
-  player.start_again("Your turn")
+  player.start("Your turn")
   expect player.lead_after([]) == "Level"
   player.step_off()
-  player.start_again("Watch it")
+  player.start("Watch it")
   expect player.lead_after([]) == ""
   player.step_off()
   expect player.read(".verdict") == "Lost by 10"

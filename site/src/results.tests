@@ -60,7 +60,7 @@ test "a player who falls while still tapping sees the results, and can climb aga
   expect player.tab.has_text(css(".aside"), "You took no steps.")
   expect player.tab.count(css(".stumble")) == 6
 
-  player.start_again("Climb again")
+  player.start("Climb again")
   player.tap_on([0.0])
   expect player.read(".score") == "10" and player.read("[role=timer]") == "1:30"
 }

@@ -1,33 +1,25 @@
 // Changing Timing in a pause.
-import test_tabs { css, open_tab, wait }
+import test_tabs { css, wait }
 import ./beats { every_nth }
-import ./packing
 import ./player { Player }
-import ./samples { beats_of_a, climb_a }
+import ./samples { beats_of_a, climb_a, link_to }
 
 with test_tabs
 
-fn Player.allowance(self) -> Int { @tab.value("Delay").to_int() else panic("it's a number") }
-
-// This leaves `now` where the judging stopped.
 fn Player.open_timing_at(edit self, time: Int) {
-  @wait_until(time)
-  @tab.press("escape")
+  @pause_at(time)
   @choose("Timing")
-  @now -= @allowance()
 }
 
-// Closes Timing, and resumes at the start of the run-up.
-fn Player.go_on(edit self) {
-  @now = max(@now + @allowance() - 2000, -2700)
+fn Player.close_timing_and_resume(edit self) {
   @tab.click("Done")
-  @tab.click("Resume")
+  @resume_by_button()
 }
 
 fn Player.allow_at(edit self, time: Int, delay: Int) {
   @open_timing_at(time)
   @tab.type("Delay", "{delay}")
-  @go_on()
+  @close_timing_and_resume()
 }
 
 fn Player.expect_41_clean_steps(self) {
@@ -42,7 +34,7 @@ test "an allowance that's set in a pause applies to that climb, and is saved" {
   player.open_timing_at(3000)
   expect player.tab.is_visible("Allow for a delay of 0 ms") and player.tab.value("Delay") == "0"
   player.tab.type("Delay", "200")
-  player.go_on()
+  player.close_timing_and_resume()
   player.tap_on(every_nth(1, 6, 40), late: 200)
   player.step_off_at(16_400)
   player.expect_41_clean_steps()
@@ -58,8 +50,9 @@ test "Reset in a pause takes away the allowance, and lets the stair catch up" {
   player.tap_on(every_nth(1, 0, 5), late: 200)
   player.open_timing_at(3100)
   player.tab.click("Reset")
-  player.go_on()
-  expect [3320, 3330, 3340].map(time => player.sees_step_on_line(time)) == [false, true, false]
+  player.close_timing_and_resume()
+  expect [3320, 3330, 3340].map(time => player.pause_to_see_step_on_line(time))
+    == [false, true, false]
   player.tap_on(every_nth(1, 6, 40))
   player.step_off_at(16_200)
   player.expect_41_clean_steps()
@@ -72,8 +65,8 @@ test "the stair is held back from the start of the run-up" {
   player.tap_on([0.0], late: 200)
   player.open_timing_at(2400)
   player.tab.click("Hold the stair back too")
-  player.go_on()
-  expect player.sees_step_on_line(1929)
+  player.close_timing_and_resume()
+  expect player.pause_to_see_step_on_line(1929)
 }
 
 // Beat 6 falls at 3,330, so with 300 allowed it isn't due by the pause. Beat 5.27 is on no layer's
@@ -113,11 +106,10 @@ test "a player who taps every beat after lowering the allowance stays on their l
   player.reload()
   tab.click("Best: 18,879")
   expect player.figures() == figures
-  tab.click("Copy link")
-  tab.visit("/#{(tab.copied() else "").cut('#').1 else ""}")
+  tab.visit(player.copy_link())
   expect player.read("h1") == "A shared climb" and player.figures() == figures
   tab.set_frame_rate(1)
-  player.start_again("Watch it")
+  player.start("Watch it")
   player.glance_at(35_600)
   expect player.read(".score, .combo") == "18,879 | ×5 combo 149"
   expect tab.count(css(".landing, .stumble")) == 0
@@ -138,13 +130,9 @@ test "after lowering the allowance, a stray tap just past the run-up is a stumbl
 
 const find_the_beat = "Find the beat, and tap along…"
 
-// The advice and the figures at exactly `time`. Only a frame or a pause brings them up to date, so
-// the page is given 1,000 frames a second for a moment.
-fn Player.sees_at(edit self, time: Int) -> Text {
-  @wait_until(time - 2)
-  @tab.set_frame_rate(1000)
-  @wait_until(time)
-  @tab.set_frame_rate(4)
+// Whether the page tells of a run-up at `time`, and then the combo and the footing.
+fn Player.state_at(edit self, time: Int) -> Text {
+  @glance_at(time)
   "{@read(".advice") == find_the_beat} | {@read(".combo")} | {@footing()}"
 }
 
@@ -156,10 +144,10 @@ test "the run-up ends 287 ms before the silence, whether or not the allowance is
   player.tap_on(every_nth(1, 0, 160), late: 300)
   player.allow_at(37_089, delay)
   expect player.now == 34_789 + delay and player.read(".advice") == find_the_beat
-  expect player.sees_at(36_786 + delay) == "true | ×5 combo 161 | 6"
-  expect player.sees_at(36_792 + delay) == "false | ×5 combo 161 | 6"
-  expect player.sees_at(37_073 + delay) == "false | ×5 combo 161 | 6"
-  expect player.sees_at(37_079 + delay) == "false | ×1 combo 0 | 5"
+  expect player.state_at(36_786 + delay) == "true | ×5 combo 161 | 6"
+  expect player.state_at(36_792 + delay) == "false | ×5 combo 161 | 6"
+  expect player.state_at(37_073 + delay) == "false | ×5 combo 161 | 6"
+  expect player.state_at(37_079 + delay) == "false | ×1 combo 0 | 5"
 }
 
 test "a player who starts to tap as the run-up ends has missed no beat, whatever the allowance" {
@@ -173,8 +161,8 @@ test "a player who starts to tap as the run-up ends has missed no beat, whatever
   player.tap_on(every_nth(1, 0, last), late: before)
   player.allow_at(paused_at, after)
   expect player.now == end - 2000
-  expect player.sees_at(end - 3).starts_with("true")
-    and player.sees_at(end + 3).starts_with("false")
+  expect player.state_at(end - 3).starts_with("true")
+    and player.state_at(end + 3).starts_with("false")
   player.tap_on(every_nth(1, last + 1, next_last), late: after)
   player.step_off()
   expect player.figures() == figures
@@ -188,13 +176,13 @@ test "after a lower allowance, the timer waits for the drums to pass where they 
   player.allow_at(22_100, -100)
   expect player.now == 19_700
   for time in [19_703, 20_700, 21_697, 21_703] {
-    expect player.sees_at(time).starts_with("{time < 21_700}")
+    expect player.state_at(time).starts_with("{time < 21_700}")
     expect player.read("[role=timer]") == "0:22"
   }
 
   player.tap_on(every_nth(1, 63, 68), late: -100)
   for (time, timer) in [(22_997, "0:22"), (23_003, "0:23")] {
-    _ = player.sees_at(time)
+    player.glance_at(time)
     expect player.read("[role=timer]") == timer
   }
 
@@ -235,9 +223,8 @@ test "however long Timing is open, each way out of it goes back to the pause" {
     expect player.read(".score") == "62" and player.footing() == 6
   }
 
-  tab.press("escape")
+  player.resume()
   expect not tab.is_visible("Paused")
-  player.now = 1000
   player.tap_on([6.0])
   expect player.read(".combo") == "×1 combo 7"
 }
@@ -246,8 +233,7 @@ test "the keys work in a pause's Timing, even held down, and take no step" {
   set_time_limit(120s)
   var player = Player.starting("Climb endlessly")
   tab = player.tab
-  player.wait_until(0)
-  tab.press("escape")
+  player.pause_at(0)
   for key in ["tab", "tab", "tab", "enter"] { tab.press(key) }
   tab.key_down("right")
   for _ in 0..4 { tab.key_repeat("right") }
@@ -264,21 +250,19 @@ test "Start over has the new allowance, and neither a replay nor the ghost has a
   tab.click("Hold the stair back too")
   tab.click("Done")
   expect player.read("dialog button") == "Resume | Start over | End the climb | Timing"
-  player.start_again("Start over")
+  player.start("Start over")
   player.tap_on(every_nth(1, 0, 5), late: 200)
   expect player.read(".score") == "62" and player.footing() == 6
   player.step_off()
   expect tab.count(css(".stumble")) == 0
 
   // Resuming gives them no allowance either.
-  for (button, wound_back, due) in [("Watch it", 0, 1729), ("Watch and listen", 2000, 1728)] {
-    player.start_again(button)
-    player.wait_until(0)
-    tab.press("escape")
+  for (button, due) in [("Watch it", 1729), ("Watch and listen", 1728)] {
+    player.start(button)
+    player.pause_at(0)
     expect player.read("dialog button") == "Resume | Start over | End the climb"
-    tab.press("escape")
-    player.now = -wound_back
-    expect player.sees_step_on_line(due)
+    player.resume()
+    expect player.pause_to_see_step_on_line(due)
     player.step_off()
     tab.click("Back to the title")
   }
@@ -316,7 +300,7 @@ test "only resuming with a different allowance starts the timing offer afresh" {
   tab.type("Delay", "250")
   tab.click("Hold the stair back too")
   tab.type("Delay", "100")
-  player.go_on()
+  player.close_timing_and_resume()
   player.tap_on(every_nth(1, 8, 13), late: 160)
   player.open_timing_at(7000)
   tab.type("Delay", "0")
@@ -341,20 +325,18 @@ test "only resuming with a different allowance starts the timing offer afresh" {
 // moment before it is seen in a run-up.
 test "a link's rival is kept through a change of Timing, and its flags are held back" {
   set_time_limit(300s)
-  var player = Player { tab: open_tab("/#{packing.pack(climb_a()) else panic("it's short")}") }
-  player.tab.set_frame_rate(4)
-  player.start_again("Race it")
+  var player = Player.opening(link_to(climb_a()))
+  player.start("Race it")
   player.open_timing_at(-2000)
   player.tab.type("Delay", "150")
   player.tab.click("Hold the stair back too")
-  player.go_on()
+  player.close_timing_and_resume()
   player.tab.set_frame_rate(1)
   for number in beats_of_a() {
     if number == 78.0 {
       player.tab.set_frame_rate(4)
-      expect [24_684, 24_694, 24_674].map(time => player.sees_flag_on_line(time))
+      expect [24_684, 24_694, 24_674].map(time => player.pause_to_see_flag_on_line(time))
         == [true, false, false]
-      player.now = 22_694
       player.tab.set_frame_rate(1)
     }
 

@@ -3,6 +3,7 @@ import random
 import ./beats { every_nth, time_of_beat }
 import ./climb { Climb, Mode }
 import ./layers { Shift, beat }
+import ./packing
 import ./recording { Recording }
 import ./run_up { RunUp }
 
@@ -23,6 +24,10 @@ pub fn stepped_off(beats: [F64], time: Int, mode: Mode = :endless) -> Recording 
   recording.stop(time)
   recording
 }
+
+pub fn packed(recording: Recording) -> Text { packing.pack(recording) else panic("it's too long") }
+
+pub fn link_to(recording: Recording) -> Text { "/#{packed(recording)}" }
 
 // A clumsy climb, made with the calls that the page makes. It has pauses, taps along with their
 // run-ups, and frames that get in ahead of a tap. The Climb had the same calls, with no recording.

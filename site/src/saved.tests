@@ -11,14 +11,14 @@ test "each kind of climb keeps its own best, which a worse climb doesn't replace
   player.wait_until(15_000)
   expect player.read("h1") == "You lost your footing" and player.read(".record") == "A new best"
 
-  player.start_again()
+  player.start("Climb again")
   player.tap_on([0.0])
   player.step_off()
   expect player.read(".record") == "Best: 30"
 
   player.tab.reload()
   expect player.read(".best:nth-of-type(2)") == "Best: 30"
-  player.start_again("Sprint for 90 seconds")
+  player.start("Sprint for 90 seconds")
   player.tap_on([0.0, 1.0])
 
   // A climb that's abandoned while it's paused still counts.
@@ -66,7 +66,7 @@ test "taps that run late can be allowed for, once" {
   expect player.read(".offer") == "Your taps ran 80 ms late. That's allowed for now."
 
   // These would all miss without the allowance.
-  player.start_again()
+  player.start("Climb again")
   player.tap_on([0.0, 1.0, 2.0], late: 160)
   expect player.read(".combo") == "×1 combo 3"
 }
@@ -80,7 +80,7 @@ test "taps that run early can be allowed for, as far as the lowest allowance" {
     expect player.read(".total") == "133 points"
     expect player.read(".offer") == "Your taps ran {shown} ms early. Allow for that"
     player.tab.click("Allow for that")
-    player.start_again()
+    player.start("Climb again")
   }
 
   player.tap_on(every_nth(1, 0, 11), late: -130)

@@ -1,40 +1,23 @@
-import test_tabs { css, open_blank_tab, role, wait }
+import test_tabs { css, role, wait }
 import ./beats { every_nth }
 import ./player { Player }
-import ./samples { climb_a, stepped_off }
+import ./samples { climb_a, link_to, stepped_off }
 
 with test_tabs
 
-fn link_to(recording: Recording) -> Text {
-  "/#{packing.pack(recording) else panic("it's too long")}"
-}
-
 // Opens a link in a fresh browser, which has `delay` for its timing allowance.
-fn Player.opening(link: Str, delay: Int = 0) -> Player {
-  tab = open_blank_tab(browser: "friend")
-  tab.store(:local, "stair.settings", "\{\"delay\": {delay}, \"holds_stair_back\": true}")
-  tab.visit(link)
-  tab.set_frame_rate(4)
-  Player { tab }
-}
-
-// The link without its site.
-fn Player.copy_link(self) -> Text {
-  @tab.click("Copy link")
-  expect @read(".sharing [role=status]") == "Link copied."
-  (site, some(packed)) = (@tab.copied() else "").cut('#') else panic("it has no fragment")
-  expect site.starts_with("http") and site.split('/').list().size == 4 and site.ends_with("/")
-  "/#{packed}"
+fn friend_opening(link: Str, delay: Int = 0) -> Player {
+  Player.opening(link, delay: delay, is_held: true, browser: "friend")
 }
 
 test "a link shows its climb, and watching that to the end saves nothing, whatever is tapped" {
   set_time_limit(120s)
-  var player = Player.opening(Player.starting("Best: 5,776", kept: climb_a()).copy_link())
+  var player = friend_opening(Player.starting("Best: 5,776", kept: climb_a()).copy_link())
   results = player.tab.screen()
   expect player.read("h1, .total, .record, .verdict") == "A shared climb | 5,776 points"
   expect player.read(".report button") == "Race it | Back to the title | Watch it | Copy link"
 
-  player.start_again("Watch it")
+  player.start("Watch it")
   for time in 0..=32_000 by 4000 {
     player.wait_until(time + 150)
     player.tab.press("space")
@@ -49,30 +32,29 @@ test "a link shows its climb, and watching that to the end saves nothing, whatev
 
 test "a shared climb is the rival until the player goes back to the title" {
   set_time_limit(120s)
-  var player = Player.opening(link_to(climb_a()))
-  player.start_again("Race it")
+  var player = friend_opening(link_to(climb_a()))
+  player.start("Race it")
   player.tap_on(every_nth(1, 0, 5))
   player.step_off_at(3000)
   expect player.read(".kicker, .record, .verdict") == "Endless · 0:03 | A new best | Lost by 5,714"
   expect player.tab.address() == "/"
 
-  player.start_again("Watch it")
+  player.start("Watch it")
   player.step_off()
-  player.start_again()
-  player.tab.press("escape")
-  player.choose("Start over")
+  player.start("Climb again")
+  player.start_over()
   player.step_off()
   expect player.read(".record, .verdict") == "Best: 62 | Lost by 5,776"
 
   player.tab.click("Back to the title")
-  player.start_again("Climb endlessly")
+  player.start("Climb endlessly")
   player.step_off()
   expect player.read(".verdict") == "Lost by 62"
 }
 
 test "a shared sprint is raced in a sprint" {
-  var player = Player.opening(link_to(stepped_off([0.0], 300, mode: :sprint)))
-  player.start_again("Race it")
+  var player = friend_opening(link_to(stepped_off([0.0], 300, mode: :sprint)))
+  player.start("Race it")
   expect player.read(".lead b, [role=timer]") == "Level | 1:30"
 }
 
@@ -80,16 +62,16 @@ test "a link has the same climb, whatever its pause and either browser's allowan
   set_time_limit(120s)
   var player = Player.starting("Climb endlessly", delay: 200)
   player.tap_on(every_nth(1, 0, 35) + [35.5, 36.0], late: 200)
-  player.pause_at(15_200)
+  player.pause_and_resume_at(15_200)
   player.wait_until(15_290)
   player.tab.press("space")
   player.tap_on(every_nth(1, 37, 40), late: 200)
   player.step_off_at(16_400)
 
-  var friend = Player.opening(player.copy_link(), delay: -100)
+  var friend = friend_opening(player.copy_link(), delay: -100)
   expect friend.read(".total, dd") == "1,073 points | 42 | 42 | 0 | 211"
   expect friend.read(".kicker, td") == player.read(".kicker, td")
-  friend.start_again("Watch it")
+  friend.start("Watch it")
   friend.wait_until(16_500)
   expect friend.read(".score, .combo") == "1,073 | ×3 combo 42"
   expect friend.tab.count(css(".landing, .stumble")) == 0
@@ -101,13 +83,13 @@ test "a shared climb has no timing offer" {
   player.tap_on(every_nth(1, 0, 11), late: 80)
   player.step_off()
   expect player.tab.count(css(".offer")) == 1
-  expect Player.opening(player.copy_link()).tab.count(css(".offer")) == 0
+  expect friend_opening(player.copy_link()).tab.count(css(".offer")) == 0
 }
 
 test "a damaged link shows the title and says so, and changes nothing that's saved" {
   set_time_limit(120s)
   whole = link_to(climb_a())
-  var player = Player.opening(
+  var player = friend_opening(
     each(
       copy whole[..whole.size - 1],
       "{whole[..40]}{if whole[40] == 'A' { "B" } else { "A" }}{whole[41..]}",
@@ -117,7 +99,7 @@ test "a damaged link shows the title and says so, and changes nothing that's sav
   )
   expect player.read("[role=alert]") == "That link is damaged."
   expect player.tab.stored_keys(:local) == ["stair.settings"]
-  player.start_again("Climb endlessly")
+  player.start("Climb endlessly")
   player.step_off()
   player.tab.click("Back to the title")
   expect player.tab.count(role(:alert)) == 0 and player.tab.address() == "/"
@@ -143,7 +125,7 @@ test "opening a link in mid-climb steps the player off, and keeps their best" {
 
 test "one link can follow another, or be opened again, and Back leaves it" {
   set_time_limit(120s)
-  var player = Player.opening("/")
+  var player = friend_opening("/")
   player.follow(link_to(climb_a()))
   _ = player.copy_link()
   for _ in 0..2 {

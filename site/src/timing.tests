@@ -13,23 +13,23 @@ test "a step reaches the line later by the allowance, but only if the stair is h
   (delay, is_held, due) =
     each((200, true, 1929), (-100, true, 1629), (200, false, 1729), (-100, false, 1729))
   var player = Player.starting("Climb endlessly", delay: delay, is_held: is_held)
-  expect [due - 10, due, due + 10].map(time => player.sees_step_on_line(time))
+  expect [due - 10, due, due + 10].map(time => player.pause_to_see_step_on_line(time))
     == [false, true, false]
 
   // That last pause was after the beat, so its run-up shows the step again.
-  expect player.sees_step_on_line(due)
+  expect player.pause_to_see_step_on_line(due)
 }
 
-test "the arches and the climber are held back with the stair" {
+test "the arches and the figure are held back with the stair" {
   set_time_limit(120s)
   delay = each(200, -100)
-  across_climber = List.filled_by(12, i => (628.0 + 2.0 * F64(i), 385.0))
+  across_figure = List.filled_by(12, i => (628.0 + 2.0 * F64(i), 385.0))
   across_arches = List.filled_by(12, i => (700.0, 450.0 + 6.0 * F64(i)))
   var pictures = List<List<Int>>()
   for (allowed, is_held) in [(0, false), (delay, true), (delay, false)] {
     var player = Player.starting(delay: allowed, is_held: is_held)
     player.tap_on([0.0, 1.0], late: allowed)
-    pictures.push(player.colors_at(700 + allowed, across_climber + across_arches))
+    pictures.push(player.pause_to_see_greens(700 + allowed, across_figure + across_arches))
     player.tab.close()
 
     // Otherwise the next climb would race this one, whose flag would be in the picture.
@@ -55,13 +55,13 @@ test "the count-in is held back with the stair, in a run-up too" {
       expect player.read(".advice") == advice
     }
 
-    player.pause_at(1000)
+    player.pause_and_resume_at(1000)
   }
 }
 
 test "the ghost's stair is never held back" {
   var player = Player.starting("Watch and listen", delay: 200, is_held: true)
-  expect player.sees_step_on_line(1728)
+  expect player.pause_to_see_step_on_line(1728)
 }
 
 test "taps are judged the same whether or not the stair is held back" {
@@ -73,7 +73,7 @@ test "taps are judged the same whether or not the stair is held back" {
   // These are at the very edges of their windows, and then just outside one.
   player.tap_on([6.0], late: 70)
   player.tap_on([7.0], late: 330)
-  player.pause_at(4300)
+  player.pause_and_resume_at(4300)
   player.tap_on([8.0], late: 331)
   player.tap_on([9.0, 11.0, 13.0, 15.0], late: 200)
   expect player.read(".advice") == "Now on every 2nd beat. Your combo carries over."
@@ -109,11 +109,10 @@ test "ticking the box in another tab applies as the climb resumes, and to the ne
   other.click("Timing")
   other.click(box)
   other.close()
-  expect player.sees_step_on_line(1729)
+  expect player.pause_to_see_step_on_line(1729)
 
-  // That look was a pause.
-  expect player.sees_step_on_line(1929)
+  expect player.pause_to_see_step_on_line(1929)
   player.step_off()
-  player.start_again()
-  expect player.sees_step_on_line(1929)
+  player.start("Climb again")
+  expect player.pause_to_see_step_on_line(1929)
 }

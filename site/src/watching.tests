@@ -14,7 +14,7 @@ test "watching shows this climb with its stumble, and leaves the kept one as it 
   (results, kept) = (player.tab.screen(), player.tab.stored(:local, "stair.climb.endless"))
   expect player.read(".total") == "782 points"
 
-  player.start_again("Watch it")
+  player.start("Watch it")
   player.glance_at(13_743)
   expect player.read(".combo") == "×2 combo 31" and player.footing() == 6
   player.glance_at(13_765)
@@ -30,15 +30,14 @@ test "a climb is watched without its pause or any allowance, and taps do nothing
   set_time_limit(120s)
   var player = Player.starting("Climb endlessly", delay: 200, is_held: true)
   player.tap_on(every_nth(1, 0, 5), late: 200)
-  player.pause_at(3200)
+  player.pause_and_resume_at(3200)
   player.wait_until(13_000)
   player.tab.click("Back to the title")
   player.tab.click("Best: 62")
   results = player.tab.screen()
 
-  player.start_again("Watch it")
-  expect player.colors_at(1729, [(639.0, 430.0), (640.0, 430.0)]).all(green => green > 190)
-  player.now = 1729
+  player.start("Watch it")
+  expect player.pause_to_see_step_on_line(1729)
   player.tap_on([5.27, 6.0, 7.0])
   player.tab.click(css(".hud"))
   player.glance_at(4820)
@@ -52,9 +51,8 @@ test "a climb is watched without its pause or any allowance, and taps do nothing
 test "pausing a move up that's being watched doesn't call it off" {
   set_time_limit(120s)
   var player = Player.starting("Best: 50", kept: stepped_off([0.0, 0.5, 1.0, 1.5], 1000))
-  player.start_again("Watch it")
-  player.pause_at(400)
-  player.now = 400
+  player.start("Watch it")
+  player.pause_and_resume_at(400)
   player.glance_at(950)
   expect player.read(".score") == "50" and player.read(".landing") == "↑"
 }
@@ -67,18 +65,16 @@ test "ending the watching early returns to the whole climb's results, as they we
   results = player.tab.screen()
   expect player.read(".record") == "A new best" and player.tab.is_visible("Allow for that")
 
-  player.start_again("Watch it")
+  player.start("Watch it")
   player.wait_until(1000)
   player.tab.click("Back to the results")
   expect player.tab.screen() == results
 
   // Starting over watches it again, and makes no new climb.
-  player.start_again("Watch it")
+  player.start("Watch it")
   player.wait_until(1000)
-  player.tab.press("escape")
-  player.choose("Start over")
+  player.start_over()
   expect player.read(".score") == "0"
-  player.now = -2700
   player.wait_until(1000)
   expect player.read(".score") == "20"
   player.step_off()
