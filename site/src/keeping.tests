@@ -1,9 +1,8 @@
-// A best's whole climb, and how it's opened from the title.
-import test_tabs { css, open_blank_tab, open_tab, wait }
-import ./beats { every_nth, time_of_beat }
+// Which climbs become bests, and how a best's whole climb is opened from the title.
+import test_tabs { css, open_blank_tab, open_tab }
+import ./beats { every_nth }
 import ./player { Player, paused_with_62_points, save_best }
-import ./recording { Recording }
-import ./samples { beats_of_a, climb_a, packed, stepped_off }
+import ./samples { beats_of_a, climb_a, stepped_off }
 
 with test_tabs
 
@@ -12,6 +11,58 @@ const unkept = "This climb couldn't be stored, so your best has no climb to race
 fn Player.resume_and_fall(edit self) {
   @resume()
   @wait_until(@now + 12_000)
+}
+
+test "each kind of climb keeps its own best, which a worse climb doesn't replace" {
+  set_time_limit(120s)
+  var player = Player.starting("Climb endlessly")
+  player.tap_on([0.0, 1.0, 2.0])
+  player.wait_until(15_000)
+  expect player.read("h1") == "You lost your footing" and player.read(".record") == "A new best"
+
+  player.start("Climb again")
+  player.tap_on([0.0])
+  player.step_off()
+  expect player.read(".record") == "Best: 30"
+
+  player.tab.reload()
+  expect player.read(".best:nth-of-type(2)") == "Best: 30"
+  player.start("Sprint for 90 seconds")
+  player.tap_on([0.0, 1.0])
+
+  // A climb that's abandoned while it's paused still counts.
+  player.tab.press("escape")
+  player.tab.reload()
+  expect player.read(".best") == "Best: 20 | Best: 30"
+}
+
+test "of two climbs at once in two tabs, the better is kept, whichever ends last" {
+  set_time_limit(120s)
+  var better = Player.starting(), worse = Player.starting()
+  better.tap_on([0.0])
+  worse.tab.press("space")
+  better.tap_on([1.0])
+  for player in each([better, worse], [worse, better]) { player.step_off() }
+  expect better.read(".total") == "20 points" and worse.read(".total") == "10 points"
+  expect better.read(".record") == "A new best" and worse.read(".record") == "Best: 20"
+  worse.tab.reload()
+  expect worse.read(".best:nth-of-type(1)") == "Best: 20"
+  worse.tab.click("Best: 20")
+  expect worse.read(".total") == "20 points"
+}
+
+// This climb scores 20, and another tab saves its own best partway through.
+test "the results give the best of every other climb, unless this one has beaten it" {
+  set_time_limit(120s)
+  (earlier, meanwhile) = each((10, 10), (10, 15), (10, 30), (20, 20), (30, 40))
+  tab = open_blank_tab()
+  tab.store(:local, "stair.bests", "\{\"sprint\": {earlier}}")
+  var player = Player.starting()
+  player.tap_on([0.0])
+  tab.store(:local, "stair.bests", "\{\"sprint\": {meanwhile}, \"endless\": 99}")
+  player.tap_on([1.0])
+  player.step_off()
+  expect player.read(".record") == if meanwhile < 20 { "A new best" } else { "Best: {meanwhile}" }
 }
 
 test "a best opens its whole results from the title, after a reload" {
@@ -187,45 +238,4 @@ test "a title that's open follows another tab's best" {
   save_best(tab, climb_a())
   tab.click("Best: 5,776")
   expect tab.texts(css(".total")) == ["5,776 points"]
-}
-
-test "a kept climb's timing offer goes by the allowance that it was played with" {
-  set_time_limit(120s)
-  var player = Player.starting(delay: 100)
-  player.tap_on(every_nth(1, 0, 11), late: 180)
-  player.step_off()
-  player.tab.store(:local, "stair.settings", none)
-  _ = player.reopened("133")
-  player.tab.click("Allow for that")
-  player.tab.click("Back to the title")
-  player.tab.click("Timing")
-  expect player.tab.value("Delay") == "180"
-}
-
-// The first stored form is the one that older pages wrote.
-test "a kept climb's timing offer leaves out its earlier steps, if it has that many" {
-  set_time_limit(120s)
-  var recording = Recording(:endless)
-  for i, number in every_nth(1, 0, 19) {
-    recording.tap(time_of_beat(number) + if i < 8 { 80 } else { 30 })
-  }
-
-  recording.stop(9400)
-  (more, offer) = each(
-    ("", some("Your taps ran 50 ms late. Allow for that")),
-    (`, "earlier_steps": 8`, some("Your taps ran 30 ms late. Allow for that")),
-    (`, "earlier_steps": 9`, some("")),
-    (`, "earlier_steps": 20`, some("")),
-    (`, "earlier_steps": 21`, none),
-  )
-  tab = open_blank_tab()
-  save_best(tab, recording)
-  stored = "\{\"climb\": \"{packed(recording)}\", \"delay\": 100{more}}"
-  tab.store(:local, "stair.climb.endless", stored)
-  tab.visit("/")
-  expect tab.count(css(".best button")) == if offer is none { 0 } else { 1 }
-  if offer is some(words) {
-    tab.click(css(".best button"))
-    expect tab.is_visible("You stepped off") and tab.texts(css(".offer")).join("") == words
-  }
 }

@@ -173,6 +173,22 @@ pub fn Player.step_off_at(edit self, time: Int) {
   @step_off()
 }
 
+pub fn Player.open_timing_at(edit self, time: Int) {
+  @pause_at(time)
+  @choose("Timing")
+}
+
+pub fn Player.close_timing_and_resume(edit self) {
+  @tab.click("Done")
+  @resume_by_button()
+}
+
+pub fn Player.allow_at(edit self, time: Int, delay: Int) {
+  @open_timing_at(time)
+  @tab.type("Delay", "{delay}")
+  @close_timing_and_resume()
+}
+
 // Looking
 
 // Waits until `time`, with a frame just then. Only a frame or a pause brings the page up to date.

@@ -77,15 +77,6 @@ test "a link has the same climb, whatever its pause and either browser's allowan
   expect friend.tab.count(css(".landing, .stumble")) == 0
 }
 
-test "a shared climb has no timing offer" {
-  set_time_limit(120s)
-  var player = Player.starting()
-  player.tap_on(every_nth(1, 0, 11), late: 80)
-  player.step_off()
-  expect player.tab.count(css(".offer")) == 1
-  expect friend_opening(player.copy_link()).tab.count(css(".offer")) == 0
-}
-
 test "a damaged link shows the title and says so, and changes nothing that's saved" {
   set_time_limit(120s)
   whole = link_to(climb_a())

@@ -1,6 +1,6 @@
 // "Watch it".
-import test_tabs { css, wait }
-import ./beats { every_nth, time_of_beat }
+import test_tabs { css }
+import ./beats { every_nth }
 import ./player { Player }
 import ./samples { climb_a, stepped_off }
 
