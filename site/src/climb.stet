@@ -2,7 +2,7 @@
 import ./layers { Shift, beat }
 import ./rhythm { Beat, Rhythm, widest_window }
 import ./tally { Step, Stumble, Tally }
-import ./trail { Reading, Trail, breaks_stride, is_steady_but_for, kept_after, leads_up_to }
+import ./trail { Trail, breaks_stride, is_steady_but_for, kept_after, leads_up_to }
 
 pub table Mode | title: Str | length: Int? {
   sprint       | "Sprint"   | 90_000
