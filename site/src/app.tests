@@ -44,6 +44,18 @@ test "the title's stair isn't held back after a climb that was" {
   expect lamps(player.tab) == [true, true]
 }
 
+test "README.md's first climb goes as it says" {
+  set_time_limit(120s)
+  var player = Player.starting("Climb endlessly")
+  expect player.read(".advice") == "Tap on the beat in 5…"
+  player.tap_on(every_nth(1, 0, 5))
+  expect player.read(".score") == "62"
+  player.tap_on([7.0, 9.0, 11.0])
+  expect player.read(".advice") == "Now on every 2nd beat. Your combo carries over."
+  player.step_off()
+  expect player.figures() == ("91", "9", 1, 0)
+}
+
 test "taps on the beat add to the score and the combo" {
   var player = Player.starting()
   expect player.read(".advice") == "Tap on the beat in 5…"
