@@ -173,7 +173,7 @@ The results compare the final scores, in the color that the lead has for ahead, 
 refuses. Opening any link steps you off a climb that's under way, keeping its best, and saves
 nothing of the link's. The address keeps a link until you leave what it led to.
 
-A link or a kept climb holds only **moves**, from which the figures are worked out again. A move is
+A climb is linked or kept as its **moves**, from which the figures are worked out again. A move is
 a tap that's a step or a stumble, a silence, a pause that you resume from, or the end. Pauses with
 no step between them are one move.
 
@@ -197,7 +197,7 @@ happened.
 |-|-|-|
 | Layers | The ratios are exact, and a shift keeps them. The real paces have them too, to a millionth of a beat a minute, from 1 to 10,000 and for 1,000 beats after a shift. | Beats fall at the right millisecond, and rounding doesn't build up. |
 | Steps | A tap is judged once at most, and no beat scores twice. With no move up under way, a tap in the window of your unscored beat is a step on it. Only the taps that the rules name are ignored. | A press makes one tap, at the right time. The windows have the right reach, and a tap in two goes to the right beat. |
-| Points | Each step earns what the rules say, and a faster one never earns less. The score is their sum, and the results' list of flights, one for each stay on a layer, adds up to it. | The page shows the right figures. |
+| Points | Each step earns what the rules say, and at the same combo a faster one never earns less. The score is their sum, and the results' list of flights, one for each stay on a layer, adds up to it. | The page shows the right figures. |
 | Shifts | Going by the beats that taps were taken for, four steps, or five, always shift to an open layer, and nothing else does, so one stray never does. A shift lands on the tapped layer, and costs nothing. | Going by real times, one stray never shifts, and four exact taps move up. The advice and the arrows are right. |
 | Stumbles | Just the taps and waits that the rules name are stumbles, and they cost what the rules say. Tapping your layer's beats in a row makes none. | The next beat's window closes before a silence. |
 | The end | A climb ends only for the rules' four reasons, and nothing changes it afterward. | The layers fade as they should. |
